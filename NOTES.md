@@ -1,0 +1,26 @@
+# Notes
+
+## Open questions about the spec
+
+1. **Does a customer own ground, or a scene of it?** The spec says both "previously licensed ground"
+   and "imagery the customer already owns". Here it's ground: a cell that a customer holds is never
+   billed to them again, even for a newer scene or a wider license. So a second order for the same
+   ground, as for a before-and-after pair, comes back as already owned. To sell ground again on a
+   later night, leave its holding out of that night's input.
+2. **Is a patch a piece of what's billed, or of what was ordered?** Here it's a piece of what's
+   billed. So if a cloud or a holding cuts an order in two, each half has a minimum, and a cloudy
+   order can cost more than a clear one.
+3. **Is the minimum an amount or an area?** Here it's an amount, compared with the patch's price
+   after every multiplier.
+4. **Does a tier's rate cover the whole order, or only the area inside the tier?** Here only the
+   area inside it, so that the base price never drops as the area grows.
+
+## Rules that must always hold
+
+1. Nobody is billed twice for a cell, however many scenes, polygons or orders of theirs overlap it.
+2. A cell is only billed for the newest acceptable scene that shows it clear. If there's none, it
+   isn't billed.
+3. Nobody is billed for ground that they already own, or that they didn't order.
+4. Billed, already owned and unfilled cells add up exactly to the order's cell count.
+5. Each patch costs its price or the minimum, whichever is more.
+6. The charges by scene add up to the order's total, to the cent, and none is negative.
