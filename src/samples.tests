@@ -1,5 +1,7 @@
 // Small values for the tests, on a grid that's small enough for them to overlap often.
+import math
 import ./grid { Cell, Region, Run }
+import ./polygons { Point, Polygon }
 
 pub type Near = Int where -4 <= it <= 4
 pub type Width = Int where 1 <= it <= 5
@@ -17,4 +19,55 @@ pub fn cells_of(runs: [Run]) -> List<Cell> {
   }
 
   cells
+}
+
+pub data SmallPoint { x: Near, y: Near }
+
+pub type SmallPolygon =
+  | box(SmallPoint, Width, Width)
+  | free(SmallPoint, SmallPoint, SmallPoint, Extra)
+
+pub type Extra = List<SmallPoint> where it.size <= 4
+
+pub fn SmallPolygon.polygon(self) -> Polygon {
+  match self {
+    :box(at, width, height) => box(at.x, at.y, at.x + width, at.y + height)
+    :free(a, b, c, more) => ([a, b, c].map(p => p) + more).map(p => Point { x: p.x, y: p.y })
+  }
+}
+
+pub fn polygons_of(small: [SmallPolygon]) -> List<Polygon> { small.map(each => each.polygon()) }
+
+pub fn shape(corners: [(Int, Int)]) -> Polygon { corners.map(((x, y)) => Point { x, y }) }
+
+pub fn box(left: Int, bottom: Int, right: Int, top: Int) -> Polygon {
+  shape([(left, bottom), (right, bottom), (right, top), (left, top)])
+}
+
+// Every cell that a small polygon can reach, and a margin.
+pub fn small_grid() -> List<Cell> {
+  var cells = List<Cell>()
+  for y in -5..10 {
+    for x in -5..10 { cells.push(Cell { x, y }) }
+  }
+
+  cells
+}
+
+// Adds up the angles that the edges sweep out, as seen from just right of the cell's center. That
+// has nothing in common with how the library does it.
+pub fn is_inside(polygon: Polygon, cell: Cell) -> Bool {
+  var angle = 0.0
+  for at, from in polygon {
+    to = polygon[(at + 1) % polygon.size]
+    (ax, ay) = (F64(from.x - cell.x) - 0.501, F64(from.y - cell.y) - 0.5)
+    (bx, by) = (F64(to.x - cell.x) - 0.501, F64(to.y - cell.y) - 0.5)
+    angle += (ax * by - ay * bx).atan2(ax * bx + ay * by)
+  }
+
+  angle.abs() > math.pi
+}
+
+pub fn is_inside_any(polygons: [Polygon], cell: Cell) -> Bool {
+  polygons.any(polygon => is_inside(polygon, cell))
 }
