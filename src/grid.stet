@@ -6,6 +6,14 @@
 pub const max_coordinate = 1_000_000_000
 pub type Coordinate = Int where -max_coordinate <= it <= max_coordinate
 
+pub type Row = Coordinate where it < max_coordinate
+
+pub spec fn is_rising(rows: [Row]) -> Bool {
+  every j in 0..rows.size {
+    every i in 0..j { rows[i] < rows[j] }
+  }
+}
+
 // The square whose corners are (x, y) and (x + 1, y + 1).
 pub data Cell { x: Coordinate, y: Coordinate }
 
@@ -37,9 +45,19 @@ pub fn Bounds.joined(self, other: Bounds) -> Bounds {
   }
 }
 
+pub fn Bounds.rows(self) -> List<Row> {
+  claim is_rising(result)
+  claim every cell: Cell {
+    if @has(cell) { result.any(y => y == cell.y) }
+  }
+
+  var rows = List<Row>()
+  for y in @bottom..@top { rows.push(y) }
+  rows
+}
+
 // The cells of row y from column `left` up to, but not including, column `right`.
-pub data Run { y: Coordinate, left: Coordinate, right: Coordinate }
-  where left < right and y < max_coordinate
+pub data Run { y: Row, left: Coordinate, right: Coordinate } where left < right
 
 pub fn Run.width(self) -> Int { @right - @left }
 pub spec fn Run.has(self, cell: Cell) -> Bool { cell.y == @y and @left <= cell.x < @right }
@@ -119,6 +137,35 @@ pub fn Region.is_empty(self) -> Bool { @runs.is_empty() }
 
 // Returns the number of cells.
 pub fn Region.count(self) -> Int { @runs.sum(run => run.width()) }
+
+// Returns the rows on which the region has a cell inside the bounds.
+pub fn Region.rows_within(self, bounds: Bounds) -> List<Row> {
+  claim is_rising(result)
+  claim every cell: Cell {
+    if @has(cell) and bounds.has(cell) { result.any(y => y == cell.y) }
+  }
+
+  first = @runs.partition_point(run => run.y < bounds.bottom)
+  end = @runs.partition_point(run => run.y < bounds.top)
+  var rows = List<Row>()
+  for at in first..end {
+    invariant is_rising(rows)
+    invariant every y in rows {
+      every later in @runs[at..] { y <= later.y }
+    }
+
+    invariant every run in @runs[first..at] {
+      if run.left < bounds.right and bounds.left < run.right { rows.any(y => y == run.y) }
+    }
+
+    run = @runs[at]
+    if run.left < bounds.right and bounds.left < run.right and rows.last() != run.y {
+      rows.push(run.y)
+    }
+  }
+
+  rows
+}
 
 // Removes the cells that are also in `other`, and returns them.
 pub fn Region.extract(edit self, other: Region) -> Region {

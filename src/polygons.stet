@@ -1,5 +1,5 @@
 // Finds the grid cells that polygons cover.
-import ./grid { Bounds, Cell, Coordinate, Region, Run, any_has }
+import ./grid { Bounds, Cell, Coordinate, Region, Row, Run, any_has, is_rising }
 
 // A corner of the grid.
 pub data Point { x: Coordinate, y: Coordinate }
@@ -73,15 +73,6 @@ spec fn winding_at(crossings: [Crossing], x: Int) -> Int {
 }
 
 spec fn total_turn(crossings: [Crossing]) -> Int { crossings.sum(crossing => crossing.turn) }
-
-// Rows in rising order.
-type Row = Coordinate where it < grid.max_coordinate
-
-spec fn is_rising(rows: [Row]) -> Bool {
-  every j in 0..rows.size {
-    every i in 0..j { rows[i] < rows[j] }
-  }
-}
 
 // Is 1 if the corner is above the centers of row y.
 spec fn side(corner: Point, y: Int) -> Int {
@@ -270,19 +261,28 @@ pub fn cells_of(polygons: [Polygon]) -> Region {
     invariant every cell: Cell { any_has(runs, cell) == any_covers(polygons[..at], cell) }
 
     bounds = bounds_of(polygon)
-    fill(edit runs, polygon, rows_of(bounds))
+    fill(edit runs, polygon, bounds.rows())
   }
 
   Region.of(runs)
 }
 
-fn rows_of(bounds: Bounds) -> List<Row> {
-  claim is_rising(result)
+// Returns the cells that the polygons cover, as far as they matter to `region`. Other cells may be
+// left out, so a scene that spans a continent is no more work than the order beneath it.
+pub fn cells_near(polygons: [Polygon], region: Region) -> Region {
   claim every cell: Cell {
-    if bounds.has(cell) { result.any(y => y == cell.y) }
+    if region.has(cell) { result.has(cell) == any_covers(polygons, cell) }
   }
 
-  var rows = List<Row>()
-  for y in bounds.bottom..bounds.top { rows.push(y) }
-  rows
+  var runs = List<Run>()
+  for at, polygon in polygons {
+    invariant every cell: Cell {
+      if region.has(cell) { any_has(runs, cell) == any_covers(polygons[..at], cell) }
+    }
+
+    bounds = bounds_of(polygon)
+    if bounds.meets(region.bounds) { fill(edit runs, polygon, region.rows_within(bounds)) }
+  }
+
+  Region.of(runs)
 }

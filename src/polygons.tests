@@ -40,3 +40,20 @@ test "an edge can cross the whole grid" {
   expect falling.column(far - 1) == -far
   expect cells_of([box(-far, far - 2, far, far)]).count() == 4 * far
 }
+
+test "the cells near a region include all that it shares" (
+  small: List<SmallPolygon>,
+  runs: List<samples.SmallRun>,
+) {
+  polygons = polygons_of(small)
+  var region = Region.of(samples.runs_of(runs))
+  expected = samples.cells_of(region.runs).filter(cell => is_inside_any(polygons, cell))
+  near = cells_near(polygons, region)
+  expect samples.cells_of(region.extract(near).runs) == expected
+}
+
+test "a huge polygon is only traced on a region's rows" {
+  far = grid.max_coordinate
+  region = cells_of([box(0, -far, 1, 1 - far), box(0, far - 1, 1, far)])
+  expect cells_near([box(-far, -far, far, far)], region).runs.size == 2
+}
