@@ -1,7 +1,9 @@
 // Small values for the tests, on a grid that's small enough for them to overlap often.
 import math
+import time
 import ./grid { Cell, Region, Run }
 import ./polygons { Point, Polygon }
+import ./scenes { Resolution, Scene }
 
 pub type Near = Int where -4 <= it <= 4
 pub type Width = Int where 1 <= it <= 5
@@ -70,4 +72,19 @@ pub fn is_inside(polygon: Polygon, cell: Cell) -> Bool {
 
 pub fn is_inside_any(polygons: [Polygon], cell: Cell) -> Bool {
   polygons.any(polygon => is_inside(polygon, cell))
+}
+
+// The night on which the tests' orders are priced.
+pub fn today() -> time.Date { time.Date { year: 2027, month: 1, day: 6 } }
+
+pub fn days_ago(days: Int) -> time.Date { today().plus_days(-days) else panic("that's a date") }
+
+pub fn scene(
+  id: Str,
+  age: Int,
+  footprint: Polygon,
+  clouds: [Polygon] = [],
+  resolution_m: Resolution = 1,
+) -> Scene {
+  Scene { id, date: days_ago(age), resolution_m, footprint, clouds }
 }

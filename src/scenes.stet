@@ -1,0 +1,63 @@
+// The imagery that's available, and which of two scenes is preferred.
+import time
+import ./grid { Cell, Region }
+import ./polygons { Polygon, any_covers, covers }
+
+pub type Meters = Decimal(3)
+
+// The ground that one pixel spans, so a smaller number is a sharper picture.
+pub type Resolution = Meters where it > 0, "must be more than 0"
+
+// `clouds` has no default, since a mask that was forgotten would bill clouds as clear ground.
+pub data Scene {
+  id: Text,
+  date: time.Date,
+  resolution_m: Resolution,
+  footprint: Polygon,
+  clouds: List<Polygon>,
+}
+
+pub spec fn Scene.is_clear_at(self, cell: Cell) -> Bool {
+  covers(@footprint, cell) and not any_covers(@clouds, cell)
+}
+
+// Removes the cells that the scene shows clear from `wanted`, and returns them.
+pub fn Scene.extract_clear(self, edit wanted: Region) -> Region {
+  claim every cell: Cell {
+    result.has(cell) == ((old wanted).has(cell) and @is_clear_at(cell))
+  }
+
+  claim every cell: Cell {
+    wanted.has(cell) == ((old wanted).has(cell) and not @is_clear_at(cell))
+  }
+
+  claim result.count() + wanted.count() == (old wanted).count()
+
+  if not polygons.bounds_of(@footprint).meets(wanted.bounds) { return Region.empty() }
+  var clear = polygons.cells_near([@footprint], wanted)
+  _ = clear.extract(polygons.cells_near(@clouds, wanted))
+  wanted.extract(clear)
+}
+
+// The newer scene wins, and then the sharper. The id settles a tie, so that a price doesn't depend
+// on the order in which the scenes were listed.
+pub fn Scene.is_preferred_to(self, other: Scene) -> Bool {
+  claim if @date != other.date { result == (@date > other.date) }
+
+  if @date != other.date { return @date > other.date }
+  if @resolution_m != other.resolution_m { return @resolution_m < other.resolution_m }
+  @id < other.id
+}
+
+// Scenes with the most preferred first.
+pub type Catalog { pub readonly scenes: List<Scene> }
+  claim every j in 0..@scenes.size {
+    every i in 0..j { not @scenes[j].is_preferred_to(@scenes[i]) }
+  }
+
+pub fn Catalog.of(take scenes: List<Scene>) -> Catalog {
+  claim is_permutation(result.scenes, old scenes)
+
+  scenes.sort_with((a, b) => a.is_preferred_to(b))
+  Catalog { scenes }
+}
