@@ -105,6 +105,10 @@ pub type Region { pub readonly runs: List<Run>, pub readonly bounds: Bounds }
 
 pub spec fn Region.has(self, cell: Cell) -> Bool { any_has(@runs, cell) }
 
+pub spec fn are_apart(a: Region, b: Region) -> Bool {
+  every cell: Cell { not (a.has(cell) and b.has(cell)) }
+}
+
 pub fn Region.empty() -> Region { Region { runs: [], bounds: no_bounds } }
 
 // Returns the cells of these runs, which may overlap and be in any order.
@@ -136,7 +140,11 @@ pub fn Region.of(take runs: List<Run>) -> Region {
 pub fn Region.is_empty(self) -> Bool { @runs.is_empty() }
 
 // Returns the number of cells.
-pub fn Region.count(self) -> Int { @runs.sum(run => run.width()) }
+pub fn Region.count(self) -> Int {
+  claim result == cell_count(@runs)
+
+  @runs.sum(run => run.width())
+}
 
 // Returns the rows on which the region has a cell inside the bounds.
 pub fn Region.rows_within(self, bounds: Bounds) -> List<Row> {
@@ -174,7 +182,7 @@ pub fn Region.extract(edit self, other: Region) -> Region {
   }
 
   claim every cell: Cell { @has(cell) == ((old self).has(cell) and not other.has(cell)) }
-  claim result.count() + @count() == (old self).count()
+  claim cell_count(result.runs) + cell_count(@runs) == cell_count((old self).runs)
 
   if not @bounds.meets(other.bounds) { return Region.empty() }
   (inside, outside) = split(@runs, other.runs)

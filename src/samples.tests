@@ -2,6 +2,7 @@
 import math
 import time
 import ./grid { Cell, Region, Run }
+import ./orders { Order }
 import ./polygons { Point, Polygon }
 import ./scenes { Resolution, Scene }
 
@@ -87,4 +88,8 @@ pub fn scene(
   resolution_m: Resolution = 1,
 ) -> Scene {
   Scene { id, date: days_ago(age), resolution_m, footprint, clouds }
+}
+
+pub fn order(id: Str, polygons: [Polygon], customer: Str = "acme") -> Order {
+  Order { id, customer, license: "internal", polygons }
 }

@@ -1,6 +1,6 @@
 // The imagery that's available, and which of two scenes is preferred.
 import time
-import ./grid { Cell, Region }
+import ./grid { Cell, Region, cell_count }
 import ./polygons { Polygon, any_covers, covers }
 
 pub type Meters = Decimal(3)
@@ -31,7 +31,7 @@ pub fn Scene.extract_clear(self, edit wanted: Region) -> Region {
     wanted.has(cell) == ((old wanted).has(cell) and not @is_clear_at(cell))
   }
 
-  claim result.count() + wanted.count() == (old wanted).count()
+  claim cell_count(result.runs) + cell_count(wanted.runs) == cell_count((old wanted).runs)
 
   if not polygons.bounds_of(@footprint).meets(wanted.bounds) { return Region.empty() }
   var clear = polygons.cells_near([@footprint], wanted)

@@ -1,0 +1,128 @@
+// What a customer asked for, and which scene fills each cell of it.
+import time
+import ./grid { Cell, Region, cell_count }
+import ./polygons { Polygon }
+import ./scenes { Catalog, Resolution, Scene }
+
+// An order is for the cells that any of its polygons covers. A limit that's none allows any scene.
+pub data Order {
+  id: Text,
+  customer: Text,
+  license: Text,
+  polygons: List<Polygon>,
+  earliest: time.Date? = none,
+  latest: time.Date? = none,
+  max_resolution_m: Resolution? = none,
+} where is_date_range(earliest, latest), "earliest is after latest"
+
+fn is_date_range(earliest: time.Date?, latest: time.Date?) -> Bool {
+  first = earliest else return true
+  first <= (latest else first)
+}
+
+// A scene from after `today` is never acceptable. Otherwise one with a mistyped year would win
+// every cell under it, at the price of the freshest imagery.
+pub fn Order.accepts(self, scene: Scene, today: time.Date) -> Bool {
+  claim if result { scene.date <= today }
+
+  (@earliest else scene.date) <= scene.date <= (@latest else scene.date)
+    and scene.date <= today
+    and scene.resolution_m <= (@max_resolution_m else scene.resolution_m)
+}
+
+pub spec fn Order.can_fill(self, cell: Cell, scene: Scene, today: time.Date) -> Bool {
+  @accepts(scene, today) and scene.is_clear_at(cell)
+}
+
+// The scene can fill the cell, and none that's preferred to it can.
+pub spec fn Order.is_best(
+  self,
+  cell: Cell,
+  scene: Scene,
+  scenes: [Scene],
+  today: time.Date,
+) -> Bool {
+  @can_fill(cell, scene, today) and every other in scenes {
+    if @can_fill(cell, other, today) { not other.is_preferred_to(scene) }
+  }
+}
+
+// The cells that one scene supplies to an order.
+pub data Delivery { scene: read Scene, ground: Region }
+
+pub spec fn is_delivered(deliveries: [Delivery], cell: Cell) -> Bool {
+  any delivery in deliveries { delivery.ground.has(cell) }
+}
+
+pub spec fn delivered_count(deliveries: [Delivery]) -> Int {
+  deliveries.sum(delivery => cell_count(delivery.ground.runs))
+}
+
+// Moves each cell of `wanted` to the delivery of its best scene, and leaves those that have none.
+pub fn Order.fill(self, edit wanted: Region, catalog: Catalog, today: time.Date) -> List<Delivery> {
+  claim every delivery in result {
+    catalog.scenes.has(delivery.scene)
+      and @accepts(delivery.scene, today)
+      and not delivery.ground.is_empty()
+  }
+
+  claim every delivery in result {
+    every cell: Cell {
+      if delivery.ground.has(cell) { @is_best(cell, delivery.scene, catalog.scenes, today) }
+    }
+  }
+
+  claim every cell: Cell {
+    is_delivered(result, cell) == ((old wanted).has(cell) and not wanted.has(cell))
+  }
+
+  claim every cell: Cell {
+    wanted.has(cell)
+      == ((old wanted).has(cell)
+        and not any scene in catalog.scenes { @can_fill(cell, scene, today) })
+  }
+
+  claim are_apart(result)
+  claim delivered_count(result) + cell_count(wanted.runs) == cell_count((old wanted).runs)
+
+  var deliveries = List<Delivery>()
+  for at, scene in catalog.scenes {
+    invariant every delivery in deliveries {
+      catalog.scenes.has(delivery.scene)
+        and @accepts(delivery.scene, today)
+        and not delivery.ground.is_empty()
+    }
+
+    invariant every delivery in deliveries {
+      every cell: Cell {
+        if delivery.ground.has(cell) { @is_best(cell, delivery.scene, catalog.scenes, today) }
+      }
+    }
+
+    invariant every cell: Cell {
+      is_delivered(deliveries, cell) == ((old wanted).has(cell) and not wanted.has(cell))
+    }
+
+    invariant every cell: Cell {
+      wanted.has(cell)
+        == ((old wanted).has(cell)
+          and not any done in catalog.scenes[..at] { @can_fill(cell, done, today) })
+    }
+
+    invariant are_apart(deliveries)
+    invariant delivered_count(deliveries) + cell_count(wanted.runs) == cell_count((old wanted).runs)
+
+    if not @accepts(scene, today) { continue }
+    ground = scene.extract_clear(edit wanted)
+    if not ground.is_empty() { deliveries.push(Delivery { scene, ground }) }
+  }
+
+  deliveries
+}
+
+// No cell is in two of the deliveries.
+pub spec fn are_apart(deliveries: [Delivery]) -> Bool {
+  every j in 0..deliveries.size {
+    every i in 0..j { grid.are_apart(deliveries[i].ground, deliveries[j].ground) }
+  }
+}
