@@ -1,0 +1,28 @@
+import ./samples { box }
+
+// Returns how many cells of a 10 by 10 square the customer owns, and how many are left.
+fn owned_and_left(ledger: Ledger, customer: Str) -> (Int, Int) {
+  var wanted = polygons.cells_of([box(0, 0, 10, 10)])
+  owned = ledger.remove_owned(customer, edit wanted)
+  (owned, wanted.count())
+}
+
+test "a cell in several holdings is owned once, and only by their customer" {
+  ledger = Ledger.of([
+    Holding { customer: "acme", polygons: [box(-5, -5, 3, 3)] },
+    Holding { customer: "zenith", polygons: [box(0, 0, 10, 5)] },
+    Holding { customer: "acme", polygons: [box(2, 2, 4, 4), box(50, 50, 60, 60)] },
+  ])
+
+  expect owned_and_left(ledger, "acme") == (12, 88)
+  expect owned_and_left(ledger, "zenith") == (50, 50)
+  expect owned_and_left(ledger, "newcomer") == (0, 100)
+}
+
+test "ground that's added is owned from then on" {
+  var ledger = Ledger.of([Holding { customer: "acme", polygons: [box(0, 0, 2, 10)] }])
+  ledger.add("acme", polygons.cells_of([box(1, 0, 3, 10)]))
+  ledger.add("zenith", polygons.cells_of([box(9, 9, 12, 12)]))
+  expect owned_and_left(ledger, "acme") == (30, 70)
+  expect owned_and_left(ledger, "zenith") == (1, 99)
+}
