@@ -62,8 +62,11 @@ pub data Run { y: Row, left: Coordinate, right: Coordinate } where left < right
 pub fn Run.width(self) -> Int { @right - @left }
 pub spec fn Run.has(self, cell: Cell) -> Bool { cell.y == @y and @left <= cell.x < @right }
 
+// A key that sorts runs row by row, and from left to right.
+pub fn Run.position(self) -> Int { @y * (4 * max_coordinate) + @left }
+
 // Says whether the whole run comes before column x of row y, reading row by row.
-fn Run.is_before(self, x: Int, y: Int) -> Bool { @y < y or (@y == y and @right <= x) }
+pub fn Run.is_before(self, x: Int, y: Int) -> Bool { @y < y or (@y == y and @right <= x) }
 
 pub spec fn any_has(runs: [Run], cell: Cell) -> Bool {
   any run in runs { run.has(cell) }
@@ -115,7 +118,7 @@ pub fn Region.empty() -> Region { Region { runs: [], bounds: no_bounds } }
 pub fn Region.of(take runs: List<Run>) -> Region {
   claim every cell: Cell { result.has(cell) == any_has(old runs, cell) }
 
-  runs.sort_by_int(run => run.y * (4 * max_coordinate) + run.left)
+  runs.sort_by_int(run => run.position())
   var merged = List<Run>()
   for at, run in runs {
     invariant in_order(merged)
