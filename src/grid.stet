@@ -2,7 +2,7 @@
 // its outline and not with its area.
 
 // Within this range, the number of cells in any region fits in an Int. It reaches around the Earth
-// even if a cell is 10 cm wide.
+// many times, even if a cell is 1 m wide.
 pub const max_coordinate = 1_000_000_000
 pub type Coordinate = Int where -max_coordinate <= it <= max_coordinate
 

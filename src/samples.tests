@@ -4,6 +4,7 @@ import time
 import ./grid { Cell, Region, Run }
 import ./orders { Order }
 import ./polygons { Point, Polygon }
+import ./prices { PriceList }
 import ./scenes { Resolution, Scene }
 
 pub type Near = Int where -4 <= it <= 4
@@ -116,4 +117,29 @@ pub fn flood_patches(cells: [Cell]) -> List<List<Cell>> {
   }
 
   found
+}
+
+// A cell is 1 km2, and a month-old scene at 1 m has no markup.
+pub fn price_list() -> PriceList {
+  PriceList {
+    cell_size_m: 1000,
+    area_tiers: [
+      prices.AreaTier { from_km2: 0, per_km2: 10 },
+      prices.AreaTier { from_km2: 20, per_km2: 8 },
+      prices.AreaTier { from_km2: 50, per_km2: 5 },
+    ],
+    resolution: [
+      prices.ResolutionBand { from_m: 0, multiplier: 2 },
+      prices.ResolutionBand { from_m: 1, multiplier: 1 },
+    ],
+    freshness: [
+      prices.FreshnessBand { from_days: 0, multiplier: 1.5 },
+      prices.FreshnessBand { from_days: 30, multiplier: 1 },
+    ],
+    licenses: Map.of_pairs([
+      ("internal", prices.Multiplier(1)),
+      ("publish", prices.Multiplier(1.25)),
+    ]),
+    patch_minimum: 25,
+  }
 }

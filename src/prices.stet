@@ -1,0 +1,131 @@
+// The price list: area tiers, and the multipliers for resolution, freshness and license.
+import time
+import ./scenes { Meters, Scene }
+
+pub type Money = Decimal(2)
+pub type Price = Money where it >= 0, "can't be negative"
+pub type Multiplier = Decimal(4) where it >= 0, "can't be negative"
+pub type SquareKm = Decimal(6)  // Its smallest unit is a square meter.
+pub type CellSize = Int where it >= 1
+
+// Each tier or band runs from its own start up to the next one's, and the last has no end.
+pub data AreaTier { from_km2: SquareKm, per_km2: Price }
+pub data ResolutionBand { from_m: Meters, multiplier: Multiplier }
+pub data FreshnessBand { from_days: Int, multiplier: Multiplier }
+
+pub type AreaTiers = List<AreaTier>
+  where it.size > 0
+      and it[0].from_km2 == 0
+      and every i in 1..it.size { it[i - 1].from_km2 < it[i].from_km2 },
+    "must start from 0 and rise"
+
+pub type ResolutionBands = List<ResolutionBand>
+  where it.size > 0
+      and it[0].from_m == 0
+      and every i in 1..it.size { it[i - 1].from_m < it[i].from_m }, "must start from 0 and rise"
+
+pub type FreshnessBands = List<FreshnessBand>
+  where it.size > 0
+      and it[0].from_days == 0
+      and every i in 1..it.size { it[i - 1].from_days < it[i].from_days },
+    "must start from 0 and rise"
+
+pub data PriceList {
+  cell_size_m: CellSize,
+  area_tiers: AreaTiers,
+  resolution: ResolutionBands,
+  freshness: FreshnessBands,
+  licenses: Map<Text, Multiplier>,
+  patch_minimum: Price,
+}
+
+// An area or an amount has more than the 18 digits or so that are kept.
+pub data TooLarge {}
+
+// The square meters of `area` that fall in one tier.
+spec fn area_in_tier(tiers: AreaTiers, at: Int, area: Int) -> Int {
+  if at < 0 or at >= tiers.size { return 0 }
+  end = if at + 1 < tiers.size { min(area, tiers[at + 1].from_km2.units) } else { area }
+  max(end - tiers[at].from_km2.units, 0)
+}
+
+// What the first `count` tiers charge for an area, in millionths of a cent.
+spec fn tiered_price(tiers: AreaTiers, count: Int, area: Int) -> Int {
+  claim result >= 0
+
+  if count <= 0 or count > tiers.size { return 0 }
+  tiered_price(tiers, count - 1, area)
+    + area_in_tier(tiers, count - 1, area) * tiers[count - 1].per_km2.units
+}
+
+// Nobody can lower the base price by ordering ground that they don't need.
+pub proof fn more_area_never_costs_less(tiers: AreaTiers, count: Int, smaller: Int, larger: Int) {
+  require smaller <= larger
+  claim tiered_price(tiers, count, smaller) <= tiered_price(tiers, count, larger)
+
+  if count > 0 {
+    more_area_never_costs_less(tiers, count - 1, smaller, larger)
+  }
+}
+
+// Returns the price of an area in square meters before any multiplier, in millionths of a cent.
+fn base_price(tiers: AreaTiers, area: Int) -> i128 {
+  claim result == tiered_price(tiers, tiers.size, area)
+
+  var price: i128 = 0
+  for at, tier in tiers {
+    invariant price == tiered_price(tiers, at, area)
+
+    end = if tiers.get(at + 1) is some(next) { min(area, next.from_km2.units) } else { area }
+    if end > tier.from_km2.units {
+      price += i128(end - tier.from_km2.units) * tier.per_km2.units
+    }
+  }
+
+  price
+}
+
+// The exact price of one cell in cents, as a fraction, so that an amount is only rounded once.
+pub data Rate { numerator: i128, denominator: i128 } where numerator >= 0 and denominator >= 1
+
+// A million for the base price, and ten thousand for each of the three multipliers.
+const scale = 1_000_000 * 10_000 * 10_000 * 10_000
+
+// Returns the rate for a scene's cells in an order that bills `order_cells` in all. Every cell has
+// an equal share of the order's base price, so no scene is the one that gets the cheap tier.
+pub fn PriceList.rate(
+  self,
+  scene: Scene,
+  today: time.Date,
+  license: Multiplier,
+  order_cells: Int,
+) -> Rate {
+  require scene.date <= today, order_cells >= 1
+
+  age = time.days_between(scene.date, today)
+  sharpness = @resolution.last_where(band => band.from_m <= scene.resolution_m)
+    else panic("the first band starts from 0")
+  freshness =
+    @freshness.last_where(band => band.from_days <= age) else panic("the first band starts from 0")
+  area = order_cells.checked_mul(@cell_size_m)?.checked_mul(@cell_size_m) else fail TooLarge {}
+
+  var numerator = base_price(@area_tiers, area)
+  for multiplier in [sharpness.multiplier, freshness.multiplier, license] {
+    numerator = numerator.checked_mul(multiplier.units) else fail TooLarge {}
+  }
+
+  Rate { numerator, denominator: i128(order_cells) * scale }
+}
+
+// The price of some cells to the nearest cent, with half a cent rounded up.
+pub spec fn Rate.cents(self, cells: Int) -> Int {
+  (2 * @numerator * cells + @denominator) / (2 * @denominator)
+}
+
+pub fn Rate.price(self, cells: Int) -> Price {
+  require cells >= 0
+  claim if succeeds { result.units == @cents(cells) } else { @cents(cells) > Int.max_value() }
+
+  cents = @numerator.mul_div(cells, @denominator, :half_up) else fail TooLarge {}
+  Money.units(Int.of(cents) else fail TooLarge {})
+}
