@@ -1,0 +1,94 @@
+// Turns an order's patches into a cost for each scene, with a minimum for each patch.
+import ./patches { Patch }
+import ./prices { Money, Price, Rate, TooLarge }
+
+// `imagery` is what the cells cost at their rate, and `top_up` is the scene's share of what it took
+// to bring small patches up to the minimum.
+pub data Cost { imagery: Price = 0, top_up: Price = 0 }
+
+pub spec fn Cost.cents(self) -> Int { @imagery.units + @top_up.units }
+
+spec fn has_rates(patch: Patch, rates: [Rate]) -> Bool {
+  every piece in patch.pieces { piece.delivery < rates.size }
+}
+
+spec fn piece_cents(piece: patches.Piece, rates: [Rate]) -> Int {
+  if piece.delivery < rates.size { rates[piece.delivery].cents(piece.cells) } else { 0 }
+}
+
+// What a patch should cost: its imagery or the minimum, whichever is more.
+spec fn patch_cents(patch: Patch, rates: [Rate], minimum: Price) -> Int {
+  max(patch.pieces.sum(piece => piece_cents(piece, rates)), minimum.units)
+}
+
+pub fn add(a: Price, b: Price) -> Price {
+  claim if succeeds { result == a + b } else { a.units + b.units > Int.max_value() }
+
+  a.checked_add(b) else fail TooLarge {}
+}
+
+// Returns a cost for each piece. A top-up is shared by the number of cells.
+fn patch_costs(patch: Patch, rates: [Rate], minimum: Price) -> List<Cost> {
+  proved require has_rates(patch, rates), not patch.pieces.is_empty()
+  claim if succeeds { result.size == patch.pieces.size }
+  claim if succeeds {
+    result.sum(cost => cost.cents()) == patch_cents(patch, rates, minimum)
+  }
+
+  var costs = List<Cost>(), imagery: Price = 0
+  for at, piece in patch.pieces {
+    invariant costs.size == at, every cost in costs { cost.top_up == 0 }
+    invariant imagery.units == costs.sum(cost => cost.cents())
+    invariant imagery.units == patch.pieces[..at].sum(done => piece_cents(done, rates))
+
+    price = rates[piece.delivery].price(piece.cells)
+    imagery = add(imagery, price)
+    costs.push(Cost { imagery: price })
+  }
+
+  if imagery >= minimum { return costs }
+  shares = (minimum - imagery).split_by_weights(patch.pieces.map(piece => Int(piece.cells)))
+    else panic("a patch has cells")
+  for at, share in shares {
+    invariant costs.size == shares.size, every i in at..costs.size { costs[i].top_up == 0 }
+    invariant costs.sum(cost => cost.cents())
+      == imagery.units + shares[..at].sum(done => done.units)
+
+    costs[at].top_up = share
+  }
+
+  costs
+}
+
+// Returns a cost for each delivery, given its rate.
+pub fn by_delivery(all: [Patch], rates: [Rate], minimum: Price) -> List<Cost> {
+  proved require every patch in all { has_rates(patch, rates) and not patch.pieces.is_empty() }
+  claim if succeeds { result.size == rates.size }
+  claim if succeeds {
+    result.sum(cost => cost.cents()) == all.sum(patch => patch_cents(patch, rates, minimum))
+  }
+
+  claim if succeeds { result.sum(cost => cost.cents()) >= all.size * minimum.units }
+
+  var totals = List.filled(rates.size, Cost {})
+  for at, patch in all {
+    invariant totals.size == rates.size
+    invariant totals.sum(cost => cost.cents())
+      == all[..at].sum(done => patch_cents(done, rates, minimum))
+
+    costs = patch_costs(patch, rates, minimum)
+    spec before = totals.sum(cost => cost.cents())
+    for i, cost in costs {
+      invariant totals.size == rates.size
+      invariant totals.sum(each => each.cents()) == before + costs[..i].sum(done => done.cents())
+
+      edit total = totals[patch.pieces[i].delivery]
+      total = Cost {
+        imagery: add(total.imagery, cost.imagery),
+        top_up: add(total.top_up, cost.top_up),
+      }
+    }
+  }
+
+  totals
+}
