@@ -1,0 +1,158 @@
+// Prices one order.
+import time
+import ./charges { Cost }
+import ./grid { Cell, Region, cell_count }
+import ./orders { Delivery, Order }
+import ./ownership { Ledger }
+import ./patches
+import ./polygons { any_covers }
+import ./prices { Multiplier, Price, PriceList }
+import ./scenes { Catalog, Scene }
+
+pub data CellCounts { ordered: Int, billed: Int, already_owned: Int, unfilled: Int }
+
+// What an order pays for one scene, and for which cells. `amount` is the whole of `cost`.
+pub data Charge { scene: Text, ground: Region, cost: Cost, amount: Price }
+
+// The charges are for the scenes that supply a cell, with the most preferred first.
+pub data Bill {
+  order: Text,
+  customer: Text,
+  cells: CellCounts,
+  unfilled: Region,
+  patches: Size,
+  charges: List<Charge>,
+  total: Price,
+}
+
+pub spec fn Bill.bills(self, cell: Cell) -> Bool {
+  any charge in @charges { charge.ground.has(cell) }
+}
+
+pub spec fn Bill.has_no_cell_twice(self) -> Bool {
+  every j in 0..@charges.size {
+    every i in 0..j { grid.are_apart(@charges[i].ground, @charges[j].ground) }
+  }
+}
+
+// Each charge names the best scene for every one of its cells.
+pub spec fn Bill.uses_best_scenes(self, order: Order, scenes: [Scene], today: time.Date) -> Bool {
+  every charge in @charges {
+    any scene in scenes {
+      scene.id == charge.scene and every cell: Cell {
+        if charge.ground.has(cell) { order.is_best(cell, scene, scenes, today) }
+      }
+    }
+  }
+}
+
+// An ordered cell that isn't owned is billed if a scene can fill it, and otherwise unfilled. No
+// other cell is either.
+pub spec fn Bill.settles(
+  self,
+  cell: Cell,
+  order: Order,
+  is_owned: Bool,
+  scenes: [Scene],
+  today: time.Date,
+) -> Bool {
+  is_wanted = any_covers(order.polygons, cell) and not is_owned
+  has_scene = any scene in scenes { order.can_fill(cell, scene, today) }
+  @bills(cell) == (is_wanted and has_scene) and @unfilled.has(cell) == (is_wanted and not has_scene)
+}
+
+pub spec fn Bill.cells_add_up(self) -> Bool {
+  @cells.billed + @cells.already_owned + @cells.unfilled == @cells.ordered
+    and @cells.billed == @charges.sum(charge => cell_count(charge.ground.runs))
+    and @cells.unfilled == cell_count(@unfilled.runs)
+    and @cells.already_owned >= 0
+}
+
+pub spec fn Bill.money_adds_up(self, minimum: Price) -> Bool {
+  @total.units == @charges.sum(charge => charge.amount.units)
+    and @total.units >= @patches * minimum.units
+    and every charge in @charges { charge.amount.units == charge.cost.cents() }
+}
+
+// `license` is the multiplier for the order's license.
+pub fn price_order(
+  order: Order,
+  license: Multiplier,
+  ledger: Ledger,
+  catalog: Catalog,
+  price_list: PriceList,
+  today: time.Date,
+) -> Bill {
+  claim if succeeds {
+    result.order == order.id and result.customer == order.customer
+  }
+
+  claim if succeeds { result.has_no_cell_twice() }
+  claim if succeeds { result.uses_best_scenes(order, catalog.scenes, today) }
+  claim if succeeds {
+    every cell: Cell {
+      result.settles(cell, order, ledger.owns(order.customer, cell), catalog.scenes, today)
+    }
+  }
+
+  claim if succeeds {
+    result.cells.ordered == cell_count(polygons.cells_of(order.polygons).runs)
+  }
+
+  claim if succeeds {
+    result.cells_add_up() and result.money_adds_up(price_list.patch_minimum)
+  }
+
+  var wanted = polygons.cells_of(order.polygons)
+  ordered = wanted.count()
+  already_owned = ledger.remove_owned(order.customer, edit wanted)
+  deliveries = order.fill(edit wanted, catalog, today)
+  billed = deliveries.sum(delivery => delivery.ground.count())
+
+  found = patches.find(deliveries)
+  rates = deliveries.map(delivery => price_list.rate(delivery.scene, today, license, billed))
+  (lines, total) = itemize(deliveries, charges.by_delivery(found, rates, price_list.patch_minimum))
+  Bill {
+    order: order.id,
+    customer: order.customer,
+    cells: CellCounts { ordered, billed, already_owned, unfilled: wanted.count() },
+    unfilled: wanted,
+    patches: found.size,
+    charges: lines,
+    total,
+  }
+}
+
+// Returns a charge for each delivery, and their total.
+fn itemize(deliveries: [Delivery], costs: [Cost]) -> (List<Charge>, Price) {
+  proved require costs.size == deliveries.size
+  claim if succeeds { are_for(result.0, deliveries, costs, result.1) }
+
+  var lines = List<Charge>(), total: Price = 0
+  for at, delivery in deliveries {
+    invariant are_for(lines, deliveries[..at], costs[..at], total)
+
+    amount = charges.add(costs[at].imagery, costs[at].top_up)
+    total = charges.add(total, amount)
+    lines.push(Charge {
+      scene: delivery.scene.id,
+      ground: delivery.ground,
+      cost: costs[at],
+      amount,
+    })
+  }
+
+  (lines, total)
+}
+
+spec fn are_for(lines: [Charge], deliveries: [Delivery], costs: [Cost], total: Price) -> Bool {
+  lines.size == deliveries.size
+    and total.units == lines.sum(line => line.amount.units)
+    and total.units == costs.sum(cost => cost.cents())
+    and lines.sum(line => cell_count(line.ground.runs)) == orders.delivered_count(deliveries)
+    and every i in 0..lines.size {
+      lines[i].scene == deliveries[i].scene.id
+        and identical(lines[i].ground, deliveries[i].ground)
+        and lines[i].amount.units == lines[i].cost.cents()
+    }
+}
