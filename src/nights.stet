@@ -1,0 +1,147 @@
+// Prices a night's orders. This is the library's entry point.
+import time
+import ./bills { Bill }
+import ./grid { Cell }
+import ./orders { Order }
+import ./ownership { Holding, Ledger, is_held }
+import ./polygons { any_covers }
+import ./prices { PriceList, TooLarge }
+import ./scenes { Catalog, Scene }
+
+// `holdings` has no default, since ground that was forgotten would be billed again.
+pub data Night {
+  date: time.Date,
+  prices: PriceList,
+  scenes: List<Scene>,
+  holdings: List<Holding>,
+  orders: List<Order>,
+}
+
+// Why a night can't be priced. Each case holds an id.
+pub type Problem =
+  | repeated_scene(Text)
+  | repeated_order(Text)
+  | unknown_license(order: Text, license: Text)
+  | too_large(order: Text)
+
+pub Problem is Shown {
+  fn text(self) -> Text {
+    match self {
+      :repeated_scene(id) => "two scenes have the id \"{id}\""
+      :repeated_order(id) => "two orders have the id \"{id}\""
+      :unknown_license(order, license) =>
+        "order \"{order}\": the license \"{license}\" has no price"
+      :too_large(order) => "order \"{order}\": its area or its price is too large to work out"
+    }
+  }
+}
+
+spec fn is_billed(earlier: [Bill], customer: Str, cell: Cell) -> Bool {
+  any bill in earlier { bill.customer == customer and bill.bills(cell) }
+}
+
+// The bill is right for the order, given the bills that came before it.
+spec fn Night.agrees_with(self, bill: Bill, order: Order, earlier: [Bill]) -> Bool {
+  bill.order == order.id
+    and bill.customer == order.customer
+    and bill.has_no_cell_twice()
+    and bill.uses_best_scenes(order, @scenes, @date)
+    and bill.cells_add_up()
+    and bill.money_adds_up(@prices.patch_minimum)
+    and every cell: Cell {
+      is_owned =
+        is_held(@holdings, order.customer, cell) or is_billed(earlier, order.customer, cell)
+      bill.settles(cell, order, is_owned, @scenes, @date)
+    }
+}
+
+// Returns a bill for each order, in the same order. Ground that's billed to a customer is already
+// owned when their later orders are priced.
+pub fn Night.price(self) -> List<Bill> {
+  claim if succeeds { result.size == @orders.size }
+  claim if succeeds {
+    every i in 0..result.size { @agrees_with(result[i], @orders[i], result[..i]) }
+  }
+
+  // Nobody pays for a cell twice.
+  claim if succeeds {
+    every j in 0..result.size {
+      every i in 0..j {
+        every cell: Cell {
+          if result[i].bills(cell) and result[j].bills(cell) {
+            result[i].customer != result[j].customer
+          }
+        }
+      }
+    }
+  }
+
+  // Nobody pays for a cell that they didn't order, that they hold or that no scene shows.
+  claim if succeeds {
+    every i in 0..result.size {
+      every cell: Cell {
+        if result[i].bills(cell) {
+          any_covers(@orders[i].polygons, cell)
+            and not is_held(@holdings, result[i].customer, cell)
+            and any scene in @scenes { scene.is_clear_at(cell) }
+        }
+      }
+    }
+  }
+
+  if first_repeat(@scenes.map(scene => copy scene.id)) is some(id) {
+    fail Problem.repeated_scene(id)
+  }
+
+  if first_repeat(@orders.map(order => copy order.id)) is some(id) {
+    fail Problem.repeated_order(id)
+  }
+
+  catalog = Catalog.of(@scenes)
+  var ledger = Ledger.of(@holdings), priced = List<Bill>()
+  for at, order in @orders {
+    invariant priced.size == at
+    invariant every i in 0..at { @agrees_with(priced[i], @orders[i], priced[..i]) }
+    invariant every customer: Text, cell: Cell {
+      ledger.owns(customer, cell)
+        == (is_held(@holdings, customer, cell) or is_billed(priced, customer, cell))
+    }
+
+    license =
+      @prices.licenses.get(order.license) else fail Problem.unknown_license(order.id, order.license)
+    bill = bills.price_order(order, license, ledger, catalog, @prices, @date) catch TooLarge {} {
+      fail Problem.too_large(order.id)
+    }
+
+    record(edit ledger, bill)
+    priced.push(bill)
+  }
+
+  priced
+}
+
+fn record(edit ledger: Ledger, bill: Bill) {
+  claim every customer: Text, cell: Cell {
+    ledger.owns(customer, cell)
+      == ((old ledger).owns(customer, cell) or (customer == bill.customer and bill.bills(cell)))
+  }
+
+  for at, charge in bill.charges {
+    invariant every customer: Text, cell: Cell {
+      is_new = customer == bill.customer
+        and any done in bill.charges[..at] { done.ground.has(cell) }
+      ledger.owns(customer, cell) == ((old ledger).owns(customer, cell) or is_new)
+    }
+
+    ledger.add(bill.customer, charge.ground)
+  }
+}
+
+fn first_repeat(ids: [Text]) -> Text? {
+  var seen = Set<Text>()
+  for id in ids {
+    if not seen.add(id) { return id }
+  }
+
+  none
+}

@@ -1,0 +1,47 @@
+import ./samples { box, order, price_list, scene, today }
+
+fn night_of(orders: [Order]) -> Night {
+  scenes = [scene("wide", 30, box(0, 0, 100, 100))]
+  Night { date: today(), prices: price_list(), scenes, holdings: [], orders }
+}
+
+test "a customer's overlapping orders pay for shared ground once, and another's pays too" {
+  priced = night_of([
+    order("first", [box(0, 0, 4, 4)]),
+    order("rival", [box(0, 0, 4, 4)], customer: "zenith"),
+    order("second", [box(2, 0, 6, 4)]),
+  ]).price()
+
+  expect priced.map(bill => (bill.cells.billed, bill.cells.already_owned))
+    == [(16, 0), (16, 0), (8, 8)]
+  expect priced.map(bill => bill.total.units) == [160_00, 160_00, 80_00]
+}
+
+test "ground that one order left unfilled can be billed to the next" {
+  picky = Order { ..order("picky", [box(0, 0, 4, 4)]), max_resolution_m: 0.3 }
+  priced = night_of([picky, order("easy", [box(0, 0, 4, 4)])]).price()
+  expect priced.map(bill => bill.cells.billed) == [0, 16]
+}
+
+test "an order's license sets its multiplier" {
+  published = Order { ..order("o", [box(0, 0, 4, 4)]), license: "publish" }
+  expect night_of([published]).price()[0].total == 200
+}
+
+test "a night with no orders has no bills" { expect night_of([]).price().is_empty() }
+
+test "a night with a mistake is refused" {
+  small = order("o", [box(0, 0, 1, 1)])
+  night = night_of([small])
+  expect night_of([small, small]).price() fails :repeated_order("o")
+  expect Night { ..night, scenes: night.scenes + night.scenes }.price() fails :repeated_scene(
+    "wide"
+  )
+  expect night_of([Order { ..small, license: "resale" }]).price() fails :unknown_license(
+    "o",
+    "resale",
+  )
+
+  vast = PriceList { ..price_list(), cell_size_m: 4_000_000_000 }
+  expect Night { ..night, prices: vast }.price() fails :too_large("o")
+}
