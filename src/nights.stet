@@ -1,4 +1,5 @@
 // Prices a night's orders. This is the library's entry point.
+import json { Json }
 import time
 import ./bills { Bill }
 import ./grid { Cell }
@@ -16,6 +17,8 @@ pub data Night {
   holdings: List<Holding>,
   orders: List<Order>,
 }
+
+pub Night is Json
 
 // Why a night can't be priced. Each case holds an id.
 pub type Problem =

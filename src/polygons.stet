@@ -4,6 +4,12 @@ import ./grid { Bounds, Cell, Coordinate, Region, Row, Run, any_has, is_rising }
 // A corner of the grid.
 pub data Point { x: Coordinate, y: Coordinate }
 
+// In JSON, a point is [x, y].
+pub Point is StandIn {
+  fn stand_in(self) -> (Coordinate, Coordinate) { (@x, @y) }
+  fn from_stand_in(take pair: (Coordinate, Coordinate)) -> Point? { Point { x: pair.0, y: pair.1 } }
+}
+
 // The corners in order, either way round. The last one joins the first, and may repeat it.
 pub type Polygon = List<Point> where it.size >= 3, "needs at least 3 corners"
 
