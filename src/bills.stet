@@ -3,7 +3,7 @@ import time
 import ./charges { Cost }
 import ./grid { Cell, Region, cell_count }
 import ./orders { Delivery, Order }
-import ./ownership { Ledger }
+import ./ownership { Holding, Ledger }
 import ./patches
 import ./polygons { any_covers }
 import ./prices { Multiplier, Price, PriceList }
@@ -23,6 +23,12 @@ pub data Bill {
   patches: Size,
   charges: List<Charge>,
   total: Price,
+}
+
+// Returns the billed ground, to add to the holdings of later nights.
+pub fn Bill.new_holding(self) -> Holding {
+  ground = Region.of(@charges.flat_map(charge => copy charge.ground.runs))
+  Holding { customer: @customer, polygons: polygons.rectangles_of(ground) }
 }
 
 pub spec fn Bill.bills(self, cell: Cell) -> Bool {

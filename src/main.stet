@@ -7,7 +7,10 @@ import ./nights { Night }
 import ./report
 
 // Prices a night's imagery orders, given as JSON in FILE or on standard input.
-data Options { file: cli.File? }
+data Options {
+  file: cli.File?,
+  holdings: Bool,  // also list the billed ground, as holdings for later nights
+}
 
 Options is cli.Cli { file as "FILE" }
 
@@ -24,7 +27,7 @@ fn main() -> u8 {
   // An unknown field is refused, since a misspelled limit would let an order accept any scene.
   night = json.decode_strict<Night>(input) catch e { return report_error(1, "{e}") }
   priced = night.price() catch e { return report_error(1, e.text()) }
-  io.with_stdout(print => print(report.text(priced))) catch e {
+  io.with_stdout(print => print(report.text(priced, options.holdings))) catch e {
     return report_error(3, "the output is incomplete: {e}")
   }
 

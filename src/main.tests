@@ -18,6 +18,19 @@ test "the example is priced from a file or from standard input" with scenarios {
   })
 }
 
+test "the example costs nothing once its new holdings are added" with scenarios {
+  with_tool(() => {
+    printed = json.parse(run_command("--holdings night.json").stdout)
+    added = printed.at("new_holdings").item(0).json()
+    again = run_command("", input: example.replace(`"holdings": [`, `"holdings": [` + added + ","))
+    bill = json.parse(again.stdout)
+    expect bill.at("bills").item(0).json()
+      == `{"order":"A-1","customer":"acme","cells":`
+        + `{"ordered":10100,"billed":0,"already_owned":9200,"unfilled":900},`
+        + `"patches":0,"charges":[],"total":0.00}`
+  })
+}
+
 // Changes the example, and expects a message and no bills.
 fn expect_refused(before: Str, after: Str, message: Str) {
   expect run_command("", input: example.replace(before, after))

@@ -167,6 +167,12 @@ test "the order in which scenes are listed changes nothing" (seed: u64) {
   expect library(Night { ..night, scenes: night.scenes.reversed() }) == library(night)
 }
 
+test "with its new holdings, a night that's priced again bills nothing" (seed: u64) {
+  night = random_night(seed)
+  holdings = night.holdings + night.price().map(bill => bill.new_holding())
+  expect Night { ..night, holdings }.price().all(bill => bill.cells.billed == 0 and bill.total == 0)
+}
+
 test "the drawn nights reach the hard cases" {
   outcomes = List.filled_by(60, seed => u64(seed)).flat_map(seed => library(random_night(seed)))
   expect outcomes.any(outcome => outcome.counts.all(count => count > 0) and outcome.lines.size >= 3)

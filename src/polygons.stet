@@ -292,3 +292,28 @@ pub fn cells_near(polygons: [Polygon], region: Region) -> Region {
 
   Region.of(runs)
 }
+
+// Returns rectangles that cover just the region's cells.
+pub fn rectangles_of(region: Region) -> List<Polygon> {
+  // This order puts runs that stack into a rectangle next to each other.
+  var boxes = List<Bounds>()
+  for run in region.runs.sorted_by(run => (run.left, run.right, run.y)) {
+    if boxes.last() is some(last)
+        and (last.left, last.right, last.top) == (run.left, run.right, run.y) {
+      boxes[boxes.size - 1].top = run.y + 1
+    } else {
+      boxes.push(Bounds { left: run.left, bottom: run.y, right: run.right, top: run.y + 1 })
+    }
+  }
+
+  boxes.map(outline_of)
+}
+
+fn outline_of(box: Bounds) -> Polygon {
+  [
+    Point { x: box.left, y: box.bottom },
+    Point { x: box.right, y: box.bottom },
+    Point { x: box.right, y: box.top },
+    Point { x: box.left, y: box.top },
+  ]
+}

@@ -57,3 +57,13 @@ test "a huge polygon is only traced on a region's rows" {
   region = cells_of([box(0, -far, 1, 1 - far), box(0, far - 1, 1, far)])
   expect cells_near([box(-far, -far, far, far)], region).runs.size == 2
 }
+
+test "a region's rectangles cover just its cells" (small: List<SmallPolygon>) {
+  region = cells_of(polygons_of(small))
+  expect cells_of(rectangles_of(region)).runs == region.runs
+}
+
+test "rows that stack up become one rectangle" {
+  boxes = [box(0, 0, 2, 5), box(4, 1, 6, 3), box(4, 4, 6, 5)]
+  expect rectangles_of(cells_of(boxes)) == boxes
+}

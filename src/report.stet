@@ -1,9 +1,10 @@
 // Writes a night's bills as JSON.
 import json { Json }
 import ./bills { Bill, CellCounts }
+import ./ownership { Holding }
 import ./prices { Price }
 
-data Report { bills: List<BillEntry> }
+data Report { bills: List<BillEntry>, new_holdings: List<Holding>? }
 
 data BillEntry {
   order: Text,
@@ -35,6 +36,17 @@ fn entry_for(bill: Bill) -> BillEntry {
   }
 }
 
-pub fn text(priced: [Bill]) -> Text {
-  json.pretty(json.encode(Report { bills: priced.map(entry_for) })) + "\n"
+fn new_holdings(priced: [Bill]) -> List<Holding> {
+  priced.filter_map(bill => if bill.charges.is_empty() { none } else { bill.new_holding() })
+}
+
+pub fn text(priced: [Bill], lists_holdings: Bool = false) -> Text {
+  report = Report {
+    bills: priced.map(entry_for),
+    new_holdings: if lists_holdings { new_holdings(priced) } else { none },
+  }
+
+  // Holdings can have millions of corners, and indenting would give each of them four lines.
+  encoded = json.encode(report)
+  (if lists_holdings { encoded } else { json.pretty(encoded) }) + "\n"
 }
