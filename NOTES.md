@@ -24,3 +24,26 @@
 4. Billed, already owned and unfilled cells add up exactly to the order's cell count.
 5. Each patch costs its price or the minimum, whichever is more.
 6. The charges by scene add up to the order's total, to the cent, and none is negative.
+
+## Other rules
+
+- Orders are priced in the order listed, so a customer's first order pays for ground that theirs
+  share, and the later ones count it as already owned. Two customers both pay for the same ground.
+- An owned cell counts as already owned even if no scene could fill it.
+- Of scenes from the same day, the sharper wins, and then the one whose id sorts first.
+- A scene dated after the night is never acceptable.
+- An order's `earliest`, `latest` and `max_resolution_m` each accept a scene that's right on them.
+- Tiers go by one order's billed area. A customer's orders aren't added together, and patches don't
+  join across orders.
+- The price of one scene's cells in one patch is rounded to the cent, with half a cent rounded up.
+- A patch's scenes share its top-up by their numbers of cells. Spare cents go to the shares that lost
+  most in rounding, and then to the preferred scene.
+- An order with no billed cells costs nothing.
+- A cell whose center is right on an edge belongs to the polygon on the edge's right, toward larger x.
+- A polygon that overlaps itself covers the overlap. To make a hole, trace it the other way round
+  within the same outline.
+- Ids, customers and licenses are compared exactly, including their case.
+- One mistake refuses the whole night, and no bills are returned: an unknown or missing field, a
+  repeated scene or order id, a license with no price, or an area in m² or an amount in cents that
+  doesn't fit in 63 bits.
+- Amounts have 2 decimal places, multipliers 4, resolutions 3 and tier areas 6. More are refused.
