@@ -49,6 +49,7 @@ spec fn Night.agrees_with(self, bill: Bill, order: Order, earlier: [Bill]) -> Bo
     and bill.customer == order.customer
     and bill.has_no_cell_twice()
     and bill.uses_best_scenes(order, @scenes, @date)
+    and bill.cells.ordered == grid.cell_count(polygons.cells_of(order.polygons).runs)
     and bill.cells_add_up()
     and bill.money_adds_up(@prices.patch_minimum)
     and every cell: Cell {
