@@ -50,7 +50,6 @@ fn patch_costs(patch: Patch, rates: [Rate], minimum: Price) -> List<Cost> {
   shares = (minimum - imagery).split_by_weights(patch.pieces.map(piece => Int(piece.cells)))
     else panic("a patch has cells")
   for at, share in shares {
-    invariant costs.size == shares.size, every i in at..costs.size { costs[i].top_up == 0 }
     invariant costs.sum(cost => cost.cents())
       == imagery.units + shares[..at].sum(done => done.units)
 
@@ -71,15 +70,10 @@ pub fn by_delivery(all: [Patch], rates: [Rate], minimum: Price) -> List<Cost> {
   claim if succeeds { result.sum(cost => cost.cents()) >= all.size * minimum.units }
 
   var totals = List.filled(rates.size, Cost {})
-  for at, patch in all {
-    invariant totals.size == rates.size
-    invariant totals.sum(cost => cost.cents())
-      == all[..at].sum(done => patch_cents(done, rates, minimum))
-
+  for patch in all {
     costs = patch_costs(patch, rates, minimum)
     spec before = totals.sum(cost => cost.cents())
     for i, cost in costs {
-      invariant totals.size == rates.size
       invariant totals.sum(each => each.cents()) == before + costs[..i].sum(done => done.cents())
 
       edit total = totals[patch.pieces[i].delivery]

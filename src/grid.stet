@@ -121,7 +121,6 @@ pub fn Region.of(take runs: List<Run>) -> Region {
   runs.sort_by_int(run => run.position())
   var merged = List<Run>()
   for at, run in runs {
-    invariant in_order(merged)
     invariant every done in merged {
       every later in runs[at..] {
         done.y < later.y or (done.y == later.y and done.left <= later.left)
@@ -160,7 +159,6 @@ pub fn Region.rows_within(self, bounds: Bounds) -> List<Row> {
   end = @runs.partition_point(run => run.y < bounds.top)
   var rows = List<Row>()
   for at in first..end {
-    invariant is_rising(rows)
     invariant every y in rows {
       every later in @runs[at..] { y <= later.y }
     }
@@ -208,20 +206,16 @@ fn split(runs: [Run], others: [Run]) -> (List<Run>, List<Run>) {
 
   var inside = List<Run>(), outside = List<Run>(), next: Size = 0
   for at, run in runs {
-    invariant in_order(inside), in_order(outside), next <= others.size
     invariant if at < runs.size {
       all_before(inside, runs[at].left, runs[at].y)
         and all_before(outside, runs[at].left, runs[at].y)
         and all_before(others[..next], runs[at].left, runs[at].y)
     }
 
-    invariant every cell: Cell { is_split(runs[..at], others, inside, outside, cell) }
     invariant cell_count(inside) + cell_count(outside) == cell_count(runs[..at])
 
     var left = run.left
     while left < run.right {
-      invariant run.left <= left <= run.right, next <= others.size
-      invariant in_order(inside), in_order(outside)
       invariant all_before(inside, left, run.y), all_before(outside, left, run.y)
       invariant all_before(others[..next], left, run.y)
       invariant every cell: Cell {

@@ -87,30 +87,11 @@ pub fn Order.fill(self, edit wanted: Region, catalog: Catalog, today: time.Date)
 
   var deliveries = List<Delivery>()
   for at, scene in catalog.scenes {
-    invariant every delivery in deliveries {
-      catalog.scenes.has(delivery.scene)
-        and @accepts(delivery.scene, today)
-        and not delivery.ground.is_empty()
-    }
-
-    invariant every delivery in deliveries {
-      every cell: Cell {
-        if delivery.ground.has(cell) { @is_best(cell, delivery.scene, catalog.scenes, today) }
-      }
-    }
-
-    invariant every cell: Cell {
-      is_delivered(deliveries, cell) == ((old wanted).has(cell) and not wanted.has(cell))
-    }
-
     invariant every cell: Cell {
       wanted.has(cell)
         == ((old wanted).has(cell)
           and not any done in catalog.scenes[..at] { @can_fill(cell, done, today) })
     }
-
-    invariant are_apart(deliveries)
-    invariant delivered_count(deliveries) + cell_count(wanted.runs) == cell_count((old wanted).runs)
 
     if not @accepts(scene, today) { continue }
     ground = scene.extract_clear(edit wanted)

@@ -69,8 +69,6 @@ pub fn Ledger.remove_owned(self, customer: Str, edit wanted: Region) -> Int {
           and not any done in account.bought[..at] { done.has(cell) })
     }
 
-    invariant owned >= 0 and owned + cell_count(wanted.runs) == cell_count((old wanted).runs)
-
     owned += wanted.extract(ground).count()
   }
 

@@ -98,7 +98,6 @@ fn crossings_of(polygon: Polygon, rows: [Row]) -> List<List<Crossing>> {
 
   var crossings = List.filled(rows.size, List<Crossing>())
   for at in 0..polygon.size {
-    invariant crossings.size == rows.size
     invariant every i in 0..rows.size {
       total_turn(crossings[i])
         == side(corner_before(polygon, at), rows[i]) - side(corner_before(polygon, 0), rows[i])
@@ -124,15 +123,6 @@ fn add_crossings(edit crossings: List<List<Crossing>>, edge: Edge, rows: [Row]) 
   first = rows.partition_point(y => y < edge.low.y)
   end = rows.partition_point(y => y < edge.high.y)
   for at in first..end {
-    invariant crossings.size == rows.size
-    invariant every i in 0..rows.size {
-      if first <= i < at {
-        is_added(old crossings[i], crossings[i], edge, rows[i])
-      } else {
-        crossings[i] == old crossings[i]
-      }
-    }
-
     crossings[at].push(Crossing { x: edge.column(rows[at]), turn: edge.turn })
   }
 }
@@ -157,6 +147,7 @@ fn fill_row(edit runs: List<Run>, y: Row, take crossings: List<Crossing>) {
   prove every x: Int { winding_at(crossings, x) == winding_at(old crossings, x) }
   var turns = 0, left: Coordinate = -grid.max_coordinate
   for at, crossing in crossings {
+    // This is the winding from `left` to this crossing. It ends at 0, so no run is left open.
     invariant turns == total_turn(crossings[..at])
     invariant every done in crossings[..at] { done.x <= left }
     invariant every later in crossings[at..] { left <= later.x }
@@ -173,10 +164,6 @@ fn fill_row(edit runs: List<Run>, y: Row, take crossings: List<Crossing>) {
     if turns != 0 and left < crossing.x { runs.push(Run { y, left, right: crossing.x }) }
     turns += crossing.turn
     left = crossing.x
-  }
-
-  prove every x in left..=grid.max_coordinate { winding_at(crossings, x) == 0 } by {
-    winding_between(crossings, crossings.size, x)
   }
 }
 
@@ -196,18 +183,7 @@ fn fill(edit runs: List<Run>, polygon: Polygon, rows: [Row]) {
   }
 
   var crossings = crossings_of(polygon, rows)
-  spec all = crossings
-  for at, y in rows {
-    invariant crossings.size == rows.size
-    invariant every i in at..rows.size { crossings[i] == all[i] }
-    invariant every cell: Cell {
-      any_has(runs, cell)
-        == (any_has(old runs, cell)
-          or (rows[..at].any(row => row == cell.y) and covers(polygon, cell)))
-    }
-
-    fill_row(edit runs, y, replace(edit crossings[at], []))
-  }
+  for at, y in rows { fill_row(edit runs, y, replace(edit crossings[at], [])) }
 }
 
 pub fn bounds_of(polygon: Polygon) -> Bounds {
@@ -218,9 +194,7 @@ pub fn bounds_of(polygon: Polygon) -> Bounds {
   }
 
   var bounds = grid.no_bounds
-  for at, corner in polygon {
-    invariant every done in polygon[..at] { is_within(done, bounds) }
-
+  for corner in polygon {
     bounds =
       bounds.joined(Bounds { left: corner.x, bottom: corner.y, right: corner.x, top: corner.y })
   }

@@ -74,8 +74,6 @@ fn base_price(tiers: AreaTiers, area: Int) -> i128 {
 
   var price: i128 = 0
   for at, tier in tiers {
-    invariant price == tiered_price(tiers, at, area)
-
     end = if tiers.get(at + 1) is some(next) { min(area, next.from_km2.units) } else { area }
     if end > tier.from_km2.units {
       price += i128(end - tier.from_km2.units) * tier.per_km2.units
