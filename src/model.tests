@@ -1,5 +1,5 @@
-// Compares the library with a slow model, which settles one cell at a time and has the sample tiers
-// and multipliers written into it. The model calls none of the library's functions.
+// Compares the library with a slow model, which settles one cell at a time. The model calls none of
+// the library's functions.
 import random
 import time
 import ./grid { Cell }
@@ -7,16 +7,16 @@ import ./nights { Night }
 import ./orders { Order }
 import ./ownership { Holding }
 import ./polygons { Polygon }
-import ./prices
-import ./samples { box, days_ago, is_inside, is_inside_any, today }
-import ./scenes { Scene }
+import ./prices { Money, Multiplier, PriceList }
+import ./samples { box, is_inside, is_inside_any }
+import ./scenes { Meters, Scene }
 
 data Line { scene: Text, cells: List<Cell>, imagery: Int = 0, top_up: Int = 0 }
 data Outcome { counts: List<Int>, patches: Int, lines: List<Line>, total: Int }
 
-fn best_scene(order: Order, scenes: [Scene], cell: Cell) -> Size? {
+fn best_scene(order: Order, scenes: [Scene], today: time.Date, cell: Cell) -> Size? {
   scenes.find_where(scene => {
-    if scene.date > today() { return false }
+    if scene.date > today { return false }
     if order.earliest is some(earliest) and scene.date < earliest { return false }
     if order.latest is some(latest) and scene.date > latest { return false }
     if order.max_resolution_m is some(limit) and scene.resolution_m > limit { return false }
@@ -24,16 +24,37 @@ fn best_scene(order: Order, scenes: [Scene], cell: Cell) -> Size? {
   })
 }
 
-fn imagery_cents(order: Order, scene: Scene, cells: Int, billed: Int) -> Int {
-  var numerator = 0, denominator = billed
-  for nth in 1..=billed {
-    numerator += cells * if nth <= 20 { 1000 } else if nth <= 50 { 800 } else { 500 }
+fn days_before(date: time.Date, days: Int) -> time.Date {
+  date.plus_days(-days) else panic("that's a date")
+}
+
+fn imagery_cents(night: Night, order: Order, scene: Scene, cells: Int, billed: Int) -> Int {
+  if cells == 0 { return 0 }
+
+  // Each tier changes the rate for all the area beyond its start.
+  area = billed * night.prices.cell_size_m * night.prices.cell_size_m
+  var base = 0, rate = 0
+  for tier in night.prices.area_tiers {
+    base += (tier.per_km2.units - rate) * max(area - tier.from_km2.units, 0)
+    rate = tier.per_km2.units
   }
 
-  if scene.resolution_m < 1 { numerator *= 2 }
-  if scene.date > days_ago(30) { (numerator, denominator) = (numerator * 3, denominator * 2) }
-  if order.license == "publish" { (numerator, denominator) = (numerator * 5, denominator * 4) }
-  numerator / denominator + Int(2 * (numerator % denominator) >= denominator)
+  var sharpness = 0, freshness = 0, license = 0
+  for band in night.prices.resolution {
+    if scene.resolution_m >= band.from_m { sharpness = band.multiplier.units }
+  }
+
+  for band in night.prices.freshness {
+    if scene.date <= days_before(night.date, band.from_days) { freshness = band.multiplier.units }
+  }
+
+  for name, multiplier in night.prices.licenses {
+    if name == order.license { license = multiplier.units }
+  }
+
+  numerator = i128(base) * cells * sharpness * freshness * license
+  denominator = i128(billed) * 1_000_000_000_000_000_000
+  Int(numerator / denominator) + Int(2 * (numerator % denominator) >= denominator)
 }
 
 // Rounds each share down, and gives the spare cents to those that lost the most.
@@ -62,7 +83,7 @@ fn model_order(
     )
     if is_held or bought.has((order.customer, cell)) {
       owned += 1
-    } else if best_scene(order, scenes, cell) is some(at) {
+    } else if best_scene(order, scenes, night.date, cell) is some(at) {
       lines[at].cells.push(cell)
       billed.push(cell)
       bought.add((order.customer, cell))
@@ -75,8 +96,10 @@ fn model_order(
   var total = 0
   for patch in patches {
     counts = lines.map(line => Int(line.cells.count(cell => patch.has(cell))))
-    cents =
-      List.filled_by(scenes.size, at => imagery_cents(order, scenes[at], counts[at], billed.size))
+    cents = List.filled_by(
+      scenes.size,
+      at => imagery_cents(night, order, scenes[at], counts[at], billed.size),
+    )
     for at, share in shares_of(max(night.prices.patch_minimum.units - cents.sum(), 0), counts) {
       lines[at].imagery += cents[at]
       lines[at].top_up += share
@@ -91,7 +114,7 @@ fn model_order(
 
 fn model(night: Night) -> List<Outcome> {
   scenes = night.scenes.sorted_by(
-    scene => (time.days_between(scene.date, today()), scene.resolution_m.units, scene.id[..])
+    scene => (time.days_between(scene.date, night.date), scene.resolution_m.units, scene.id[..])
   )
   var bought = Set<(Text, Cell)>()
   night.orders.map(order => model_order(order, scenes, night, edit bought))
@@ -125,14 +148,63 @@ fn random_polygons(edit rng: random.Rng, count: Size) -> List<Polygon> {
   List.filled_by(count, _ => random_polygon(edit rng))
 }
 
+// Returns 0, and about half of the later starts.
+fn random_starts(edit rng: random.Rng, later: [Int]) -> List<Int> {
+  var starts: List<Int> = [0]
+  for start in later {
+    if rng.below(2) == 0 { starts.push(start) }
+  }
+
+  starts
+}
+
+// Multipliers and rates rise and fall from one band to the next, and some are 0.
+fn random_multiplier(edit rng: random.Rng) -> Multiplier {
+  Multiplier.units(if rng.below(12) == 0 { 0 } else { rng.below(30_000) })
+}
+
+// Bands start right on the ages and resolutions that scenes are given, and just beside them.
+fn random_prices(edit rng: random.Rng) -> PriceList {
+  patch_minimum = Money.units([0, 1, 25_00, 200_01][rng.below(4)])
+  if rng.below(4) == 0 { return PriceList { ..samples.price_list(), patch_minimum } }
+
+  cell_size_m = [30, 333, 1000, 2500][rng.below(4)]
+  cell = cell_size_m * cell_size_m
+  areas = random_starts(edit rng, [1, cell, 5 * cell / 2, 9 * cell, 20 * cell + 1, 50 * cell])
+  PriceList {
+    cell_size_m,
+    area_tiers: areas.map(start => prices.AreaTier {
+      from_km2: prices.SquareKm.units(start),
+      per_km2: Money.units(rng.below(20_00)),
+    }),
+    resolution: random_starts(edit rng, [300, 500, 501, 1000, 1499, 30_000])
+      .map(start => prices.ResolutionBand {
+        from_m: Meters.units(start),
+        multiplier: random_multiplier(edit rng),
+      }),
+    freshness: random_starts(edit rng, [1, 7, 29, 30, 31, 366, 400, 401])
+      .map(start => prices.FreshnessBand {
+        from_days: start,
+        multiplier: random_multiplier(edit rng),
+      }),
+    licenses: Map.of(
+      ["Publish", "internal", "publish"],
+      name => (copy name, random_multiplier(edit rng)),
+    ),
+    patch_minimum,
+  }
+}
+
 fn random_night(seed: u64) -> Night {
   var rng = random.new(seed)
-  ages = [-1, 0, 29, 30, 30, 400]
+  date =
+    days_before(samples.today(), if rng.below(4) == 0 { 0 } else { 30_000 - rng.below(90_000) })
+  ages = [-1, 0, 0, 7, 29, 30, 30, 365, 400]
   customers = ["acme", "zenith"]
   scenes = List.filled_by(rng.below(9), at => Scene {
     id: "s{at * 5 % 9}",
-    date: days_ago(ages[rng.below(6)]),
-    resolution_m: if rng.below(2) == 0 { 0.5 } else { 1 },
+    date: days_before(date, ages[rng.below(ages.size)]),
+    resolution_m: Meters.units([300, 500, 500, 1000, 1000, 1500, 30_000][rng.below(7)]),
     footprint: random_polygon(edit rng),
     clouds: random_polygons(edit rng, rng.below(3)),
   })
@@ -147,14 +219,12 @@ fn random_night(seed: u64) -> Night {
     customer: customers[rng.below(2)],
     license: if rng.below(2) == 0 { "internal" } else { "publish" },
     polygons: random_polygons(edit rng, 1 + rng.below(3)),
-    earliest: if rng.below(4) == 0 { days_ago(30) } else { none },
-    latest: if rng.below(4) == 0 { days_ago(29) } else { none },
+    earliest: if rng.below(4) == 0 { days_before(date, 30) } else { none },
+    latest: if rng.below(4) == 0 { days_before(date, 29) } else { none },
     max_resolution_m: if rng.below(4) == 0 { 0.5 } else { none },
   })
 
-  patch_minimum = prices.Money.units([0, 25_00, 200_01][rng.below(3)])
-  price_list = prices.PriceList { ..samples.price_list(), patch_minimum }
-  Night { date: today(), prices: price_list, scenes, holdings, orders }
+  Night { date, prices: random_prices(edit rng), scenes, holdings, orders }
 }
 
 test "a night's bills match the model, cell for cell and cent for cent" (seed: u64) {
@@ -180,4 +250,19 @@ test "the drawn nights reach the hard cases" {
   expect outcomes.any(
     outcome => outcome.patches == 1 and outcome.lines.count(line => line.top_up > 0) == 2
   )
+}
+
+test "the drawn nights bill scenes in late bands, on other dates" {
+  nights = List.filled_by(60, seed => random_night(u64(seed)))
+  expect nights.any(night => {
+    priced = night.price()
+    night.date != samples.today() and night.scenes.any(scene => {
+      age = time.days_between(scene.date, night.date)
+      night.prices.freshness.count(band => band.from_days <= age) > 3
+        and night.prices.resolution.count(band => band.from_m <= scene.resolution_m) > 3
+        and priced.any(
+          bill => bill.charges.any(charge => charge.scene == scene.id and charge.cost.imagery > 0)
+        )
+    })
+  })
 }

@@ -1,4 +1,4 @@
-import ./samples { box, price_list, scene, today }
+import ./samples { box, days_ago, price_list, scene, today }
 
 // The price of a whole order that one scene fills.
 fn price_of(
@@ -25,6 +25,42 @@ test "a band starts at its own value" {
   expect price_of(1, age: 30) == 10
   expect price_of(1, resolution_m: 0.999) == 20
   expect price_of(1, resolution_m: 30) == 10
+}
+
+// The price in cents of one cell, whose base price is 10.00, with four bands of each kind.
+fn banded_cents(taken: time.Date, night: time.Date, resolution_m: scenes.Resolution = 1) -> Int {
+  banded = PriceList {
+    ..price_list(),
+    resolution: [
+      ResolutionBand { from_m: 0, multiplier: 3 },
+      ResolutionBand { from_m: 0.5, multiplier: 1 },
+      ResolutionBand { from_m: 2, multiplier: 0.4 },
+      ResolutionBand { from_m: 10, multiplier: 0.7 },
+    ],
+    freshness: [
+      FreshnessBand { from_days: 0, multiplier: 1 },
+      FreshnessBand { from_days: 2, multiplier: 0.9 },
+      FreshnessBand { from_days: 90, multiplier: 0.5 },
+      FreshnessBand { from_days: 3650, multiplier: 1.1 },
+    ],
+  }
+
+  source = Scene { ..scene("s", 0, box(0, 0, 1, 1)), date: taken, resolution_m }
+  banded.rate(source, night, 1, 1).price(1).units
+}
+
+test "every band counts, however many there are" {
+  expect [1, 2, 89, 90, 3649, 3650, 40_000].map(age => banded_cents(days_ago(age), today()))
+    == [10_00, 9_00, 9_00, 5_00, 5_00, 11_00, 11_00]
+  expect [499, 500, 1999, 2000, 9999, 10_000, 900_000].map(
+    millimeters => banded_cents(today(), today(), Meters.units(millimeters))
+  ) == [30_00, 10_00, 10_00, 4_00, 4_00, 7_00, 7_00]
+}
+
+test "a scene's age is counted from the night's own date, with leap days" {
+  (year, cents) = each((1999, 10_00), (2000, 9_00), (2028, 9_00), (2100, 10_00), (9996, 9_00))
+  expect banded_cents(time.Date { year, month: 2, day: 28 }, time.Date { year, month: 3, day: 1 })
+    == cents
 }
 
 test "the multipliers compound" {
