@@ -20,10 +20,17 @@ fn is_date_range(earliest: time.Date?, latest: time.Date?) -> Bool {
   first <= (latest else first)
 }
 
+spec fn Order.rules_out(self, scene: Scene, today: time.Date) -> Bool {
+  scene.date > today
+    or (@earliest is some(first) and scene.date < first)
+    or (@latest is some(last) and scene.date > last)
+    or (@max_resolution_m is some(coarsest) and scene.resolution_m > coarsest)
+}
+
 // A scene from after `today` is never acceptable. Otherwise one with a mistyped year would win
 // every cell under it, at the price of the freshest imagery.
 pub fn Order.accepts(self, scene: Scene, today: time.Date) -> Bool {
-  claim if result { scene.date <= today }
+  claim result == not @rules_out(scene, today)
 
   (@earliest else scene.date) <= scene.date <= (@latest else scene.date)
     and scene.date <= today
@@ -31,7 +38,7 @@ pub fn Order.accepts(self, scene: Scene, today: time.Date) -> Bool {
 }
 
 pub spec fn Order.can_fill(self, cell: Cell, scene: Scene, today: time.Date) -> Bool {
-  @accepts(scene, today) and scene.is_clear_at(cell)
+  not @rules_out(scene, today) and scene.is_clear_at(cell)
 }
 
 // The scene can fill the cell, and none that's preferred to it can.

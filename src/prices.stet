@@ -89,6 +89,39 @@ pub data Rate { numerator: i128, denominator: i128 } where numerator >= 0 and de
 // A million for the base price, and ten thousand for each of the three multipliers.
 const scale = 1_000_000 * 10_000 * 10_000 * 10_000
 
+spec fn is_in_resolution_band(bands: ResolutionBands, at: Int, resolution: Meters) -> Bool {
+  0 <= at < bands.size
+    and bands[at].from_m <= resolution
+    and (at + 1 == bands.size or resolution < bands[at + 1].from_m)
+}
+
+spec fn is_in_freshness_band(bands: FreshnessBands, at: Int, age: Int) -> Bool {
+  0 <= at < bands.size
+    and bands[at].from_days <= age
+    and (at + 1 == bands.size or age < bands[at + 1].from_days)
+}
+
+// The rate is one cell's share of the order's base price, times the multipliers of the two bands
+// that the scene is in, and the license's.
+pub spec fn PriceList.gives(
+  self,
+  rate: Rate,
+  scene: Scene,
+  today: time.Date,
+  license: Multiplier,
+  order_cells: Int,
+) -> Bool {
+  base = tiered_price(@area_tiers, @area_tiers.size, order_cells * @cell_size_m * @cell_size_m)
+  rate.denominator == order_cells * 1_000_000_000_000_000_000 and any i in 0..@resolution.size {
+    any j in 0..@freshness.size {
+      is_in_resolution_band(@resolution, i, scene.resolution_m)
+        and is_in_freshness_band(@freshness, j, time.days_between(scene.date, today))
+        and rate.numerator
+          == base * @resolution[i].multiplier.units * @freshness[j].multiplier.units * license.units
+    }
+  }
+}
+
 // Returns the rate for a scene's cells in an order that bills `order_cells` in all. Every cell has
 // an equal share of the order's base price, so no scene is the one that gets the cheap tier.
 pub fn PriceList.rate(
@@ -99,6 +132,7 @@ pub fn PriceList.rate(
   order_cells: Int,
 ) -> Rate {
   require scene.date <= today, order_cells >= 1
+  claim if succeeds { @gives(result, scene, today, license, order_cells) }
 
   age = time.days_between(scene.date, today)
   sharpness = @resolution.last_where(band => band.from_m <= scene.resolution_m)

@@ -43,6 +43,9 @@ pub fn Scene.extract_clear(self, edit wanted: Region) -> Region {
 // on the order in which the scenes were listed.
 pub fn Scene.is_preferred_to(self, other: Scene) -> Bool {
   claim if @date != other.date { result == (@date > other.date) }
+  claim if @date == other.date {
+    result == ((@resolution_m.units, @id) < (other.resolution_m.units, other.id))
+  }
 
   if @date != other.date { return @date > other.date }
   if @resolution_m != other.resolution_m { return @resolution_m < other.resolution_m }
