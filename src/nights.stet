@@ -59,9 +59,33 @@ spec fn Night.agrees_with(self, bill: Bill, order: Order, earlier: [Bill]) -> Bo
     }
 }
 
+spec fn Night.has_no_mistake(self) -> Bool {
+  @scenes.all_distinct(scene => scene.id)
+    and @orders.all_distinct(order => order.id)
+    and every order in @orders { @prices.licenses.has(order.license) }
+}
+
+spec fn Night.has_problem(self, problem: Problem) -> Bool {
+  match problem {
+    :repeated_scene(id) => is_repeated(@scenes.map(scene => scene.id), id)
+    :repeated_order(id) => is_repeated(@orders.map(order => order.id), id)
+    :unknown_license(id, license) => not @prices.licenses.has(license)
+      and any order in @orders { order.id == id and order.license == license }
+    :too_large(id) => any order in @orders { order.id == id }
+  }
+}
+
+spec fn is_repeated(ids: [Text], id: Str) -> Bool {
+  any j in 0..ids.size {
+    any i in 0..j { ids[i] == id and ids[j] == id }
+  }
+}
+
 // Returns a bill for each order, in the same order. Ground that's billed to a customer is already
 // owned when their later orders are priced.
 pub fn Night.price(self) -> List<Bill> {
+  claim if succeeds { @has_no_mistake() }
+  claim if fails problem { @has_problem(problem) }
   claim if succeeds { result.size == @orders.size }
   claim if succeeds {
     every i in 0..result.size { @agrees_with(result[i], @orders[i], result[..i]) }
@@ -142,8 +166,13 @@ fn record(edit ledger: Ledger, bill: Bill) {
 }
 
 fn first_repeat(ids: [Text]) -> Text? {
+  claim if result is some(id) { is_repeated(ids, id) } else { ids.all_distinct(id => id) }
+
   var seen = Set<Text>()
-  for id in ids {
+  for at, id in ids {
+    invariant every other: Text { seen.has(other) == ids[..at].has(other) }
+    invariant ids[..at].all_distinct(done => done)
+
     if not seen.add(id) { return id }
   }
 

@@ -45,3 +45,27 @@ test "a night with a mistake is refused" {
   vast = PriceList { ..price_list(), cell_size_m: 4_000_000_000 }
   expect Night { ..night, prices: vast }.price() fails :too_large("o")
 }
+
+test "an id that's repeated is refused, wherever the two are" {
+  ids = each(["a", "a", "b", "c"], ["b", "a", "c", "a"], ["a", "b", "c", "a"], ["b", "c", "a", "a"])
+  ground = box(0, 0, 1, 1)
+  expect night_of(ids.map(id => order(id, [ground]))).price() fails :repeated_order("a")
+
+  scenes = ids.map(id => scene(id, 0, ground))
+  expect Night { ..night_of([]), scenes }.price() fails :repeated_scene("a")
+}
+
+test "ids, customers and licenses that differ in case are different" {
+  ground = box(0, 0, 4, 4)
+  night = Night {
+    ..night_of([order("a", [ground]), order("A", [ground], customer: "Acme")]),
+    scenes: [scene("a", 30, ground), scene("A", 30, ground)],
+  }
+
+  expect night.price().map(bill => (copy bill.charges[0].scene, bill.cells.billed))
+    == [("A", 16), ("A", 16)]
+  expect night_of([Order { ..order("a", []), license: "Internal" }]).price() fails :unknown_license(
+    "a",
+    "Internal",
+  )
+}
