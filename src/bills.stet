@@ -27,6 +27,9 @@ pub data Bill {
 
 // Returns the billed ground, to add to the holdings of later nights.
 pub fn Bill.new_holding(self) -> Holding {
+  claim result.customer == @customer
+  claim every cell: Cell { any_covers(result.polygons, cell) == @bills(cell) }
+
   ground = Region.of(@charges.flat_map(charge => copy charge.ground.runs))
   Holding { customer: @customer, polygons: polygons.rectangles_of(ground) }
 }

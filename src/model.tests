@@ -243,6 +243,13 @@ test "with its new holdings, a night that's priced again bills nothing" (seed: u
   expect Night { ..night, holdings }.price().all(bill => bill.cells.billed == 0 and bill.total == 0)
 }
 
+test "a night that's split in two is billed as a whole one, given the new holdings" (seed: u64) {
+  night = random_night(seed)
+  first = Night { ..night, orders: night.orders[..2] }
+  holdings = night.holdings + nights.new_holdings(first.price())
+  expect library(Night { ..night, holdings, orders: night.orders[2..] }) == model(night)[2..]
+}
+
 test "the drawn nights reach the hard cases" {
   outcomes = List.filled_by(60, seed => u64(seed)).flat_map(seed => library(random_night(seed)))
   expect outcomes.any(outcome => outcome.counts.all(count => count > 0) and outcome.lines.size >= 3)

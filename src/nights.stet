@@ -148,6 +148,27 @@ pub fn Night.price(self) -> List<Bill> {
   priced
 }
 
+// Returns the ground that these bills are for, to add to the holdings of later nights. Ground that
+// cost nothing is owned too.
+pub fn new_holdings(priced: [Bill]) -> List<Holding> {
+  claim every customer: Text, cell: Cell {
+    is_held(result, customer, cell) == is_billed(priced, customer, cell)
+  }
+
+  priced.filter_map(bill => if bill.charges.is_empty() { none } else { bill.new_holding() })
+}
+
+// Nobody pays again on a later night whose holdings include the new ones, whatever else it has.
+pub proof fn no_cell_is_billed_again(earlier: [Bill], later: Night, customer: Text, cell: Cell) {
+  claim if new_holdings(earlier) returns added {
+    if later.price() returns priced {
+      if added.all(holding => later.holdings.has(holding)) {
+        not (is_billed(earlier, customer, cell) and is_billed(priced, customer, cell))
+      }
+    }
+  }
+}
+
 fn record(edit ledger: Ledger, bill: Bill) {
   claim every customer: Text, cell: Cell {
     ledger.owns(customer, cell)

@@ -69,3 +69,22 @@ test "ids, customers and licenses that differ in case are different" {
     "Internal",
   )
 }
+
+test "ground that cost nothing is a new holding, and an order that got nothing adds none" {
+  ground = box(0, 0, 4, 4)
+  free = PriceList {
+    ..price_list(),
+    licenses: Map.of_pairs([("internal", prices.Multiplier(0))]),
+    patch_minimum: 0,
+  }
+
+  priced =
+    Night { ..night_of([order("gift", [ground]), order("again", [ground])]), prices: free }.price()
+  expect priced.map(bill => (bill.cells.billed, bill.total.units)) == [(16, 0), (0, 0)]
+
+  holdings = new_holdings(priced)
+  expect holdings == [Holding { customer: "acme", polygons: [ground] }]
+
+  later = Night { ..night_of([order("wider", [box(0, 0, 5, 4)])]), holdings }.price()
+  expect later.map(bill => (bill.cells.billed, bill.cells.already_owned)) == [(4, 16)]
+}

@@ -269,9 +269,15 @@ pub fn cells_near(polygons: [Polygon], region: Region) -> Region {
 
 // Returns rectangles that cover just the region's cells.
 pub fn rectangles_of(region: Region) -> List<Polygon> {
+  claim every cell: Cell { any_covers(result, cell) == region.has(cell) }
+
   // This order puts runs that stack into a rectangle next to each other.
+  runs = region.runs.sorted_by(run => (run.left, run.right, run.y))
   var boxes = List<Bounds>()
-  for run in region.runs.sorted_by(run => (run.left, run.right, run.y)) {
+  for at, run in runs {
+    invariant every box in boxes { box.left < box.right and box.bottom < box.top }
+    invariant every cell: Cell { boxes.any(box => box.has(cell)) == any_has(runs[..at], cell) }
+
     if boxes.last() is some(last)
         and (last.left, last.right, last.top) == (run.left, run.right, run.y) {
       boxes[boxes.size - 1].top = run.y + 1
@@ -284,10 +290,34 @@ pub fn rectangles_of(region: Region) -> List<Polygon> {
 }
 
 fn outline_of(box: Bounds) -> Polygon {
+  claim every cell: Cell {
+    if box.left < box.right and box.bottom < box.top { covers(result, cell) == box.has(cell) }
+  } by {
+    winding_of_box(result, box, cell)
+  }
+
   [
     Point { x: box.left, y: box.bottom },
     Point { x: box.right, y: box.bottom },
     Point { x: box.right, y: box.top },
     Point { x: box.left, y: box.top },
   ]
+}
+
+// Only the two upright edges of a box cross a row.
+proof fn winding_of_box(outline: Polygon, box: Bounds, cell: Cell) {
+  require box.left < box.right, box.bottom < box.top, outline.size == 4
+  require outline[0].x == box.left, outline[1].x == box.right
+  require outline[2].x == box.right, outline[3].x == box.left
+  require outline[0].y == box.bottom, outline[1].y == box.bottom
+  require outline[2].y == box.top, outline[3].y == box.top
+  claim covers(outline, cell) == box.has(cell)
+
+  if box.bottom <= cell.y < box.top {
+    passes_between_ends(edge_to(outline, 0), cell.x, cell.y)
+    passes_between_ends(edge_to(outline, 2), cell.x, cell.y)
+  }
+
+  prove winding(outline, 2, cell.x, cell.y)
+    == if box.bottom <= cell.y < box.top and box.left <= cell.x { -1 } else { 0 }
 }

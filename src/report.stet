@@ -1,6 +1,7 @@
 // Writes a night's bills as JSON.
 import json { Json }
 import ./bills { Bill, CellCounts }
+import ./nights
 import ./ownership { Holding }
 import ./prices { Price }
 
@@ -36,14 +37,10 @@ fn entry_for(bill: Bill) -> BillEntry {
   }
 }
 
-fn new_holdings(priced: [Bill]) -> List<Holding> {
-  priced.filter_map(bill => if bill.charges.is_empty() { none } else { bill.new_holding() })
-}
-
 pub fn text(priced: [Bill], lists_holdings: Bool = false) -> Text {
   report = Report {
     bills: priced.map(entry_for),
-    new_holdings: if lists_holdings { new_holdings(priced) } else { none },
+    new_holdings: if lists_holdings { nights.new_holdings(priced) } else { none },
   }
 
   // Holdings can have millions of corners, and indenting would give each of them four lines.
