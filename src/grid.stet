@@ -62,6 +62,23 @@ pub data Run { y: Row, left: Coordinate, right: Coordinate } where left < right
 pub fn Run.width(self) -> Int { @right - @left }
 pub spec fn Run.has(self, cell: Cell) -> Bool { cell.y == @y and @left <= cell.x < @right }
 
+// A cell of one run is the same as a cell of the other, or meets it at a side or a corner.
+pub spec fn Run.touches(self, other: Run) -> Bool {
+  -1 <= @y - other.y <= 1 and @left <= other.right and other.left <= @right
+}
+
+pub proof fn runs_touch_where_cells_do(a: Run, b: Run) {
+  claim a.touches(b) == any p: Cell {
+    any q: Cell {
+      a.has(p) and b.has(q) and -1 <= p.x - q.x <= 1 and -1 <= p.y - q.y <= 1
+    }
+  }
+
+  p = Cell { x: min(max(a.left, b.left), a.right - 1), y: a.y }
+  q = Cell { x: min(max(a.left, b.left), b.right - 1), y: b.y }
+  prove if a.touches(b) { a.has(p) and b.has(q) and -1 <= p.x - q.x <= 1 }
+}
+
 // A key that sorts runs row by row, and from left to right.
 pub fn Run.position(self) -> Int { @y * (4 * max_coordinate) + @left }
 
@@ -73,6 +90,16 @@ pub spec fn any_has(runs: [Run], cell: Cell) -> Bool {
 }
 
 pub spec fn cell_count(runs: [Run]) -> Int { runs.sum(run => run.width()) }
+
+pub spec fn Run.overlaps(self, other: Run) -> Bool {
+  @y == other.y and @left < other.right and other.left < @right
+}
+
+pub spec fn have_no_overlap(runs: [Run]) -> Bool {
+  every j in 0..runs.size {
+    every i in 0..j { not runs[i].overlaps(runs[j]) }
+  }
+}
 
 spec fn all_before(runs: [Run], x: Int, y: Int) -> Bool {
   every run in runs { run.is_before(x, y) }
@@ -110,6 +137,16 @@ pub spec fn Region.has(self, cell: Cell) -> Bool { any_has(@runs, cell) }
 
 pub spec fn are_apart(a: Region, b: Region) -> Bool {
   every cell: Cell { not (a.has(cell) and b.has(cell)) }
+}
+
+pub proof fn apart_runs_do_not_overlap(ours: Region, theirs: Region) {
+  require are_apart(ours, theirs)
+  claim every a in ours.runs {
+    every b in theirs.runs { not a.overlaps(b) }
+  } by {
+    cell = Cell { x: max(a.left, b.left), y: a.y }
+    prove if a.overlaps(b) { ours.has(cell) and theirs.has(cell) }
+  }
 }
 
 pub fn Region.empty() -> Region { Region { runs: [], bounds: no_bounds } }

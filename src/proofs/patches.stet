@@ -1,0 +1,124 @@
+// The terms and lemmas that only the proofs in patches.stet use.
+part of patches
+
+proof fn no_runs_overlap(deliveries: [Delivery]) {
+  require orders.are_apart(deliveries)
+  claim grid.have_no_overlap(runs_of(deliveries))
+
+  if deliveries.last() is some(last) {
+    before = deliveries[..deliveries.size - 1]
+    no_runs_overlap(before)
+    prove runs_of(deliveries) == runs_of(before) + last.ground.runs
+    prove every delivery in before {
+      every a in delivery.ground.runs {
+        every b in last.ground.runs { not a.overlaps(b) }
+      }
+    } by {
+      grid.apart_runs_do_not_overlap(delivery.ground, last.ground)
+    }
+
+    prove every a in runs_of(before) {
+      every b in last.ground.runs { not a.overlaps(b) }
+    }
+  }
+}
+
+spec fn are_joined(groups: graph.UnionFind, a: Int, b: Int) -> Bool {
+  groups.smallest_in_set(a) == groups.smallest_in_set(b)
+}
+
+// No group has runs on both sides of a gap.
+spec fn groups_span_no_gap(groups: graph.UnionFind, runs: [Run]) -> Bool {
+  every part: List<Run> {
+    if is_cut_off(part, runs) {
+      every i in 0..runs.size {
+        every j in 0..runs.size {
+          if are_joined(groups, i, j) { part.has(runs[i]) == part.has(runs[j]) }
+        }
+      }
+    }
+  }
+}
+
+// Those of the first `count` runs that touch are joined.
+spec fn are_done(groups: graph.UnionFind, sorted: [(Run, Size)], count: Int) -> Bool {
+  count <= sorted.size and every j in 0..count {
+    every i in 0..j {
+      if sorted[i].0.touches(sorted[j].0) { are_joined(groups, sorted[i].1, sorted[j].1) }
+    }
+  }
+}
+
+spec fn with_label(runs: [Run], labels: [Size], label: Int) -> [Run] {
+  claim every run in result {
+    any at in 0..min(runs.size, labels.size) { runs[at] == run and labels[at] == label }
+  }
+
+  claim every at in 0..min(runs.size, labels.size) {
+    if labels[at] == label { result.has(runs[at]) }
+  }
+
+  range_list(0, min(runs.size, labels.size)).filter(at => labels[at] == label).map(at => runs[at])
+}
+
+// There's a patch for each label, with the runs that have that label.
+spec fn follow(patches: [Patch], runs: [Run], labels: [Size]) -> Bool {
+  patches.size == labels.size and every label in 0..patches.size {
+    identical(patches[label].runs, with_label(runs, labels, label))
+  }
+}
+
+proof fn labels_name_patches(patches: [Patch], runs: [Run], labels: [Size]) {
+  require are_labels(labels, runs), follow(patches, runs, labels)
+  claim every label in 0..patches.size {
+    every at in 0..runs.size { patches[label].runs.has(runs[at]) == (labels[at] == label) }
+  }
+}
+
+proof fn labels_make_patches(patches: [Patch], runs: [Run], labels: [Size]) {
+  require are_labels(labels, runs), follow(patches, runs, labels)
+  require every patch in patches { patch.pieces.is_empty() == (patch.runs.size == 0) }
+  claim are_patches(patches.filter(patch => not patch.pieces.is_empty()), runs)
+
+  labels_name_patches(patches, runs, labels)
+  prove touch_no_other(patches)
+  prove span_no_gap(patches, runs)
+  prove every at in 0..runs.size { patches[labels[at]].runs.has(runs[at]) }
+}
+
+proof fn place_of_runs(deliveries: [Delivery], at: Int) {
+  require 0 <= at < deliveries.size
+  claim runs_of(deliveries[..at + 1]) == runs_of(deliveries[..at]) + deliveries[at].ground.runs
+  claim runs_of(deliveries)
+    == runs_of(deliveries[..at]) + deliveries[at].ground.runs + runs_of(deliveries[at + 1..])
+}
+
+spec fn have_gained(after: [Patch], before: [Patch], delivery: Int, runs: [Run]) -> Bool {
+  after.size == before.size
+    and every other: Int {
+      cells_from(after, other)
+        == cells_from(before, other) + if other == delivery { cell_count(runs) } else { 0 }
+    }
+    and every i in 0..after.size {
+      identical(after[i].runs, before[i].runs)
+        and after[i].has_rising_pieces(delivery)
+        and every other: Int {
+          after[i].cells_from(other)
+            == before[i].cells_from(other)
+              + if other == delivery { before[i].cells_among(runs) } else { 0 }
+        }
+    }
+}
+
+proof fn has_pieces_if_it_has_runs(patch: Patch, deliveries: [Delivery]) {
+  require patch.counts(deliveries), patch.has_rising_pieces(deliveries.size - 1)
+  require every run in patch.runs { runs_of(deliveries).has(run) }
+  claim patch.pieces.is_empty() == (patch.runs.size == 0)
+
+  if patch.pieces.first() is some(piece) { prove patch.cells_from(piece.delivery) > 0 }
+  if patch.runs.first() is some(run) {
+    prove every delivery in deliveries {
+      if delivery.ground.runs.has(run) { patch.cells_among(delivery.ground.runs) > 0 }
+    }
+  }
+}
