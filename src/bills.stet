@@ -1,12 +1,14 @@
 // Prices one order.
+part proofs/bills
+
 import time
 import ./charges { Cost }
 import ./grid { Cell, Region, cell_count }
 import ./orders { Delivery, Order }
 import ./ownership { Holding, Ledger }
-import ./patches
+import ./patches { Patch }
 import ./polygons { any_covers }
-import ./prices { Multiplier, Price, PriceList }
+import ./prices { Multiplier, Price, PriceList, Rate }
 import ./scenes { Catalog, Scene }
 
 pub data CellCounts { ordered: Int, billed: Int, already_owned: Int, unfilled: Int }
@@ -83,6 +85,64 @@ pub spec fn Bill.money_adds_up(self, minimum: Price) -> Bool {
     and every charge in @charges { charge.amount.units == charge.cost.cents() }
 }
 
+// The bill comes to what the price list says, for the patches that its cells form.
+pub spec fn Bill.follows(
+  self,
+  price_list: PriceList,
+  license: Multiplier,
+  scenes: [Scene],
+  today: time.Date,
+) -> Bool {
+  any found: List<Patch> {
+    any rates: List<Rate> {
+      @has_patches(found)
+        and @has_rates(rates, price_list, license, scenes, today)
+        and @costs(found, rates, price_list.patch_minimum)
+    }
+  }
+}
+
+spec fn Bill.has_patches(self, found: [Patch]) -> Bool {
+  @patches == found.size
+    and patches.are_patches(found, @charges.flat_map(charge => charge.ground.runs))
+}
+
+// There's a rate for each charge, which is the price list's for that scene and this billed area.
+spec fn Bill.has_rates(
+  self,
+  rates: [Rate],
+  price_list: PriceList,
+  license: Multiplier,
+  scenes: [Scene],
+  today: time.Date,
+) -> Bool {
+  rates.size == @charges.size and every at in 0..rates.size {
+    any scene in scenes {
+      scene.id == @charges[at].scene
+        and price_list.gives(rates[at], scene, today, license, @cells.billed)
+    }
+  }
+}
+
+// Each patch costs its price or the minimum, whichever is more, and each charge's imagery is its
+// own part of the patches' prices.
+spec fn Bill.costs(self, found: [Patch], rates: [Rate], minimum: Price) -> Bool {
+  @total.units == found.sum(patch => max(@patch_cents(patch, rates), minimum.units))
+    and every at in 0..@charges.size {
+      @charges[at].cost.imagery.units == found.sum(patch => @part_cents(patch, rates, at))
+    }
+}
+
+spec fn Bill.patch_cents(self, patch: Patch, rates: [Rate]) -> Int {
+  range_list(0, rates.size).sum(at => @part_cents(patch, rates, at))
+}
+
+// The price of one charge's cells in one patch.
+spec fn Bill.part_cents(self, patch: Patch, rates: [Rate], at: Int) -> Int {
+  if at < 0 or at >= min(rates.size, @charges.size) { return 0 }
+  rates[at].cents(patch.cells_among(@charges[at].ground.runs))
+}
+
 // `license` is the multiplier for the order's license.
 pub fn price_order(
   order: Order,
@@ -112,6 +172,8 @@ pub fn price_order(
     result.cells_add_up() and result.money_adds_up(price_list.patch_minimum)
   }
 
+  claim if succeeds { result.follows(price_list, license, catalog.scenes, today) }
+
   var wanted = polygons.cells_of(order.polygons)
   ordered = wanted.count()
   already_owned = ledger.remove_owned(order.customer, edit wanted)
@@ -121,7 +183,7 @@ pub fn price_order(
   found = patches.find(deliveries)
   rates = deliveries.map(delivery => price_list.rate(delivery.scene, today, license, billed))
   (lines, total) = itemize(deliveries, charges.by_delivery(found, rates, price_list.patch_minimum))
-  Bill {
+  bill = Bill {
     order: order.id,
     customer: order.customer,
     cells: CellCounts { ordered, billed, already_owned, unfilled: wanted.count() },
@@ -130,6 +192,10 @@ pub fn price_order(
     charges: lines,
     total,
   }
+
+  proof costs_by_ground(bill, deliveries, found, rates, price_list.patch_minimum)
+  prove bill.has_rates(rates, price_list, license, catalog.scenes, today)
+  bill
 }
 
 // Returns a charge for each delivery, and their total.
@@ -162,6 +228,7 @@ spec fn are_for(lines: [Charge], deliveries: [Delivery], costs: [Cost], total: P
     and every i in 0..lines.size {
       lines[i].scene == deliveries[i].scene.id
         and identical(lines[i].ground, deliveries[i].ground)
+        and lines[i].cost == costs[i]
         and lines[i].amount.units == lines[i].cost.cents()
     }
 }

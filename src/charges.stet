@@ -1,4 +1,6 @@
 // Turns an order's patches into a cost for each scene, with a minimum for each patch.
+part proofs/charges
+
 import ./patches { Patch }
 import ./prices { Money, Price, Rate, TooLarge }
 
@@ -8,17 +10,20 @@ pub data Cost { imagery: Price = 0, top_up: Price = 0 }
 
 pub spec fn Cost.cents(self) -> Int { @imagery.units + @top_up.units }
 
-spec fn has_rates(patch: Patch, rates: [Rate]) -> Bool {
-  every piece in patch.pieces { piece.delivery < rates.size }
-}
+spec fn has_rates(patch: Patch, rates: [Rate]) -> Bool { patch.has_rising_pieces(rates.size - 1) }
 
 spec fn piece_cents(piece: patches.Piece, rates: [Rate]) -> Int {
   if piece.delivery < rates.size { rates[piece.delivery].cents(piece.cells) } else { 0 }
 }
 
+// What a patch's cells from one delivery cost at its rate.
+pub spec fn imagery_cents(patch: Patch, rates: [Rate], delivery: Int) -> Int {
+  if 0 <= delivery < rates.size { rates[delivery].cents(patch.cells_from(delivery)) } else { 0 }
+}
+
 // What a patch should cost: its imagery or the minimum, whichever is more.
-spec fn patch_cents(patch: Patch, rates: [Rate], minimum: Price) -> Int {
-  max(patch.pieces.sum(piece => piece_cents(piece, rates)), minimum.units)
+pub spec fn patch_cents(patch: Patch, rates: [Rate], minimum: Price) -> Int {
+  max(range_list(0, rates.size).sum(at => imagery_cents(patch, rates, at)), minimum.units)
 }
 
 pub fn add(a: Price, b: Price) -> Price {
@@ -35,6 +40,13 @@ fn patch_costs(patch: Patch, rates: [Rate], minimum: Price) -> List<Cost> {
     result.sum(cost => cost.cents()) == patch_cents(patch, rates, minimum)
   }
 
+  claim if succeeds {
+    every i in 0..result.size {
+      result[i].imagery.units == piece_cents(patch.pieces[i], rates)
+    }
+  }
+
+  proof pieces_add_up(patch, rates)
   var costs = List<Cost>(), imagery: Price = 0
   for at, piece in patch.pieces {
     invariant costs.size == at, every cost in costs { cost.top_up == 0 }
@@ -68,13 +80,28 @@ pub fn by_delivery(all: [Patch], rates: [Rate], minimum: Price) -> List<Cost> {
   }
 
   claim if succeeds { result.sum(cost => cost.cents()) >= all.size * minimum.units }
+  claim if succeeds {
+    every at in 0..rates.size {
+      result[at].imagery.units == all.sum(patch => imagery_cents(patch, rates, at))
+    }
+  }
 
   var totals = List.filled(rates.size, Cost {})
-  for patch in all {
+  for nth, patch in all {
+    invariant every at in 0..rates.size {
+      totals[at].imagery.units == all[..nth].sum(done => imagery_cents(done, rates, at))
+    }
+
+    proof pieces_by_delivery(patch, rates)
+    spec earlier = totals
     costs = patch_costs(patch, rates, minimum)
     spec before = totals.sum(cost => cost.cents())
     for i, cost in costs {
       invariant totals.sum(each => each.cents()) == before + costs[..i].sum(done => done.cents())
+      invariant every at in 0..rates.size {
+        totals[at].imagery.units
+          == earlier[at].imagery.units + cents_from(patch.pieces[..i], rates, at)
+      }
 
       edit total = totals[patch.pieces[i].delivery]
       total = Cost {

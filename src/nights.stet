@@ -59,6 +59,12 @@ spec fn Night.agrees_with(self, bill: Bill, order: Order, earlier: [Bill]) -> Bo
     }
 }
 
+// The bill's amounts are those of the night's price list, on its date, for the order's license.
+spec fn Night.sets_price(self, bill: Bill, order: Order) -> Bool {
+  @prices.licenses.get(order.license) is some(license)
+    and bill.follows(@prices, license, @scenes, @date)
+}
+
 spec fn Night.has_no_mistake(self) -> Bool {
   @scenes.all_distinct(scene => scene.id)
     and @orders.all_distinct(order => order.id)
@@ -89,6 +95,10 @@ pub fn Night.price(self) -> List<Bill> {
   claim if succeeds { result.size == @orders.size }
   claim if succeeds {
     every i in 0..result.size { @agrees_with(result[i], @orders[i], result[..i]) }
+  }
+
+  claim if succeeds {
+    every i in 0..result.size { @sets_price(result[i], @orders[i]) }
   }
 
   // Nobody pays for a cell twice.
@@ -130,6 +140,7 @@ pub fn Night.price(self) -> List<Bill> {
   for at, order in @orders {
     invariant priced.size == at
     invariant every i in 0..at { @agrees_with(priced[i], @orders[i], priced[..i]) }
+    invariant every i in 0..at { @sets_price(priced[i], @orders[i]) }
     invariant every customer: Text, cell: Cell {
       ledger.owns(customer, cell)
         == (is_held(@holdings, customer, cell) or is_billed(priced, customer, cell))

@@ -1,0 +1,44 @@
+// The terms and lemmas that only the proofs in bills.stet use.
+part of bills
+
+// What's known of the deliveries and the pieces is true of the bill's own ground too.
+proof fn costs_by_ground(
+  bill: Bill,
+  deliveries: [Delivery],
+  found: [Patch],
+  rates: [Rate],
+  minimum: Price,
+) {
+  require bill.charges.size == deliveries.size, rates.size == deliveries.size
+  require every at in 0..rates.size { identical(bill.charges[at].ground, deliveries[at].ground) }
+  require bill.patches == found.size, patches.are_patches(found, patches.runs_of(deliveries))
+  require every patch in found { patch.counts(deliveries) }
+  require bill.total.units == found.sum(patch => charges.patch_cents(patch, rates, minimum))
+  require every at in 0..rates.size {
+    bill.charges[at].cost.imagery.units
+      == found.sum(patch => charges.imagery_cents(patch, rates, at))
+  }
+
+  claim bill.has_patches(found), bill.costs(found, rates, minimum)
+
+  same_runs(bill.charges, deliveries)
+  prove every patch in found {
+    every at in 0..rates.size {
+      bill.part_cents(patch, rates, at) == charges.imagery_cents(patch, rates, at)
+    }
+  }
+
+  prove every patch in found {
+    max(bill.patch_cents(patch, rates), minimum.units) == charges.patch_cents(patch, rates, minimum)
+  }
+}
+
+proof fn same_runs(lines: [Charge], deliveries: [Delivery]) {
+  require lines.size == deliveries.size
+  require every at in 0..lines.size { identical(lines[at].ground, deliveries[at].ground) }
+  claim identical(lines.flat_map(charge => charge.ground.runs), patches.runs_of(deliveries))
+
+  if lines.size > 0 {
+    same_runs(lines[..lines.size - 1], deliveries[..lines.size - 1])
+  }
+}

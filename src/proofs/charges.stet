@@ -1,0 +1,67 @@
+// The terms and lemmas that only the proofs in charges.stet use.
+part of charges
+
+spec fn cents_from(pieces: [patches.Piece], rates: [Rate], delivery: Int) -> Int {
+  pieces.sum(piece => if piece.delivery == delivery { piece_cents(piece, rates) } else { 0 })
+}
+
+// A patch has at most one piece from a delivery, so that delivery's price is rounded just once.
+proof fn pieces_by_delivery(patch: Patch, rates: [Rate]) {
+  require has_rates(patch, rates)
+  claim every at in 0..rates.size {
+    cents_from(patch.pieces, rates, at) == imagery_cents(patch, rates, at)
+  } by {
+    one_piece_at_most(patch.pieces, rates, at)
+  }
+}
+
+proof fn one_piece_at_most(pieces: [patches.Piece], rates: [Rate], delivery: Int) {
+  require 0 <= delivery < rates.size
+  require every j in 0..pieces.size {
+    every i in 0..j { pieces[i].delivery < pieces[j].delivery }
+  }
+
+  claim cents_from(pieces, rates, delivery)
+    == rates[delivery].cents(pieces.sum(piece => if piece.delivery == delivery {
+      piece.cells
+    } else {
+      0
+    }))
+
+  prove rates[delivery].cents(0) == 0
+
+  if pieces.last() is some(last) {
+    before = pieces[..pieces.size - 1]
+    one_piece_at_most(before, rates, delivery)
+    if last.delivery == delivery {
+      prove before.sum(piece => if piece.delivery == delivery { piece.cells } else { 0 }) == 0
+    }
+  }
+}
+
+proof fn pieces_add_up(patch: Patch, rates: [Rate]) {
+  require has_rates(patch, rates)
+  claim patch.pieces.sum(piece => piece_cents(piece, rates))
+    == range_list(0, rates.size).sum(at => imagery_cents(patch, rates, at))
+
+  pieces_by_delivery(patch, rates)
+  prove every piece in patch.pieces {
+    piece_cents(piece, rates) == range_list(0, rates.size)
+      .sum(at => if piece.delivery == at { piece_cents(piece, rates) } else { 0 })
+  } by {
+    sum_differs_at(
+      range_list(0, rates.size),
+      piece.delivery,
+      at => if piece.delivery == at { piece_cents(piece, rates) } else { 0 },
+      _ => 0,
+    )
+  }
+
+  sum_by_rows_or_columns(
+    patch.pieces,
+    range_list(0, rates.size),
+    (piece, at) => if piece.delivery == at { piece_cents(piece, rates) } else { 0 },
+    piece => piece_cents(piece, rates),
+    at => imagery_cents(patch, rates, at),
+  )
+}
