@@ -85,6 +85,16 @@ pub spec fn Bill.money_adds_up(self, minimum: Price) -> Bool {
     and every charge in @charges { charge.amount.units == charge.cost.cents() }
 }
 
+// The customer pays no more than the dearest price for each billed cell, a minimum for each patch,
+// and half a cent of rounding for each scene in each patch. So if no cell is billed, nothing is
+// due.
+pub spec fn Bill.is_capped(self, price_list: PriceList, license: Multiplier) -> Bool {
+  @patches <= @cells.billed
+    and (@total.units - @patches * price_list.patch_minimum.units) * 1_000_000_000_000_000_000
+      <= @cells.billed * price_list.dearest_cell(license)
+        + 500_000_000_000_000_000 * @patches * @charges.size
+}
+
 // The bill comes to what the price list says, for the patches that its cells form.
 pub spec fn Bill.follows(
   self,
@@ -93,6 +103,8 @@ pub spec fn Bill.follows(
   scenes: [Scene],
   today: time.Date,
 ) -> Bool {
+  opaque
+
   any found: List<Patch> {
     any rates: List<Rate> {
       @has_patches(found)
@@ -173,6 +185,7 @@ pub fn price_order(
   }
 
   claim if succeeds { result.follows(price_list, license, catalog.scenes, today) }
+  claim if succeeds { result.is_capped(price_list, license) }
 
   var wanted = polygons.cells_of(order.polygons)
   ordered = wanted.count()
@@ -182,6 +195,12 @@ pub fn price_order(
 
   found = patches.find(deliveries)
   rates = deliveries.map(delivery => price_list.rate(delivery.scene, today, license, billed))
+  proof charges.patches_are_capped(
+    found,
+    rates,
+    price_list.patch_minimum,
+    price_list.dearest_cell(license),
+  )
   (lines, total) = itemize(deliveries, charges.by_delivery(found, rates, price_list.patch_minimum))
   bill = Bill {
     order: order.id,

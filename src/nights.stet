@@ -61,8 +61,16 @@ spec fn Night.agrees_with(self, bill: Bill, order: Order, earlier: [Bill]) -> Bo
 
 // The bill's amounts are those of the night's price list, on its date, for the order's license.
 spec fn Night.sets_price(self, bill: Bill, order: Order) -> Bool {
+  opaque
+
   @prices.licenses.get(order.license) is some(license)
     and bill.follows(@prices, license, @scenes, @date)
+}
+
+spec fn Night.caps(self, bill: Bill, order: Order) -> Bool {
+  opaque
+
+  @prices.licenses.get(order.license) is some(license) and bill.is_capped(@prices, license)
 }
 
 spec fn Night.has_no_mistake(self) -> Bool {
@@ -99,6 +107,11 @@ pub fn Night.price(self) -> List<Bill> {
 
   claim if succeeds {
     every i in 0..result.size { @sets_price(result[i], @orders[i]) }
+  }
+
+  // Nobody pays more than their ground could cost at the dearest prices on the list.
+  claim if succeeds {
+    every i in 0..result.size { @caps(result[i], @orders[i]) }
   }
 
   // Nobody pays for a cell twice.
@@ -140,7 +153,10 @@ pub fn Night.price(self) -> List<Bill> {
   for at, order in @orders {
     invariant priced.size == at
     invariant every i in 0..at { @agrees_with(priced[i], @orders[i], priced[..i]) }
-    invariant every i in 0..at { @sets_price(priced[i], @orders[i]) }
+    invariant every i in 0..at {
+      @sets_price(priced[i], @orders[i]) and @caps(priced[i], @orders[i])
+    }
+
     invariant every customer: Text, cell: Cell {
       ledger.owns(customer, cell)
         == (is_held(@holdings, customer, cell) or is_billed(priced, customer, cell))
@@ -151,6 +167,11 @@ pub fn Night.price(self) -> List<Bill> {
     bill = bills.price_order(order, license, ledger, catalog, @prices, @date) catch TooLarge {} {
       fail Problem.too_large(order.id)
     }
+
+    // Stating these of the new bill alone keeps the proof quick.
+    prove @agrees_with(bill, order, priced)
+    proof bills.follows_in_any_order(bill, @prices, license, catalog.scenes, @scenes, @date)
+    prove @sets_price(bill, order) and @caps(bill, order)
 
     record(edit ledger, bill)
     priced.push(bill)

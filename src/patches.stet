@@ -51,6 +51,8 @@ spec fn span_no_gap(patches: [Patch], runs: [Run]) -> Bool {
   }
 }
 
+pub spec fn Patch.size(self) -> Int { @pieces.sum(piece => piece.cells) }
+
 // The number of cells in those of the runs that belong to the patch.
 pub spec fn Patch.cells_among(self, runs: [Run]) -> Int {
   runs.sum(run => if @runs.has(run) { run.width() } else { 0 })
@@ -89,12 +91,15 @@ pub fn find(deliveries: [Delivery]) -> List<Patch> {
     cells_from(result, at) == cell_count(deliveries[at].ground.runs)
   }
 
+  claim result.sum(patch => patch.size()) == orders.delivered_count(deliveries)
+
   runs = deliveries.flat_map(delivery => copy delivery.ground.runs)
   proof no_runs_overlap(deliveries)
   labels = label_touching(runs)
   var patches = List.filled_by(labels.size, label => empty_patch(runs, labels, label)), first = 0
   for at, delivery in deliveries {
     invariant first == runs_of(deliveries[..at]).size
+    invariant patches.sum(patch => patch.size()) == orders.delivered_count(deliveries[..at])
     invariant follow(patches, runs, labels)
     invariant every patch in patches { patch.has_rising_pieces(at - 1) }
     invariant every i in 0..deliveries.size {
@@ -151,6 +156,7 @@ fn add_delivery(edit patches: List<Patch>, delivery: Size, runs: [Run], labels: 
 
 fn Patch.add(edit self, delivery: Size, cells: CellCount) {
   proved require @has_rising_pieces(delivery)
+  claim @size() == (old self).size() + cells
   claim @has_rising_pieces(delivery), identical(@runs, old @runs)
   claim every other: Int {
     @cells_from(other) == (old self).cells_from(other) + if other == delivery { cells } else { 0 }

@@ -1,4 +1,6 @@
 // The price list: area tiers, and the multipliers for resolution, freshness and license.
+part proofs/prices
+
 import time
 import ./scenes { Meters, Scene }
 
@@ -122,6 +124,22 @@ pub spec fn PriceList.gives(
   }
 }
 
+// The most that a cell could cost, in 10^-18 of a cent: its area at the dearest tier's rate, times
+// the largest multipliers. A multiplier counts as at least 0.0001.
+pub spec fn PriceList.dearest_cell(self, license: Multiplier) -> Int {
+  claim result >= 0
+
+  @cell_size_m * @cell_size_m * largest(@area_tiers.map(tier => tier.per_km2.units))
+    * largest(@resolution.map(band => band.multiplier.units))
+    * largest(@freshness.map(band => band.multiplier.units)) * max(license.units, 1)
+}
+
+spec fn largest(units: [Int]) -> Int {
+  claim result >= 1, every each in units { each <= result }
+
+  max(units.max() else 1, 1)
+}
+
 // Returns the rate for a scene's cells in an order that bills `order_cells` in all. Every cell has
 // an equal share of the order's base price, so no scene is the one that gets the cheap tier.
 pub fn PriceList.rate(
@@ -133,6 +151,7 @@ pub fn PriceList.rate(
 ) -> Rate {
   require scene.date <= today, order_cells >= 1
   claim if succeeds { @gives(result, scene, today, license, order_cells) }
+  claim if succeeds { result.is_at_most(@dearest_cell(license)) }
 
   age = time.days_between(scene.date, today)
   sharpness = @resolution.last_where(band => band.from_m <= scene.resolution_m)
@@ -141,6 +160,7 @@ pub fn PriceList.rate(
     @freshness.last_where(band => band.from_days <= age) else panic("the first band starts from 0")
   area = order_cells.checked_mul(@cell_size_m)?.checked_mul(@cell_size_m) else fail TooLarge {}
 
+  proof products_are_capped(self, sharpness, freshness, license, order_cells)
   var numerator = base_price(@area_tiers, area)
   for multiplier in [sharpness.multiplier, freshness.multiplier, license] {
     numerator = numerator.checked_mul(multiplier.units) else fail TooLarge {}

@@ -42,3 +42,21 @@ proof fn same_runs(lines: [Charge], deliveries: [Delivery]) {
     same_runs(lines[..lines.size - 1], deliveries[..lines.size - 1])
   }
 }
+
+pub proof fn follows_in_any_order(
+  bill: Bill,
+  price_list: PriceList,
+  license: Multiplier,
+  ranked: [Scene],
+  listed: [Scene],
+  today: time.Date,
+) {
+  require bill.follows(price_list, license, ranked, today), is_permutation(ranked, listed)
+  claim bill.follows(price_list, license, listed, today)
+
+  prove every rates: List<Rate> {
+    if bill.has_rates(rates, price_list, license, ranked, today) {
+      bill.has_rates(rates, price_list, license, listed, today)
+    }
+  }
+}

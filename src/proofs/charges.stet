@@ -65,3 +65,47 @@ proof fn pieces_add_up(patch: Patch, rates: [Rate]) {
     at => imagery_cents(patch, rates, at),
   )
 }
+
+// Besides its cells at the dearest rate, a patch adds at most a minimum, and half a cent of
+// rounding for each delivery. Amounts are in 10^-18 of a cent.
+proof fn patch_is_capped(patch: Patch, rates: [Rate], minimum: Price, dearest: Int) {
+  require has_rates(patch, rates), dearest >= 0, every rate in rates { rate.is_at_most(dearest) }
+  claim (patch_cents(patch, rates, minimum) - minimum.units) * 1_000_000_000_000_000_000
+    <= dearest * patch.size() + 500_000_000_000_000_000 * min(patch.size(), rates.size)
+
+  pieces_add_up(patch, rates)
+  pieces_are_capped(patch.pieces, rates, dearest, rates.size)
+}
+
+proof fn pieces_are_capped(pieces: [patches.Piece], rates: [Rate], dearest: Int, end: Int) {
+  require 0 <= end <= rates.size, every rate in rates { rate.is_at_most(dearest) }
+  require every piece in pieces { piece.delivery < end }
+  require every j in 0..pieces.size {
+    every i in 0..j { pieces[i].delivery < pieces[j].delivery }
+  }
+
+  claim pieces.size <= min(end, pieces.sum(piece => piece.cells))
+  claim pieces.sum(piece => piece_cents(piece, rates)) * 1_000_000_000_000_000_000
+    <= dearest * pieces.sum(piece => piece.cells) + 500_000_000_000_000_000 * pieces.size
+
+  if pieces.last() is some(last) {
+    pieces_are_capped(pieces[..pieces.size - 1], rates, dearest, last.delivery)
+    prices.cents_are_capped(rates[last.delivery], dearest, last.cells)
+  }
+}
+
+pub proof fn patches_are_capped(all: [Patch], rates: [Rate], minimum: Price, dearest: Int) {
+  require every patch in all { has_rates(patch, rates) and not patch.pieces.is_empty() }
+  require dearest >= 0, every rate in rates { rate.is_at_most(dearest) }
+
+  spec cells = all.sum(patch => patch.size())
+  claim all.size <= cells
+  claim (all.sum(patch => patch_cents(patch, rates, minimum)) - all.size * minimum.units)
+      * 1_000_000_000_000_000_000
+    <= dearest * cells + 500_000_000_000_000_000 * min(cells, all.size * rates.size)
+
+  if all.last() is some(last) {
+    patches_are_capped(all[..all.size - 1], rates, minimum, dearest)
+    patch_is_capped(last, rates, minimum, dearest)
+  }
+}

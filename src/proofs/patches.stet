@@ -95,6 +95,7 @@ proof fn place_of_runs(deliveries: [Delivery], at: Int) {
 
 spec fn have_gained(after: [Patch], before: [Patch], delivery: Int, runs: [Run]) -> Bool {
   after.size == before.size
+    and after.sum(patch => patch.size()) == before.sum(patch => patch.size()) + cell_count(runs)
     and every other: Int {
       cells_from(after, other)
         == cells_from(before, other) + if other == delivery { cell_count(runs) } else { 0 }

@@ -1,0 +1,86 @@
+// The lemmas that only proofs about prices use.
+part of prices
+
+// The first `count` tiers charge at most the dearest rate, for the area that they reach.
+proof fn tiers_are_capped(tiers: AreaTiers, count: Int, area: Int, dearest: Int) {
+  require 0 <= count <= tiers.size, area >= 0, every tier in tiers { tier.per_km2.units <= dearest }
+  claim tiered_price(tiers, count, area)
+    <= dearest * if count < tiers.size { min(area, tiers[count].from_km2.units) } else { area }
+
+  if count > 0 {
+    tiers_are_capped(tiers, count - 1, area, dearest)
+    product_grows(
+      area_in_tier(tiers, count - 1, area),
+      area_in_tier(tiers, count - 1, area),
+      tiers[count - 1].per_km2.units,
+      dearest,
+    )
+  }
+}
+
+pub proof fn product_grows(a: Int, larger_a: Int, b: Int, larger_b: Int) {
+  require 0 <= a <= larger_a, 0 <= b <= larger_b
+  claim 0 <= a * b <= larger_a * larger_b
+}
+
+// No step of working out a rate's numerator passes what the order's dearest cells would cost.
+proof fn products_are_capped(
+  list: PriceList,
+  sharpness: ResolutionBand,
+  freshness: FreshnessBand,
+  license: Multiplier,
+  cells: Int,
+) {
+  require cells >= 1, list.resolution.has(sharpness), list.freshness.has(freshness)
+
+  spec base =
+    tiered_price(list.area_tiers, list.area_tiers.size, cells * list.cell_size_m * list.cell_size_m)
+  claim base * sharpness.multiplier.units <= cells * list.dearest_cell(license)
+  claim base * sharpness.multiplier.units * freshness.multiplier.units
+    <= cells * list.dearest_cell(license)
+  claim base * sharpness.multiplier.units * freshness.multiplier.units * license.units
+    <= cells * list.dearest_cell(license)
+
+  area = cells * list.cell_size_m * list.cell_size_m
+  rate = largest(list.area_tiers.map(tier => tier.per_km2.units))
+  r = largest(list.resolution.map(band => band.multiplier.units))
+  f = largest(list.freshness.map(band => band.multiplier.units))
+  l = max(license.units, 1)
+  tiers_are_capped(list.area_tiers, list.area_tiers.size, area, rate)
+  prove cells * list.dearest_cell(license) == rate * area * r * f * l
+  product_grows(base, rate * area, sharpness.multiplier.units, r)
+  product_grows(base * sharpness.multiplier.units, rate * area * r, freshness.multiplier.units, f)
+  product_grows(
+    base * sharpness.multiplier.units * freshness.multiplier.units,
+    rate * area * r * f,
+    license.units,
+    l,
+  )
+  product_grows(rate * area * r, rate * area * r, 1, f)
+  product_grows(rate * area * r * f, rate * area * r * f, 1, l)
+}
+
+// A cell costs at most `dearest`, in 10^-18 of a cent.
+pub spec fn Rate.is_at_most(self, dearest: Int) -> Bool {
+  @numerator * 1_000_000_000_000_000_000 <= dearest * @denominator
+}
+
+// Rounding adds at most half a cent.
+pub proof fn cents_are_capped(rate: Rate, dearest: Int, cells: Int) {
+  require rate.is_at_most(dearest), cells >= 0
+  claim 0
+    <= rate.cents(cells) * 1_000_000_000_000_000_000
+    <= dearest * cells + 500_000_000_000_000_000 * min(cells, 1)
+
+  if cells > 0 {
+    prove rate.cents(cells) * 2 * rate.denominator <= 2 * rate.numerator * cells + rate.denominator
+    product_grows(
+      rate.numerator * 1_000_000_000_000_000_000,
+      dearest * rate.denominator,
+      cells,
+      cells,
+    )
+    prove rate.cents(cells) * 1_000_000_000_000_000_000 * rate.denominator
+      <= (dearest * cells + 500_000_000_000_000_000) * rate.denominator
+  }
+}
