@@ -45,5 +45,6 @@
 - Ids, customers and licenses are compared exactly, including their case.
 - One mistake refuses the whole night, and no bills are returned: an unknown or missing field, a
   repeated scene or order id, a license with no price, or an area in m² or an amount in cents that
-  doesn't fit in 63 bits.
+  doesn't fit in 63 bits. So does a scene whose multipliers would bring the whole of an order that
+  it supplies to more than about 10^20 cents, at any step.
 - Amounts have 2 decimal places, multipliers 4, resolutions 3 and tier areas 6. More are refused.

@@ -186,6 +186,9 @@ pub fn price_order(
 
   claim if succeeds { result.follows(price_list, license, catalog.scenes, today) }
   claim if succeeds { result.is_capped(price_list, license) }
+  claim if fails {
+    price_list.may_overflow(cell_count(polygons.cells_of(order.polygons).runs), license)
+  }
 
   var wanted = polygons.cells_of(order.polygons)
   ordered = wanted.count()
@@ -193,13 +196,27 @@ pub fn price_order(
   deliveries = order.fill(edit wanted, catalog, today)
   billed = deliveries.sum(delivery => delivery.ground.count())
 
+  proof prices.more_cells_may_overflow(price_list, license, billed, ordered)
   found = patches.find(deliveries)
-  rates = deliveries.map(delivery => price_list.rate(delivery.scene, today, license, billed))
+  var rates = List<Rate>()
+  for at, delivery in deliveries {
+    invariant rates.size == at,
+      every i in 0..at {
+        price_list.gives(rates[i], deliveries[i].scene, today, license, billed)
+          and rates[i].is_at_most(price_list.dearest_cell(license))
+      }
+
+    rates.push(price_list.rate(delivery.scene, today, license, billed))
+  }
+
   proof charges.patches_are_capped(
     found,
     rates,
     price_list.patch_minimum,
     price_list.dearest_cell(license),
+  )
+  proof prices.product_grows(
+    found.size, billed, price_list.patch_minimum.units, price_list.patch_minimum.units,
   )
   (lines, total) = itemize(deliveries, charges.by_delivery(found, rates, price_list.patch_minimum))
   bill = Bill {
@@ -221,6 +238,7 @@ pub fn price_order(
 fn itemize(deliveries: [Delivery], costs: [Cost]) -> (List<Charge>, Price) {
   proved require costs.size == deliveries.size
   claim if succeeds { are_for(result.0, deliveries, costs, result.1) }
+  claim if fails { costs.sum(cost => cost.cents()) > Int.max_value() }
 
   var lines = List<Charge>(), total: Price = 0
   for at, delivery in deliveries {

@@ -46,6 +46,8 @@ fn patch_costs(patch: Patch, rates: [Rate], minimum: Price) -> List<Cost> {
     }
   }
 
+  claim if fails { patch_cents(patch, rates, minimum) > Int.max_value() }
+
   proof pieces_add_up(patch, rates)
   var costs = List<Cost>(), imagery: Price = 0
   for at, piece in patch.pieces {
@@ -86,13 +88,22 @@ pub fn by_delivery(all: [Patch], rates: [Rate], minimum: Price) -> List<Cost> {
     }
   }
 
+  claim if fails {
+    all.sum(patch => patch_cents(patch, rates, minimum)) > Int.max_value()
+  }
+
   var totals = List.filled(rates.size, Cost {})
   for nth, patch in all {
+    invariant totals.sum(cost => cost.cents())
+      == all[..nth].sum(done => patch_cents(done, rates, minimum))
     invariant every at in 0..rates.size {
       totals[at].imagery.units == all[..nth].sum(done => imagery_cents(done, rates, at))
     }
 
     proof pieces_by_delivery(patch, rates)
+    prove all[..nth].sum(done => patch_cents(done, rates, minimum))
+        + patch_cents(patch, rates, minimum)
+      <= all.sum(each => patch_cents(each, rates, minimum))
     spec earlier = totals
     costs = patch_costs(patch, rates, minimum)
     spec before = totals.sum(cost => cost.cents())
@@ -103,6 +114,8 @@ pub fn by_delivery(all: [Patch], rates: [Rate], minimum: Price) -> List<Cost> {
           == earlier[at].imagery.units + cents_from(patch.pieces[..i], rates, at)
       }
 
+      prove costs[..i].sum(done => done.cents()) + cost.cents() <= costs.sum(each => each.cents())
+      prove totals[patch.pieces[i].delivery].cents() <= totals.sum(each => each.cents())
       edit total = totals[patch.pieces[i].delivery]
       total = Cost {
         imagery: add(total.imagery, cost.imagery),

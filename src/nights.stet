@@ -85,7 +85,11 @@ spec fn Night.has_problem(self, problem: Problem) -> Bool {
     :repeated_order(id) => is_repeated(@orders.map(order => order.id), id)
     :unknown_license(id, license) => not @prices.licenses.has(license)
       and any order in @orders { order.id == id and order.license == license }
-    :too_large(id) => any order in @orders { order.id == id }
+    :too_large(id) => any order in @orders {
+      order.id == id
+        and @prices.licenses.get(order.license) is some(license)
+        and @prices.may_overflow(grid.cell_count(polygons.cells_of(order.polygons).runs), license)
+    }
   }
 }
 

@@ -88,3 +88,11 @@ test "ground that cost nothing is a new holding, and an order that got nothing a
   later = Night { ..night_of([order("wider", [box(0, 0, 5, 4)])]), holdings }.price()
   expect later.map(bill => (bill.cells.billed, bill.cells.already_owned)) == [(4, 16)]
 }
+
+test "a total is priced up to the last cent that fits, and refused beyond it" {
+  steep = PriceList { ..price_list(), patch_minimum: prices.Money.units(Int.max_value()) }
+  one_patch = order("one", [box(0, 0, 1, 1)])
+  two_patches = order("two", [box(0, 0, 1, 1), box(2, 0, 3, 1)])
+  expect Night { ..night_of([one_patch]), prices: steep }.price()[0].total == steep.patch_minimum
+  expect Night { ..night_of([two_patches]), prices: steep }.price() fails :too_large("two")
+}

@@ -134,6 +134,14 @@ pub spec fn PriceList.dearest_cell(self, license: Multiplier) -> Int {
     * largest(@freshness.map(band => band.multiplier.units)) * max(license.units, 1)
 }
 
+// So many cells could have an area, or a price, that doesn't fit in 63 bits. At worst, each is at
+// the dearest price, is rounded up and is a patch of its own.
+pub spec fn PriceList.may_overflow(self, cells: Int, license: Multiplier) -> Bool {
+  worst_cell = @dearest_cell(license) + (@patch_minimum.units + 1) * 1_000_000_000_000_000_000
+  cells * @cell_size_m * @cell_size_m > Int.max_value()
+    or cells * worst_cell > Int.max_value() * 1_000_000_000_000_000_000
+}
+
 spec fn largest(units: [Int]) -> Int {
   claim result >= 1, every each in units { each <= result }
 
@@ -152,6 +160,7 @@ pub fn PriceList.rate(
   require scene.date <= today, order_cells >= 1
   claim if succeeds { @gives(result, scene, today, license, order_cells) }
   claim if succeeds { result.is_at_most(@dearest_cell(license)) }
+  claim if fails { @may_overflow(order_cells, license) }
 
   age = time.days_between(scene.date, today)
   sharpness = @resolution.last_where(band => band.from_m <= scene.resolution_m)
@@ -171,6 +180,8 @@ pub fn PriceList.rate(
 
 // The price of some cells to the nearest cent, with half a cent rounded up.
 pub spec fn Rate.cents(self, cells: Int) -> Int {
+  claim if cells >= 0 { result >= 0 }
+
   (2 * @numerator * cells + @denominator) / (2 * @denominator)
 }
 

@@ -84,3 +84,18 @@ pub proof fn cents_are_capped(rate: Rate, dearest: Int, cells: Int) {
       <= (dearest * cells + 500_000_000_000_000_000) * rate.denominator
   }
 }
+
+pub proof fn more_cells_may_overflow(list: PriceList, license: Multiplier, fewer: Int, more: Int) {
+  require 0 <= fewer <= more
+  claim if list.may_overflow(fewer, license) { list.may_overflow(more, license) }
+
+  worst_cell =
+    list.dearest_cell(license) + (list.patch_minimum.units + 1) * 1_000_000_000_000_000_000
+  product_grows(fewer, more, worst_cell, worst_cell)
+  product_grows(
+    fewer,
+    more,
+    list.cell_size_m * list.cell_size_m,
+    list.cell_size_m * list.cell_size_m,
+  )
+}
