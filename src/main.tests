@@ -1,6 +1,9 @@
 // These tests run the real main on a simulated machine.
 import tasks
 import server/scenarios { CommandResult, run_command, start_command }
+import ./model
+import ./ownership { Holding }
+import ./samples
 
 const example: Str = embed "../examples/night.json"
 
@@ -28,6 +31,66 @@ test "the example costs nothing once its new holdings are added" with scenarios 
       == `{"order":"A-1","customer":"acme","cells":`
         + `{"ordered":10100,"billed":0,"already_owned":9200,"unfilled":900},`
         + `"patches":0,"charges":[],"total":0.00}`
+  })
+}
+
+data Listed { new_holdings: List<Holding> }
+Listed is json.Json
+
+fn amount(cents: Int) -> Text { "{cents / 100}.{(cents % 100).zero_pad(2)}" }
+
+fn object(fields: [(Str, Text)]) -> Text {
+  `{` + fields.map(((name, value)) => "\"{name}\":{value}").join(",") + `}`
+}
+
+// Writes a bill as the command should, but with no spaces.
+fn bill_json(id: Str, customer: Str, outcome: model.Outcome) -> Text {
+  charges = outcome.lines.map(line => object([
+    ("scene", "\"{line.scene}\""),
+    ("cells", "{line.cells.size}"),
+    ("imagery", amount(line.imagery)),
+    ("top_up", amount(line.top_up)),
+    ("amount", amount(line.imagery + line.top_up)),
+  ]))
+
+  names = ["ordered", "billed", "already_owned", "unfilled"]
+  object([
+    ("order", "\"{id}\""),
+    ("customer", "\"{customer}\""),
+    ("cells", object(List.filled_by(4, at => (names[at], "{outcome.counts[at]}")))),
+    ("patches", "{outcome.patches}"),
+    ("charges", "[" + charges.join(",") + "]"),
+    ("total", amount(outcome.total)),
+  ])
+}
+
+test "the command prints the model's bills, and holdings of just their cells" (seed: u64)
+    with scenarios {
+  night = model.random_night(seed)
+  outcomes = model.model(night)
+  entries = List.filled_by(
+    outcomes.size,
+    at => bill_json(night.orders[at].id, night.orders[at].customer, outcomes[at]),
+  )
+  expected = "[" + entries.join(",") + "]"
+  with_tool(() => {
+    plain = run_command("", input: json.encode(night))
+    expect plain.stdout.words().list().join("") == `{"bills":` + expected + "}"
+
+    printed = json.parse(run_command("--holdings", input: json.encode(night)).stdout)
+    expect printed.at("bills").json() == expected
+
+    var unlisted = json.decode<Listed>(printed.json()).new_holdings
+    for at, outcome in outcomes {
+      if outcome.lines.is_empty() { continue }
+      holding = unlisted.remove(0)
+      expect holding.customer == night.orders[at].customer
+      expect Set.of(
+        samples.small_grid().filter(cell => samples.is_inside_any(holding.polygons, cell))
+      ) == Set.of(outcome.lines.flat_map(line => copy line.cells))
+    }
+
+    expect unlisted.is_empty()
   })
 }
 
@@ -73,6 +136,33 @@ test "a mistake in the night is named, and nothing is billed" with scenarios {
       `"cell_size_m": 100000000`,
       `order "A-1": its area or its price is too large to work out`,
     )
+  })
+}
+
+test "a number with too many places is refused, and not rounded" with scenarios {
+  (before, after, field, places) = each(
+    ("25.00", "25.001", "prices.patch_minimum", 2),
+    ("1.5}", "1.50001}", "prices.freshness[0].multiplier", 4),
+    ("0.5", "0.5001", "scenes[0].resolution_m", 3),
+    (": 50,", ": 50.0000001,", "prices.area_tiers[1].from_km2", 6),
+  )
+
+  with_tool(
+    () => expect_refused(
+      before,
+      after,
+      "\"{field}\": must have at most {places} digits after the point",
+    )
+  )
+}
+
+test "a license can't have two prices, and holdings can't be forgotten" with scenarios {
+  with_tool(() => {
+    expect_refused(`"publish"`, `"internal"`, `"prices.licenses.*, line 8": appears twice`)
+
+    start = example.find_bytes(`"holdings"`) else panic("the example has holdings")
+    end = example.find_bytes(`"orders"`) else panic("the example has orders")
+    expect_refused(example[start..end], "", `"holdings": is needed`)
   })
 }
 

@@ -11,8 +11,8 @@ import ./prices { Money, Multiplier, PriceList }
 import ./samples { box, is_inside, is_inside_any }
 import ./scenes { Meters, Scene }
 
-data Line { scene: Text, cells: List<Cell>, imagery: Int = 0, top_up: Int = 0 }
-data Outcome { counts: List<Int>, patches: Int, lines: List<Line>, total: Int }
+pub data Line { scene: Text, cells: List<Cell>, imagery: Int = 0, top_up: Int = 0 }
+pub data Outcome { counts: List<Int>, patches: Int, lines: List<Line>, total: Int }
 
 fn best_scene(order: Order, scenes: [Scene], today: time.Date, cell: Cell) -> Size? {
   scenes.find_where(scene => {
@@ -112,7 +112,7 @@ fn model_order(
   Outcome { counts: [ordered, billed.size, owned, unfilled], patches: patches.size, lines, total }
 }
 
-fn model(night: Night) -> List<Outcome> {
+pub fn model(night: Night) -> List<Outcome> {
   scenes = night.scenes.sorted_by(
     scene => (time.days_between(scene.date, night.date), scene.resolution_m.units, scene.id[..])
   )
@@ -195,7 +195,7 @@ fn random_prices(edit rng: random.Rng) -> PriceList {
   }
 }
 
-fn random_night(seed: u64) -> Night {
+pub fn random_night(seed: u64) -> Night {
   var rng = random.new(seed)
   date =
     days_before(samples.today(), if rng.below(4) == 0 { 0 } else { 30_000 - rng.below(90_000) })

@@ -39,7 +39,7 @@ pub Problem is Shown {
   }
 }
 
-spec fn is_billed(earlier: [Bill], customer: Str, cell: Cell) -> Bool {
+pub spec fn is_billed(earlier: [Bill], customer: Str, cell: Cell) -> Bool {
   any bill in earlier { bill.customer == customer and bill.bills(cell) }
 }
 

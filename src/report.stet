@@ -1,8 +1,9 @@
 // Writes a night's bills as JSON.
 import json { Json }
 import ./bills { Bill, CellCounts }
+import ./grid { Cell }
 import ./nights
-import ./ownership { Holding }
+import ./ownership { Holding, is_held }
 import ./prices { Price }
 
 data Report { bills: List<BillEntry>, new_holdings: List<Holding>? }
@@ -20,7 +21,27 @@ data ChargeEntry { scene: Text, cells: Int, imagery: Price, top_up: Price, amoun
 
 Report is Json
 
+spec fn BillEntry.shows(self, bill: Bill) -> Bool {
+  @order == bill.order
+    and @customer == bill.customer
+    and @cells == bill.cells
+    and @patches == bill.patches
+    and @total == bill.total
+    and @charges.size == bill.charges.size
+    and every i in 0..@charges.size { @charges[i].shows(bill.charges[i]) }
+}
+
+spec fn ChargeEntry.shows(self, charge: bills.Charge) -> Bool {
+  @scene == charge.scene
+    and @cells == grid.cell_count(charge.ground.runs)
+    and @imagery == charge.cost.imagery
+    and @top_up == charge.cost.top_up
+    and @amount == charge.amount
+}
+
 fn entry_for(bill: Bill) -> BillEntry {
+  claim result.shows(bill)
+
   BillEntry {
     order: bill.order,
     customer: bill.customer,
@@ -37,13 +58,24 @@ fn entry_for(bill: Bill) -> BillEntry {
   }
 }
 
-pub fn text(priced: [Bill], lists_holdings: Bool = false) -> Text {
-  report = Report {
+fn report_for(priced: [Bill], lists_holdings: Bool) -> Report {
+  claim result.bills.size == priced.size
+  claim every i in 0..priced.size { result.bills[i].shows(priced[i]) }
+  claim (result.new_holdings is not none) == lists_holdings
+  claim if result.new_holdings is some(holdings) {
+    every customer: Text, cell: Cell {
+      is_held(holdings, customer, cell) == nights.is_billed(priced, customer, cell)
+    }
+  }
+
+  Report {
     bills: priced.map(entry_for),
     new_holdings: if lists_holdings { nights.new_holdings(priced) } else { none },
   }
+}
 
+pub fn text(priced: [Bill], lists_holdings: Bool = false) -> Text {
   // Holdings can have millions of corners, and indenting would give each of them four lines.
-  encoded = json.encode(report)
+  encoded = json.encode(report_for(priced, lists_holdings))
   (if lists_holdings { encoded } else { json.pretty(encoded) }) + "\n"
 }

@@ -31,3 +31,9 @@ expect_text err 'no such file or folder'
 
 expect_exit 0 "$PROGRAM" --help
 expect_text out usage
+
+# Bills that couldn't be written mustn't pass for a finished night.
+if [ -w /dev/full ]; then
+  expect_exit 3 sh -c '"$PROGRAM" "$1" > /dev/full' sh "$examples/night.json"
+  expect_text err 'the output is incomplete'
+fi
