@@ -18,6 +18,7 @@
 ## Rules that must always hold
 
 1. Nobody is billed twice for a cell, however many scenes, polygons or orders of theirs overlap it.
+   That goes for later nights too, if they're given the new holdings.
 2. A cell is only billed for the newest acceptable scene that shows it clear. If there's none, it
    isn't billed.
 3. Nobody is billed for ground that they already own, or that they didn't order.
@@ -39,6 +40,7 @@
 - A patch's scenes share its top-up by their numbers of cells. Spare cents go to the shares that lost
   most in rounding, and then to the preferred scene.
 - An order with no billed cells costs nothing.
+- Billed ground is owned from then on, even if it cost nothing.
 - A cell whose center is right on an edge belongs to the polygon on the edge's right, toward larger x.
 - A polygon that overlaps itself covers the overlap. To make a hole, trace it the other way round
   within the same outline.

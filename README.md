@@ -13,7 +13,8 @@ option or a file that can't be read, and 3 if output was lost. It saves nothing,
 `new_holdings` to the next night's `holdings`.
 
 From Stet, build a `Night` (src/nights.stet) and call `night.price()`. Each `Bill` (src/bills.stet)
-also has the cells behind every charge, the unfilled cells, and `new_holding()`.
+also has the cells behind every charge, and the unfilled cells. `new_holdings(bills)` gives the
+holdings to add to later nights.
 
 ## The input
 
@@ -50,22 +51,45 @@ For every night that `Night.price` returns bills for, from the polygons' corners
 
 - No cell is in two charges of a bill, or in two bills for the same customer.
 - A cell is billed exactly if it was ordered, the customer doesn't own it, and an acceptable scene
-  shows it clear. No newer acceptable scene shows it clear than the one that it's billed for.
+  shows it clear. It's billed for the newest such scene, then the sharpest, then the first by id. A
+  scene is acceptable exactly if it's within the order's limits and isn't dated after the night.
 - Billed, already owned and unfilled cells add up to the order's cell count.
-- The charges add up to the total, none is negative, and the total is at least the minimum for each
-  patch that was found.
+- A bill's patches are the connected pieces of its billed ground, with corners counted as touching.
+- The total is exactly the sum, over those patches, of the price or the minimum, whichever is more.
+  The price is the one above, from the night's own tiers, bands and date and the order's license,
+  with each scene's cells in a patch rounded once.
+- Each charge's imagery is its scene's part of those prices. The charges add up to the total, and
+  none is negative.
+- Nobody pays more than the list's dearest price for each billed cell, plus a minimum for each patch
+  and half a cent for each scene in each patch. An order with no billed cells costs nothing.
 
-Of the steps in between, it's proved that patches hold just as many cells of each scene as were
-billed, that given the scenes' rates each patch costs the greater of its price and the minimum, and
-that more area never has a lower base price.
+Across nights, `new_holdings` covers just the billed cells, each for its customer, whatever they
+cost. A later night whose holdings include those never bills them to that customer again. Passing
+them on is up to the caller.
+
+A night with a repeated scene or order id, or a license with no price, is refused, and the mistake
+that's named is really there. The only other refusal is of an order as too large. That only happens
+if its area in m² doesn't fit in 63 bits, or its total wouldn't with every ordered cell at the
+dearest price and a patch of its own.
+
+More area never has a lower base price. The records that the command turns into JSON have each
+bill's own names, counts and amounts, and holdings of just the billed cells.
+
+The proofs cover calls that return or refuse. They don't rule out a panic, or running out of memory.
 
 ## What's only tested
 
-Which scenes an order's dates and resolution accept, which cells form a patch, how the multipliers
-make a scene's rate, each scene's part of the total, and `new_holdings` are compared with a slow
-cell-by-cell model, or priced again, on random nights. The JSON, the messages, and that only a night
-with a mistake is refused are tested by examples. Ranges are checked at run time, as the input is
-read, and so is overflow.
+- How a patch's top-up is shared among its scenes, and that charges list the preferred scene first.
+  These are compared with a slow cell-by-cell model, as whole bills are, on random nights with
+  random dates and price lists.
+- That the claims' idea of a polygon's inside is the usual one. The claims and the code share the
+  listing of a polygon's edges, so the model finds the inside another way, by angles.
+- Reading and writing JSON, and that the command prints the bills of the night that it read. Its
+  output is compared with the model's on random nights.
+- The messages, the exit codes and the refusal of badly formed input, by examples.
+
+Ranges, and that tiers and bands start from 0 and rise, are checked at run time, as the input is
+read. Overflow is checked at run time too.
 
 ## Size
 
