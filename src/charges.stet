@@ -52,7 +52,6 @@ fn patch_costs(patch: Patch, rates: [Rate], minimum: Price) -> List<Cost> {
   var costs = List<Cost>(), imagery: Price = 0
   for at, piece in patch.pieces {
     invariant costs.size == at, every cost in costs { cost.top_up == 0 }
-    invariant imagery.units == costs.sum(cost => cost.cents())
     invariant imagery.units == patch.pieces[..at].sum(done => piece_cents(done, rates))
 
     price = rates[piece.delivery].price(piece.cells)
@@ -96,14 +95,8 @@ pub fn by_delivery(all: [Patch], rates: [Rate], minimum: Price) -> List<Cost> {
   for nth, patch in all {
     invariant totals.sum(cost => cost.cents())
       == all[..nth].sum(done => patch_cents(done, rates, minimum))
-    invariant every at in 0..rates.size {
-      totals[at].imagery.units == all[..nth].sum(done => imagery_cents(done, rates, at))
-    }
 
     proof pieces_by_delivery(patch, rates)
-    prove all[..nth].sum(done => patch_cents(done, rates, minimum))
-        + patch_cents(patch, rates, minimum)
-      <= all.sum(each => patch_cents(each, rates, minimum))
     spec earlier = totals
     costs = patch_costs(patch, rates, minimum)
     spec before = totals.sum(cost => cost.cents())
@@ -114,7 +107,6 @@ pub fn by_delivery(all: [Patch], rates: [Rate], minimum: Price) -> List<Cost> {
           == earlier[at].imagery.units + cents_from(patch.pieces[..i], rates, at)
       }
 
-      prove costs[..i].sum(done => done.cents()) + cost.cents() <= costs.sum(each => each.cents())
       prove totals[patch.pieces[i].delivery].cents() <= totals.sum(each => each.cents())
       edit total = totals[patch.pieces[i].delivery]
       total = Cost {

@@ -156,11 +156,9 @@ pub fn Night.price(self) -> List<Bill> {
   var ledger = Ledger.of(@holdings), priced = List<Bill>()
   for at, order in @orders {
     invariant priced.size == at
-    invariant every i in 0..at { @agrees_with(priced[i], @orders[i], priced[..i]) }
-    invariant every i in 0..at {
-      @sets_price(priced[i], @orders[i]) and @caps(priced[i], @orders[i])
-    }
 
+    // Each bill so far is right, and the ledger has what was held and what they billed.
+    invariant every i in 0..at { @agrees_with(priced[i], @orders[i], priced[..i]) }
     invariant every customer: Text, cell: Cell {
       ledger.owns(customer, cell)
         == (is_held(@holdings, customer, cell) or is_billed(priced, customer, cell))
@@ -172,10 +170,9 @@ pub fn Night.price(self) -> List<Bill> {
       fail Problem.too_large(order.id)
     }
 
-    // Stating these of the new bill alone keeps the proof quick.
+    // Stating this of the new bill alone keeps the proof quick.
     prove @agrees_with(bill, order, priced)
     proof bills.follows_in_any_order(bill, @prices, license, catalog.scenes, @scenes, @date)
-    prove @sets_price(bill, order) and @caps(bill, order)
 
     record(edit ledger, bill)
     priced.push(bill)
@@ -228,7 +225,6 @@ fn first_repeat(ids: [Text]) -> Text? {
   var seen = Set<Text>()
   for at, id in ids {
     invariant every other: Text { seen.has(other) == ids[..at].has(other) }
-    invariant ids[..at].all_distinct(done => done)
 
     if not seen.add(id) { return id }
   }

@@ -206,18 +206,16 @@ fn label_touching(runs: [Run]) -> List<Size> {
   sorted = sorted_with_indexes(runs)
   var groups = graph.UnionFind.new(), first_near = 0
   for at, (run, index) in sorted {
-    invariant 0 <= first_near <= at, groups_span_no_gap(groups, runs)
+    // Of the runs that are done, those that touch are joined, and none is joined across a gap.
+    invariant are_done(groups, sorted, at), groups_span_no_gap(groups, runs)
     invariant if at < sorted.size {
       every i in 0..first_near {
         sorted[i].0.is_before(sorted[at].0.left - 1, sorted[at].0.y - 1)
       }
     }
 
-    invariant are_done(groups, sorted, at)
-
     // Only the row below and the run to the left can touch this one, of those that are done.
     while sorted[first_near].0.is_before(run.left - 1, run.y - 1) {
-      invariant 0 <= first_near <= at
       invariant every i in 0..first_near { sorted[i].0.is_before(run.left - 1, run.y - 1) }
 
       first_near += 1
@@ -229,12 +227,6 @@ fn label_touching(runs: [Run]) -> List<Size> {
 
       if below.y == run.y or below.left > run.right { break }
       join(edit groups, runs, index, other)
-    }
-
-    prove every k in 0..at {
-      if sorted[k].0.touches(run) and sorted[k].0.y < run.y {
-        are_joined(groups, sorted[k].1, index)
-      }
     }
 
     if at > 0 {

@@ -27,10 +27,6 @@ proof fn costs_by_ground(
       bill.part_cents(patch, rates, at) == charges.imagery_cents(patch, rates, at)
     }
   }
-
-  prove every patch in found {
-    max(bill.patch_cents(patch, rates), minimum.units) == charges.patch_cents(patch, rates, minimum)
-  }
 }
 
 proof fn same_runs(lines: [Charge], deliveries: [Delivery]) {

@@ -28,14 +28,9 @@ proof fn one_piece_at_most(pieces: [patches.Piece], rates: [Rate], delivery: Int
       0
     }))
 
-  prove rates[delivery].cents(0) == 0
-
   if pieces.last() is some(last) {
     before = pieces[..pieces.size - 1]
     one_piece_at_most(before, rates, delivery)
-    if last.delivery == delivery {
-      prove before.sum(piece => if piece.delivery == delivery { piece.cells } else { 0 }) == 0
-    }
   }
 }
 

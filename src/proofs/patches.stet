@@ -8,17 +8,12 @@ proof fn no_runs_overlap(deliveries: [Delivery]) {
   if deliveries.last() is some(last) {
     before = deliveries[..deliveries.size - 1]
     no_runs_overlap(before)
-    prove runs_of(deliveries) == runs_of(before) + last.ground.runs
     prove every delivery in before {
       every a in delivery.ground.runs {
         every b in last.ground.runs { not a.overlaps(b) }
       }
     } by {
       grid.apart_runs_do_not_overlap(delivery.ground, last.ground)
-    }
-
-    prove every a in runs_of(before) {
-      every b in last.ground.runs { not a.overlaps(b) }
     }
   }
 }
@@ -80,9 +75,7 @@ proof fn labels_make_patches(patches: [Patch], runs: [Run], labels: [Size]) {
   require every patch in patches { patch.pieces.is_empty() == (patch.runs.size == 0) }
   claim are_patches(patches.filter(patch => not patch.pieces.is_empty()), runs)
 
-  labels_name_patches(patches, runs, labels)
   prove touch_no_other(patches)
-  prove span_no_gap(patches, runs)
   prove every at in 0..runs.size { patches[labels[at]].runs.has(runs[at]) }
 }
 

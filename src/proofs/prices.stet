@@ -7,15 +7,7 @@ proof fn tiers_are_capped(tiers: AreaTiers, count: Int, area: Int, dearest: Int)
   claim tiered_price(tiers, count, area)
     <= dearest * if count < tiers.size { min(area, tiers[count].from_km2.units) } else { area }
 
-  if count > 0 {
-    tiers_are_capped(tiers, count - 1, area, dearest)
-    product_grows(
-      area_in_tier(tiers, count - 1, area),
-      area_in_tier(tiers, count - 1, area),
-      tiers[count - 1].per_km2.units,
-      dearest,
-    )
-  }
+  if count > 0 { tiers_are_capped(tiers, count - 1, area, dearest) }
 }
 
 pub proof fn product_grows(a: Int, larger_a: Int, b: Int, larger_b: Int) {
@@ -57,7 +49,6 @@ proof fn products_are_capped(
     l,
   )
   product_grows(rate * area * r, rate * area * r, 1, f)
-  product_grows(rate * area * r * f, rate * area * r * f, 1, l)
 }
 
 // A cell costs at most `dearest`, in 10^-18 of a cent.
@@ -74,14 +65,6 @@ pub proof fn cents_are_capped(rate: Rate, dearest: Int, cells: Int) {
 
   if cells > 0 {
     prove rate.cents(cells) * 2 * rate.denominator <= 2 * rate.numerator * cells + rate.denominator
-    product_grows(
-      rate.numerator * 1_000_000_000_000_000_000,
-      dearest * rate.denominator,
-      cells,
-      cells,
-    )
-    prove rate.cents(cells) * 1_000_000_000_000_000_000 * rate.denominator
-      <= (dearest * cells + 500_000_000_000_000_000) * rate.denominator
   }
 }
 
@@ -92,10 +75,4 @@ pub proof fn more_cells_may_overflow(list: PriceList, license: Multiplier, fewer
   worst_cell =
     list.dearest_cell(license) + (list.patch_minimum.units + 1) * 1_000_000_000_000_000_000
   product_grows(fewer, more, worst_cell, worst_cell)
-  product_grows(
-    fewer,
-    more,
-    list.cell_size_m * list.cell_size_m,
-    list.cell_size_m * list.cell_size_m,
-  )
 }
