@@ -70,7 +70,8 @@ them on is up to the caller.
 A night with a repeated scene or order id, or a license with no price, is refused, and the mistake
 that's named is really there. The only other refusal is of an order as too large. That only happens
 if its area in m² doesn't fit in 63 bits, or its total wouldn't with every ordered cell at the
-dearest price and a patch of its own.
+dearest price, rounded up, and a patch of its own. The dearest price is the highest tier rate times
+the largest multipliers, with each of those taken as at least 0.01 or 0.0001.
 
 More area never has a lower base price. The records that the command turns into JSON have each
 bill's own names, counts and amounts, and holdings of just the billed cells.
