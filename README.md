@@ -4,7 +4,7 @@ A library that prices a night's imagery orders by ground area, and a small comma
 It takes out the ground that a customer already owns, gives each other cell to the newest
 acceptable scene that shows it clear, and returns the charges by scene.
 
-    stet build                                # writes tmp/main
+    stet build src/price-orders/main.stet -o tmp/main
     tmp/main examples/night.json              # prints examples/bills.json
     tmp/main --holdings examples/night.json   # adds "new_holdings", and prints one line
 
@@ -12,9 +12,11 @@ With no file, it reads standard input. It exits with 1 for a mistake in the nigh
 option or a file that can't be read, and 3 if output was lost. It saves nothing, so add
 `new_holdings` to the next night's `holdings`.
 
-From Stet, build a `Night` (src/nights.stet) and call `night.price()`. Each `Bill` (src/bills.stet)
-also has the cells behind every charge, and the unfilled cells. `new_holdings(bills)` gives the
-holdings to add to later nights.
+To call it from Stet, run `stet add DIR firm/imagery_pricing` with this folder, import that name,
+build a `Night` and call `night.price()`. Each `Bill` also has the cells behind every charge, and the
+unfilled cells. `new_holdings(bills)` gives the holdings to add to later nights.
+[imagery_pricing.stet](imagery_pricing.stet) lists the types, and [test/library.sh](test/library.sh)
+has a whole caller.
 
 ## The input
 

@@ -45,7 +45,7 @@ pub fn Bounds.joined(self, other: Bounds) -> Bounds {
   }
 }
 
-pub fn Bounds.rows(self) -> List<Row> {
+internal fn Bounds.rows(self) -> List<Row> {
   claim is_rising(result)
   claim every cell: Cell {
     if @has(cell) { result.any(y => y == cell.y) }
@@ -80,10 +80,10 @@ pub proof fn runs_touch_where_cells_do(a: Run, b: Run) {
 }
 
 // A key that sorts runs row by row, and from left to right.
-pub fn Run.position(self) -> Int { @y * (4 * max_coordinate) + @left }
+internal fn Run.position(self) -> Int { @y * (4 * max_coordinate) + @left }
 
 // Says whether the whole run comes before column x of row y, reading row by row.
-pub fn Run.is_before(self, x: Int, y: Int) -> Bool { @y < y or (@y == y and @right <= x) }
+internal fn Run.is_before(self, x: Int, y: Int) -> Bool { @y < y or (@y == y and @right <= x) }
 
 pub spec fn any_has(runs: [Run], cell: Cell) -> Bool {
   any run in runs { run.has(cell) }
@@ -186,7 +186,7 @@ pub fn Region.count(self) -> Int {
 }
 
 // Returns the rows on which the region has a cell inside the bounds.
-pub fn Region.rows_within(self, bounds: Bounds) -> List<Row> {
+internal fn Region.rows_within(self, bounds: Bounds) -> List<Row> {
   claim is_rising(result)
   claim every cell: Cell {
     if @has(cell) and bounds.has(cell) { result.any(y => y == cell.y) }

@@ -1,4 +1,4 @@
-// Prices a night's orders. This is the library's entry point.
+// Prices a night's orders.
 import json { Json }
 import time
 import ./bills { Bill }
@@ -101,7 +101,7 @@ spec fn is_repeated(ids: [Text], id: Str) -> Bool {
 
 // Returns a bill for each order, in the same order. Ground that's billed to a customer is already
 // owned when their later orders are priced.
-pub fn Night.price(self) -> List<Bill> {
+pub fn Night.price(self) -> List<Bill> fails Problem {
   claim if succeeds { @has_no_mistake() }
   claim if fails problem { @has_problem(problem) }
   claim if succeeds { result.size == @orders.size }

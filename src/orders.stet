@@ -66,7 +66,12 @@ pub spec fn delivered_count(deliveries: [Delivery]) -> Int {
 }
 
 // Moves each cell of `wanted` to the delivery of its best scene, and leaves those that have none.
-pub fn Order.fill(self, edit wanted: Region, catalog: Catalog, today: time.Date) -> List<Delivery> {
+internal fn Order.fill(
+  self,
+  edit wanted: Region,
+  catalog: Catalog,
+  today: time.Date,
+) -> List<Delivery> {
   claim every delivery in result {
     catalog.scenes.has(delivery.scene)
       and @accepts(delivery.scene, today)

@@ -105,7 +105,7 @@ spec fn is_in_freshness_band(bands: FreshnessBands, at: Int, age: Int) -> Bool {
 
 // The rate is one cell's share of the order's base price, times the multipliers of the two bands
 // that the scene is in, and the license's.
-pub spec fn PriceList.gives(
+internal spec fn PriceList.gives(
   self,
   rate: Rate,
   scene: Scene,
@@ -150,7 +150,7 @@ spec fn largest(units: [Int]) -> Int {
 
 // Returns the rate for a scene's cells in an order that bills `order_cells` in all. Every cell has
 // an equal share of the order's base price, so no scene is the one that gets the cheap tier.
-pub fn PriceList.rate(
+internal fn PriceList.rate(
   self,
   scene: Scene,
   today: time.Date,

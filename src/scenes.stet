@@ -22,7 +22,7 @@ pub spec fn Scene.is_clear_at(self, cell: Cell) -> Bool {
 }
 
 // Removes the cells that the scene shows clear from `wanted`, and returns them.
-pub fn Scene.extract_clear(self, edit wanted: Region) -> Region {
+internal fn Scene.extract_clear(self, edit wanted: Region) -> Region {
   claim every cell: Cell {
     result.has(cell) == ((old wanted).has(cell) and @is_clear_at(cell))
   }

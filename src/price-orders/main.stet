@@ -3,7 +3,7 @@ import cli
 import io
 import json
 import system
-import ./nights { Night }
+import ../nights { Night }
 import ./report
 
 // Prices a night's imagery orders, given as JSON in FILE or on standard input.

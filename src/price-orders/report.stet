@@ -1,10 +1,10 @@
 // Writes a night's bills as JSON.
 import json { Json }
-import ./bills { Bill, CellCounts }
-import ./grid { Cell }
-import ./nights
-import ./ownership { Holding, is_held }
-import ./prices { Price }
+import ../bills { Bill, CellCounts }
+import ../grid { Cell }
+import ../nights
+import ../ownership { Holding, is_held }
+import ../prices { Price }
 
 data Report { bills: List<BillEntry>, new_holdings: List<Holding>? }
 

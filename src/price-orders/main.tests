@@ -1,14 +1,14 @@
 // These tests run the real main on a simulated machine.
 import tasks
 import server/scenarios { CommandResult, run_command, start_command }
-import ./model
-import ./ownership { Holding }
-import ./samples
+import ../model
+import ../ownership { Holding }
+import ../samples
 
-const example: Str = embed "../examples/night.json"
+const example: Str = embed "../../examples/night.json"
 
 // The amounts in this file were checked by hand. README.md shows the working.
-const example_bills: Str = embed "../examples/bills.json"
+const example_bills: Str = embed "../../examples/bills.json"
 
 fn with_tool(scene: fn()) {
   scenarios.run(main, autostart: false, files: [("night.json", example)], scene)

@@ -1,0 +1,60 @@
+// Prices satellite imagery orders by ground area. Build a `Night`, and call its `price`.
+pub module
+
+import ./src/bills
+import ./src/charges
+import ./src/grid
+import ./src/nights
+import ./src/orders
+import ./src/ownership
+import ./src/polygons
+import ./src/prices
+import ./src/scenes
+
+// What a night is made of.
+pub type Night = nights.Night
+pub type Order = orders.Order
+pub type Holding = ownership.Holding
+pub type Scene = scenes.Scene
+pub type Resolution = scenes.Resolution
+pub type Meters = scenes.Meters
+
+// Its prices.
+pub type PriceList = prices.PriceList
+pub type AreaTier = prices.AreaTier
+pub type AreaTiers = prices.AreaTiers
+pub type ResolutionBand = prices.ResolutionBand
+pub type ResolutionBands = prices.ResolutionBands
+pub type FreshnessBand = prices.FreshnessBand
+pub type FreshnessBands = prices.FreshnessBands
+pub type CellSize = prices.CellSize
+pub type SquareKm = prices.SquareKm
+pub type Multiplier = prices.Multiplier
+pub type Money = prices.Money
+pub type Price = prices.Price
+
+// What pricing it returns, or fails with.
+pub type Bill = bills.Bill
+pub type CellCounts = bills.CellCounts
+pub type Charge = bills.Charge
+pub type Cost = charges.Cost
+pub type Problem = nights.Problem
+
+// Ground.
+pub type Polygon = polygons.Polygon
+pub type Point = polygons.Point
+pub type Coordinate = grid.Coordinate
+pub type Row = grid.Row
+pub type Cell = grid.Cell
+pub type Region = grid.Region
+pub type Run = grid.Run
+pub type Bounds = grid.Bounds
+
+// Returns the ground that these bills are for, to add to the holdings of later nights.
+pub fn new_holdings(priced: [Bill]) -> List<Holding> {
+  claim every customer: Text, cell: Cell {
+    ownership.is_held(result, customer, cell) == nights.is_billed(priced, customer, cell)
+  }
+
+  nights.new_holdings(priced)
+}
