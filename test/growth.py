@@ -31,6 +31,21 @@ def night_of(scenes, orders):
     ]}
 
 
+def scene_of(name, footprint, clouds=()):
+    return {"id": f"s{name}", "date": "2026-01-01", "resolution_m": 1, "footprint": footprint,
+            "clouds": clouds}
+
+
+COUNTY = box(0, 0, 50_000, 50_000)
+STRIPED = scene_of(0, COUNTY, [box(x, 0, x + 1, 50_000) for x in range(0, 50_000, 4000)])
+
+
+def fields(customer):
+    """5,000 small orders, all over the county."""
+    corners = [(at * 7919 % 49_000, at * 10) for at in range(5000)]
+    return [(customer, box(x, y, x + 30, y + 30)) for x, y in corners]
+
+
 def country():
     """A country under cloudy scenes, as one order and as 50 strips."""
     scenes = busy_night(600, 0)["scenes"]
@@ -38,8 +53,29 @@ def country():
     return night_of(scenes, [("c", box(0, 0, 100_000, 100_000))]), night_of(scenes, strips)
 
 
+def corridor():
+    """A long corridor under a line of scenes, as one order and as an order for each scene."""
+    tiles = [box(0, y, 100, y + 4000) for y in range(0, 1_000_000, 4000)]
+    scenes = [scene_of(at, tile) for at, tile in enumerate(tiles)]
+    whole = [("c", box(0, 0, 100, 1_000_000))]
+    return night_of(scenes, whole), night_of(scenes, [("c", tile) for tile in tiles])
+
+
+def county_after_fields():
+    """A county whose fields were bought earlier tonight, by its buyer and by another."""
+    return [night_of([STRIPED], fields(buyer) + [("c", COUNTY)]) for buyer in ["c", "other"]]
+
+
+def fields_after_county():
+    """Fields whose county was bought earlier tonight, by their buyer and by another."""
+    return [night_of([STRIPED], [(buyer, COUNTY)] + fields("c")) for buyer in ["c", "other"]]
+
+
 CASES = [
     country,
+    corridor,
+    county_after_fields,
+    fields_after_county,
 ]
 
 
