@@ -126,7 +126,7 @@ fn bounds_of(runs: [Run]) -> Bounds {
   bounds
 }
 
-// A set of cells.
+// A set of cells. Its bounds hold them all, and don't shrink when some are extracted.
 pub type Region { pub readonly runs: List<Run>, pub readonly bounds: Bounds }
   claim in_order(@runs)
   claim every cell: Cell {
@@ -185,6 +185,18 @@ pub fn Region.count(self) -> Int {
   @runs.sum(run => run.width())
 }
 
+// Returns where the runs on the rows of `bounds` start and end.
+fn Region.span_of_rows(self, bounds: Bounds) -> (Size, Size) {
+  claim result.0 <= result.1 <= @runs.size
+  claim every at in 0..@runs.size {
+    (result.0 <= at < result.1) == (bounds.bottom <= @runs[at].y < bounds.top)
+      and (at < result.0) == (@runs[at].y < bounds.bottom)
+  }
+
+  first = @runs.partition_point(run => run.y < bounds.bottom)
+  (first, max(first, @runs.partition_point(run => run.y < bounds.top)))
+}
+
 // Returns the rows on which the region has a cell inside the bounds.
 internal fn Region.rows_within(self, bounds: Bounds) -> List<Row> {
   claim is_rising(result)
@@ -192,8 +204,7 @@ internal fn Region.rows_within(self, bounds: Bounds) -> List<Row> {
     if @has(cell) and bounds.has(cell) { result.any(y => y == cell.y) }
   }
 
-  first = @runs.partition_point(run => run.y < bounds.bottom)
-  end = @runs.partition_point(run => run.y < bounds.top)
+  (first, end) = @span_of_rows(bounds)
   var rows = List<Row>()
   for at in first..end {
     invariant every y in rows {
@@ -223,9 +234,25 @@ pub fn Region.extract(edit self, other: Region) -> Region {
   claim cell_count(result.runs) + cell_count(@runs) == cell_count((old self).runs)
 
   if not @bounds.meets(other.bounds) { return Region.empty() }
-  (inside, outside) = split(@runs, other.runs)
-  self = Region { bounds: bounds_of(outside), runs: outside }
+
+  // Only the rows that the two share are split, since one may be far larger than the other.
+  (first, end) = @span_of_rows(other.bounds)
+  (other_first, other_end) = other.span_of_rows(@bounds)
+  (inside, outside) = split(@runs[first..end], other.runs[other_first..other_end])
+  proof stays_on_rows(outside, @runs[first..end], other.bounds)
+  @runs.replace_range(first, end, outside)
   Region { bounds: bounds_of(inside), runs: inside }
+}
+
+proof fn stays_on_rows(part: [Run], whole: [Run], bounds: Bounds) {
+  require every run in whole { bounds.bottom <= run.y < bounds.top }
+  require every cell: Cell {
+    if any_has(part, cell) { any_has(whole, cell) }
+  }
+
+  claim every run in part { bounds.bottom <= run.y < bounds.top } by {
+    prove any_has(part, Cell { x: run.left, y: run.y })
+  }
 }
 
 // Says that `inside` has the cells of `runs` that are in `others`, and `outside` has the rest.
