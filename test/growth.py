@@ -9,7 +9,7 @@ import resource
 import subprocess
 import sys
 
-from large import EXAMPLE, box, busy_night
+from large import EXAMPLE, blob, box, busy_night, price
 
 MAX_RATIO = 5
 
@@ -71,11 +71,20 @@ def fields_after_county():
     return [night_of([STRIPED], [(buyer, COUNTY)] + fields("c")) for buyer in ["c", "other"]]
 
 
+def regular_customer():
+    """Fields, when an earlier night's new holdings are their buyer's and another's."""
+    added = price("earlier night", busy_night(2000, 100), "--holdings")["new_holdings"]
+    night = night_of([STRIPED], fields("c"))
+    return [{**night, "holdings": [{**holding, "customer": holder} for holding in added]}
+            for holder in ["c", "other"]]
+
+
 CASES = [
     country,
     corridor,
     county_after_fields,
     fields_after_county,
+    regular_customer,
 ]
 
 
