@@ -79,12 +79,28 @@ def regular_customer():
             for holder in ["c", "other"]]
 
 
+def one_long_holding():
+    """Fields, when one holding of 100,000 distant polygons is their buyer's and another's."""
+    steps = [box(-at - 9, at, -at, at + 1) for at in range(100_000)]
+    night = night_of([STRIPED], fields("c"))
+    return [{**night, "holdings": [{"customer": holder, "polygons": steps}]}
+            for holder in ["c", "other"]]
+
+
+def detailed_footprints():
+    """Distant scenes with 2,000 corners each, when all the fields are ordered and just 100."""
+    scenes = [STRIPED] + [scene_of(at, blob(-9000, 0, 2500, 2000)) for at in range(1, 200)]
+    return night_of(scenes, fields("c")), night_of(scenes, fields("c")[:100])
+
+
 CASES = [
     country,
     corridor,
     county_after_fields,
     fields_after_county,
     regular_customer,
+    one_long_holding,
+    detailed_footprints,
 ]
 
 
