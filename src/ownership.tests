@@ -26,3 +26,12 @@ test "ground that's added is owned from then on" {
   expect owned_and_left(ledger, "acme") == (30, 70)
   expect owned_and_left(ledger, "zenith") == (1, 99)
 }
+
+test "every polygon of a long holding counts" {
+  count = each(0, 1, batch_size - 1, batch_size, batch_size + 1, 3 * batch_size + 7)
+  steps = List.filled_by(count, at => box(at, at, at + 1, at + 1))
+  ledger = Ledger.of([Holding { customer: "acme", polygons: steps }])
+  from = each(0, batch_size - 1, batch_size)
+  var wanted = polygons.cells_of([box(from, from, 1000, 1000)])
+  expect ledger.remove_owned("acme", edit wanted) == max(count - from, 0)
+}

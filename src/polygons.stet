@@ -202,6 +202,23 @@ pub fn bounds_of(polygon: Polygon) -> Bounds {
   bounds
 }
 
+pub fn bounds_of_all(polygons: [Polygon]) -> Bounds {
+  claim every cell: Cell {
+    if any_covers(polygons, cell) { result.has(cell) }
+  }
+
+  var bounds = grid.no_bounds
+  for at, polygon in polygons {
+    invariant every cell: Cell {
+      if any_covers(polygons[..at], cell) { bounds.has(cell) }
+    }
+
+    bounds = bounds.joined(bounds_of(polygon))
+  }
+
+  bounds
+}
+
 spec fn is_within(corner: Point, bounds: Bounds) -> Bool {
   bounds.left <= corner.x <= bounds.right and bounds.bottom <= corner.y <= bounds.top
 }

@@ -1,6 +1,6 @@
 // The imagery that's available, and which of two scenes is preferred.
 import time
-import ./grid { Cell, Region, cell_count }
+import ./grid { Bounds, Cell, Region, cell_count }
 import ./polygons { Polygon, any_covers, covers }
 
 pub type Meters = Decimal(3)
@@ -33,7 +33,6 @@ internal fn Scene.extract_clear(self, edit wanted: Region) -> Region {
 
   claim cell_count(result.runs) + cell_count(wanted.runs) == cell_count((old wanted).runs)
 
-  if not polygons.bounds_of(@footprint).meets(wanted.bounds) { return Region.empty() }
   var clear = polygons.cells_near([@footprint], wanted)
   _ = clear.extract(polygons.cells_near(@clouds, wanted))
   wanted.extract(clear)
@@ -52,8 +51,13 @@ pub fn Scene.is_preferred_to(self, other: Scene) -> Bool {
   @id < other.id
 }
 
-// Scenes with the most preferred first.
-pub type Catalog { pub readonly scenes: List<Scene> }
+// Scenes with the most preferred first, and the bounds of each, so that an order can skip most.
+pub type Catalog { pub readonly scenes: List<Scene>, pub readonly bounds: List<Bounds> }
+  claim @bounds.size == @scenes.size and every at in 0..@scenes.size {
+    every cell: Cell {
+      if @scenes[at].is_clear_at(cell) { @bounds[at].has(cell) }
+    }
+  }
   claim every j in 0..@scenes.size {
     every i in 0..j { not @scenes[j].is_preferred_to(@scenes[i]) }
   }
@@ -62,5 +66,5 @@ pub fn Catalog.of(take scenes: List<Scene>) -> Catalog {
   claim is_permutation(result.scenes, old scenes)
 
   scenes.sort_with((a, b) => a.is_preferred_to(b))
-  Catalog { scenes }
+  Catalog { bounds: scenes.map(scene => polygons.bounds_of(scene.footprint)), scenes }
 }
