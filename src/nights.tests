@@ -1,4 +1,6 @@
-import ./samples { box, order, price_list, scene, today }
+import tasks
+import ./polygons { Polygon }
+import ./samples { box, order, price_list, scene, shape, today }
 
 fn night_of(orders: [Order]) -> Night {
   scenes = [scene("wide", 30, box(0, 0, 100, 100))]
@@ -95,4 +97,18 @@ test "a total is priced up to the last cent that fits, and refused beyond it" {
   two_patches = order("two", [box(0, 0, 1, 1), box(2, 0, 3, 1)])
   expect Night { ..night_of([one_patch]), prices: steep }.price()[0].total == steep.patch_minimum
   expect Night { ..night_of([two_patches]), prices: steep }.price() fails :too_large("two")
+}
+
+// Prices an order in little memory, and returns the message if it's refused.
+fn refusal_of(outlines: [Polygon]) -> Text? {
+  night = night_of([order("o", outlines)])
+  tasks.isolated(limits: tasks.Limits { cpu: :total(5s), memory: 1 << 26 }, () => {
+    _ = night.price() catch problem { return some(problem.text()) }
+    none
+  })
+}
+
+test "an order with a wildly mistyped corner is named, and doesn't use up the memory" {
+  message = refusal_of([shape([(0, 0), (100, 0), (100, 1_000_000_000), (0, 100)])])
+  expect message is some(text) and text.starts_with(`order "o"`)
 }
