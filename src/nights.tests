@@ -112,3 +112,24 @@ test "an order with a wildly mistyped corner is named, and doesn't use up the me
   message = refusal_of([shape([(0, 0), (100, 0), (100, 1_000_000_000), (0, 100)])])
   expect message is some(text) and text.starts_with(`order "o"`)
 }
+
+type Halvings = Int where 0 <= it <= 14
+type Spread = teeth | copies | side_by_side
+
+test "no way of spreading a billion rows over an order uses up the memory" (
+  halvings: Halvings,
+  spread: Spread,
+  is_reversed: Bool,
+) {
+  count = Int(2).pow(halvings)
+  height = 1_000_000_000 / count
+  outlines: List<Polygon> = match spread {
+    :teeth => [shape(List.filled_by(2 * count + 1, at => (at, at % 2 * height)))]
+    :copies => List.filled(count, box(0, -height, 1, 0))
+    :side_by_side => List.filled_by(count, at => box(2 * at, 0, 2 * at + 1, height))
+  }
+
+  message =
+    refusal_of(if is_reversed { outlines.map(each => Polygon(each.reversed())) } else { outlines })
+  expect message is some(text) and text.starts_with(`order "o"`)
+}
