@@ -49,4 +49,6 @@
   repeated scene or order id, a license with no price, or an area in m² or an amount in cents that
   doesn't fit in 63 bits. So does a scene whose multipliers would bring the whole of an order that
   it supplies to more than about 10^20 cents, at any step.
+- An order over `max_order_rows` refuses the whole night too. A row counts each time that one of its
+  outlines climbs through it, so a U counts nearly twice its height.
 - Amounts have 2 decimal places, multipliers 4, resolutions 3 and tier areas 6. More are refused.

@@ -29,6 +29,7 @@ has a whole caller.
 | `scenes` | Each has an `id`, `date`, `resolution_m`, a `footprint` polygon and a list of `clouds` |
 | `holdings` | Each has a `customer`, and the `polygons` that they already own |
 | `orders` | Each has an `id`, `customer`, `license` and `polygons`, and may limit its scenes by `earliest`, `latest` and `max_resolution_m` |
+| `max_order_rows` | Optional. The most rows that one order's polygons may span, added together. It's 20 million unless it's given |
 
 A polygon is a list of `[x, y]` corners, in whole cells, up to a billion from 0. It covers the cells
 whose centers are inside it.
@@ -69,8 +70,9 @@ Across nights, `new_holdings` covers just the billed cells, each for its custome
 cost. A later night whose holdings include those never bills them to that customer again. Passing
 them on is up to the caller.
 
-A night with a repeated scene or order id, or a license with no price, is refused, and the mistake
-that's named is really there. The only other refusal is of an order as too large. That only happens
+A night with a repeated scene or order id, a license with no price, or an order whose count of rows
+is over `max_order_rows` is refused, and the mistake that's named is really there. Counting the rows
+is only tested. The only other refusal is of an order as too large. That only happens
 if its area in m² doesn't fit in 63 bits, or its total wouldn't with every ordered cell at the
 dearest price, rounded up, and a patch of its own. The dearest price is the highest tier rate times
 the largest multipliers, with each of those taken as at least 0.01 or 0.0001.
@@ -98,4 +100,4 @@ read. Overflow is checked at run time too.
 
 Time and memory grow with the rows that an order spans, and not with its area. A night of 2,000
 orders of about 600,000 cells each, over 5,000 scenes, takes 2 s. One order that spans 20 million
-rows takes 15 s and 3.7 GB, so one that spans most of the grid will run out of memory.
+rows takes 15 s and 3.7 GB, so a larger one is refused unless `max_order_rows` is raised.

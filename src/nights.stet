@@ -9,6 +9,10 @@ import ./polygons { any_covers }
 import ./prices { PriceList, TooLarge }
 import ./scenes { Catalog, Scene }
 
+// This is about from pole to pole in 1 m cells. An order takes memory for each row, so without a
+// limit, one mistyped corner could use it all up.
+const default_max_order_rows = 20_000_000
+
 // `holdings` has no default, since ground that was forgotten would be billed again.
 pub data Night {
   date: time.Date,
@@ -16,6 +20,7 @@ pub data Night {
   scenes: List<Scene>,
   holdings: List<Holding>,
   orders: List<Order>,
+  max_order_rows: Size = default_max_order_rows,
 }
 
 pub Night is Json
@@ -25,6 +30,7 @@ pub type Problem =
   | repeated_scene(Text)
   | repeated_order(Text)
   | unknown_license(order: Text, license: Text)
+  | too_many_rows(order: Text)
   | too_large(order: Text)
 
 pub Problem is Shown {
@@ -34,6 +40,7 @@ pub Problem is Shown {
       :repeated_order(id) => "two orders have the id \"{id}\""
       :unknown_license(order, license) =>
         "order \"{order}\": the license \"{license}\" has no price"
+      :too_many_rows(order) => "order \"{order}\": its polygons span more rows than max_order_rows"
       :too_large(order) => "order \"{order}\": its area or its price is too large to work out"
     }
   }
@@ -77,6 +84,7 @@ spec fn Night.has_no_mistake(self) -> Bool {
   @scenes.all_distinct(scene => scene.id)
     and @orders.all_distinct(order => order.id)
     and every order in @orders { @prices.licenses.has(order.license) }
+    and every order in @orders { polygons.rows_climbed(order.polygons) <= @max_order_rows }
 }
 
 spec fn Night.has_problem(self, problem: Problem) -> Bool {
@@ -85,6 +93,9 @@ spec fn Night.has_problem(self, problem: Problem) -> Bool {
     :repeated_order(id) => is_repeated(@orders.map(order => order.id), id)
     :unknown_license(id, license) => not @prices.licenses.has(license)
       and any order in @orders { order.id == id and order.license == license }
+    :too_many_rows(id) => any order in @orders {
+      order.id == id and polygons.rows_climbed(order.polygons) > @max_order_rows
+    }
     :too_large(id) => any order in @orders {
       order.id == id
         and @prices.licenses.get(order.license) is some(license)
@@ -166,6 +177,10 @@ pub fn Night.price(self) -> List<Bill> fails Problem {
 
     license =
       @prices.licenses.get(order.license) else fail Problem.unknown_license(order.id, order.license)
+    if polygons.rows_climbed(order.polygons) > @max_order_rows {
+      fail Problem.too_many_rows(order.id)
+    }
+
     bill = bills.price_order(order, license, ledger, catalog, @prices, @date) catch TooLarge {} {
       fail Problem.too_large(order.id)
     }

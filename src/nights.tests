@@ -133,3 +133,11 @@ test "no way of spreading a billion rows over an order uses up the memory" (
     refusal_of(if is_reversed { outlines.map(each => Polygon(each.reversed())) } else { outlines })
   expect message is some(text) and text.starts_with(`order "o"`)
 }
+
+test "an order is priced up to the night's limit on rows, however far apart they are" {
+  far = grid.max_coordinate
+  apart = [box(-far, -far, far, 3 - far), box(0, 0, 1, 5), box(0, far - 2, 1, far)]
+  night = night_of([order("first", apart), order("second", apart, customer: "zenith")])
+  expect Night { ..night, max_order_rows: 10 }.price().map(bill => bill.cells.billed) == [5, 5]
+  expect Night { ..night, max_order_rows: 9 }.price() fails :too_many_rows("first")
+}

@@ -249,6 +249,17 @@ proof fn passes_between_ends(edge: Edge, x: Int, y: Int) {
   claim if x >= max(edge.low.x, edge.high.x) { edge.passes_left_of(x, y) }
 }
 
+// Counts a row each time that an outline climbs through it, which for a convex polygon comes to its
+// height. The memory that `cells_of` takes is in proportion to this.
+pub fn rows_climbed(polygons: [Polygon]) -> i128 {
+  var rows: i128 = 0
+  for polygon in polygons {
+    for at, corner in polygon { rows += max(corner.y - corner_before(polygon, at).y, 0) }
+  }
+
+  rows
+}
+
 // Returns the cells that any of the polygons covers.
 pub fn cells_of(polygons: [Polygon]) -> Region {
   claim every cell: Cell { result.has(cell) == any_covers(polygons, cell) }

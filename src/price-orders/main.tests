@@ -139,6 +139,16 @@ test "a mistake in the night is named, and nothing is billed" with scenarios {
   })
 }
 
+test "the limit on an order's rows has a default, and the night can set it" with scenarios {
+  message = `order "A-1": its polygons span more rows than max_order_rows`
+  with_tool(() => {
+    expect_refused("[10, 160]", "[10, 160000000]", message)
+    expect_refused(`"orders"`, `"max_order_rows": 109, "orders"`, message)
+    expect run_command("", input: example.replace(`"orders"`, `"max_order_rows": 110, "orders"`))
+      == CommandResult { stdout: example_bills }
+  })
+}
+
 test "a number with too many places is refused, and not rounded" with scenarios {
   (before, after, field, places) = each(
     ("25.00", "25.001", "prices.patch_minimum", 2),
