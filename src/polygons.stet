@@ -43,6 +43,11 @@ fn corner_before(polygon: Polygon, at: Size) -> Point {
 fn edge_to(polygon: Polygon, at: Size) -> Edge {
   require at < polygon.size
 
+  // The claims about cells call this too, so without this one, a skipped corner would pass them.
+  claim result.turn != 0
+    and (if result.turn == 1 { (result.low, result.high) } else { (result.high, result.low) })
+      == (polygon[(at + polygon.size - 1) % polygon.size], polygon[at])
+
   from = corner_before(polygon, at)
   to = polygon[at]
   if from.y < to.y {
