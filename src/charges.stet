@@ -26,6 +26,10 @@ pub spec fn patch_cents(patch: Patch, rates: [Rate], minimum: Price) -> Int {
   max(range_list(0, rates.size).sum(at => imagery_cents(patch, rates, at)), minimum.units)
 }
 
+spec fn shortfall(patch: Patch, rates: [Rate], minimum: Price) -> Int {
+  max(minimum.units - patch.pieces.sum(piece => piece_cents(piece, rates)), 0)
+}
+
 pub fn add(a: Price, b: Price) -> Price {
   claim if succeeds { result == a + b } else { a.units + b.units > Int.max_value() }
 
@@ -43,6 +47,15 @@ fn patch_costs(patch: Patch, rates: [Rate], minimum: Price) -> List<Cost> {
   claim if succeeds {
     every i in 0..result.size {
       result[i].imagery.units == piece_cents(patch.pieces[i], rates)
+    }
+  }
+
+  // No scene's share of the top-up is a whole cent away from its share of the cells.
+  claim if succeeds {
+    every i in 0..result.size {
+      error = result[i].top_up.units * patch.size()
+        - shortfall(patch, rates, minimum) * patch.pieces[i].cells
+      -patch.size() < error < patch.size()
     }
   }
 
