@@ -9,11 +9,21 @@
    later night, leave its holding out of that night's input.
 2. **Is a patch a piece of what's billed, or of what was ordered?** Here it's a piece of what's
    billed. So if a cloud or a holding cuts an order in two, each half has a minimum, and a cloudy
-   order can cost more than a clear one.
+   order can cost more than a clear one. **It can cost far more.** Take the example's prices with
+   10 m cells. The triangle (0, 0), (1000, 0), (1000, 334) costs 167.00. If the customer already
+   holds the same triangle up to (1000, 333), the sliver that's left falls into 334 patches, and
+   costs 8,350.00. One minimum for each piece of what was ordered would make that 25.00.
 3. **Is the minimum an amount or an area?** Here it's an amount, compared with the patch's price
    after every multiplier.
 4. **Does a tier's rate cover the whole order, or only the area inside the tier?** Here only the
    area inside it, so that the base price never drops as the area grows.
+5. **Is a price rounded for each patch, or once for each scene?** Here for each scene in each patch.
+   So with a minimum of 0, patches that are worth under half a cent are free, however many there
+   are: 10,000 of them, worth 40.00 together, cost 0.00.
+6. **Should one bad order hold up the others?** Here it refuses the whole night. The alternative is
+   to bill the rest, and list the orders that were refused.
+7. **How large can a real order be?** The spec gives no size. Here one over 20 million rows is taken
+   for a mistake, unless the night raises `max_order_rows`.
 
 ## Rules that must always hold
 
@@ -43,7 +53,7 @@
 - Billed ground is owned from then on, even if it cost nothing.
 - A cell whose center is right on an edge belongs to the polygon on the edge's right, toward larger x.
 - A polygon that overlaps itself covers the overlap. To make a hole, trace it the other way round
-  within the same outline.
+  within the same outline, and close both rings by repeating their first corners.
 - Ids, customers and licenses are compared exactly, including their case.
 - One mistake refuses the whole night, and no bills are returned: an unknown or missing field, a
   repeated scene or order id, a license with no price, or an area in m² or an amount in cents that

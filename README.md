@@ -9,8 +9,8 @@ acceptable scene that shows it clear, and returns the charges by scene.
     tmp/main --holdings examples/night.json   # adds "new_holdings", and prints one line
 
 With no file, it reads standard input. It exits with 1 for a mistake in the night, 2 for a wrong
-option or a file that can't be read, and 3 if output was lost. It saves nothing, so add
-`new_holdings` to the next night's `holdings`.
+option or a file that can't be read, 3 if output was lost, and 141 if its reader went away. It saves
+nothing, so add `new_holdings` to the next night's `holdings`.
 
 To call it from Stet, run `stet add DIR firm/imagery_pricing` with this folder, import that name,
 build a `Night` and call `night.price()`. Each `Bill` also has the cells behind every charge, and the
@@ -77,6 +77,8 @@ if its area in m² doesn't fit in 63 bits, or its total wouldn't with every orde
 dearest price, rounded up, and a patch of its own. The dearest price is the highest tier rate times
 the largest multipliers, with each of those taken as at least 0.01 or 0.0001.
 
+A patch's top-up is split among its scenes by their numbers of cells, to within a cent.
+
 More area never has a lower base price. The records that the command turns into JSON have each
 bill's own names, counts and amounts, and holdings of just the billed cells.
 
@@ -84,11 +86,11 @@ The proofs cover calls that return or refuse. They don't rule out a panic, or ru
 
 ## What's only tested
 
-- How a patch's top-up is shared among its scenes, and that charges list the preferred scene first.
-  These are compared with a slow cell-by-cell model, as whole bills are, on random nights with
-  random dates and price lists.
-- That the claims' idea of a polygon's inside is the usual one. The claims and the code share the
-  listing of a polygon's edges, so the model finds the inside another way, by angles.
+- Who gets a top-up's spare cents, that each share reaches its own scene's charge, and that charges
+  list the preferred scene first. These are compared with a slow cell-by-cell model, as whole bills
+  are, on random nights with random dates and price lists.
+- That the claims' idea of a polygon's inside is the usual one. The claims count the edges to a
+  cell's left, and the model finds the inside another way, by angles.
 - Reading and writing JSON, and that the command prints the bills of the night that it read. Its
   output is compared with the model's on random nights.
 - The messages, the exit codes and the refusal of badly formed input, by examples.
@@ -98,6 +100,16 @@ read. Overflow is checked at run time too.
 
 ## Size
 
-Time and memory grow with the rows that an order spans, and not with its area. A night of 2,000
-orders of about 600,000 cells each, over 5,000 scenes, takes 2 s. One order that spans 20 million
-rows takes 15 s and 3.7 GB, so a larger one is refused unless `max_order_rows` is raised.
+Time and memory grow with the rows that an order spans, and with the edges of footprints, clouds and
+holdings that cross those rows, but not with its area. `max_order_rows` limits only the first.
+
+| Night | Takes |
+|-|-|
+| 2,000 orders of about 600,000 cells each, over 5,000 scenes | 1 s |
+| One order 100,000 cells square, over the same scenes | 15 s and 2 GB |
+| One order that spans 20 million rows | 15 s and 3.7 GB |
+| 80,000 small orders from one customer | 15 s |
+
+Two costs grow faster than the input. Each order is compared with the bounds of every scene and of
+its customer's holdings and earlier charges, and each scene that's taken out of an order shifts the
+rest of that order in memory. [test/growth.py](test/growth.py) times such nights.
