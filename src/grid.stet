@@ -280,6 +280,7 @@ fn split(runs: [Run], others: [Run]) -> (List<Run>, List<Run>) {
 
     var left = run.left
     while left < run.right {
+      // What's been split or skipped is all before `left`, so the pieces come out in order.
       invariant all_before(inside, left, run.y), all_before(outside, left, run.y)
       invariant all_before(others[..next], left, run.y)
       invariant every cell: Cell {

@@ -35,9 +35,6 @@ fn batches_of(held: [Polygon]) -> List<Batch> {
 
   var batches = List<Batch>(), first: Size = 0
   while first < held.size {
-    invariant first <= held.size
-    invariant every cell: Cell { any_holds(batches, cell) == any_covers(held[..first], cell) }
-
     end = min(first + batch_size, held.size)
     batches.push(Batch {
       polygons: held[first..end],

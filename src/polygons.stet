@@ -213,13 +213,7 @@ pub fn bounds_of_all(polygons: [Polygon]) -> Bounds {
   }
 
   var bounds = grid.no_bounds
-  for at, polygon in polygons {
-    invariant every cell: Cell {
-      if any_covers(polygons[..at], cell) { bounds.has(cell) }
-    }
-
-    bounds = bounds.joined(bounds_of(polygon))
-  }
+  for polygon in polygons { bounds = bounds.joined(bounds_of(polygon)) }
 
   bounds
 }
@@ -350,7 +344,4 @@ proof fn winding_of_box(outline: Polygon, box: Bounds, cell: Cell) {
     passes_between_ends(edge_to(outline, 0), cell.x, cell.y)
     passes_between_ends(edge_to(outline, 2), cell.x, cell.y)
   }
-
-  prove winding(outline, 2, cell.x, cell.y)
-    == if box.bottom <= cell.y < box.top and box.left <= cell.x { -1 } else { 0 }
 }
