@@ -93,6 +93,23 @@ def detailed_footprints():
     return night_of(scenes, fields("c")), night_of(scenes, fields("c")[:100])
 
 
+def archive(left):
+    """100 older scenes with detailed clouds, over a county's width from column `left`."""
+    clouds = [blob(left + 2000 * at, 2000 * at, 400, 100) for at in range(1, 21)]
+    footprint = box(left, 0, left + 50_000, 50_000)
+    return [{**scene_of(f"old{at}", footprint, clouds), "date": "2025-01-01"} for at in range(100)]
+
+
+def over_archive(night):
+    """The night with an archive that it has no need of, under the county and far from it."""
+    return [{**night, "scenes": night["scenes"] + archive(left)} for left in [0, 1_000_000]]
+
+
+def filled_fields():
+    """Fields that the newest scene fills."""
+    return over_archive(night_of([scene_of(0, COUNTY)], fields("c")))
+
+
 CASES = [
     country,
     corridor,
@@ -101,6 +118,7 @@ CASES = [
     regular_customer,
     one_long_holding,
     detailed_footprints,
+    filled_fields,
 ]
 
 
