@@ -110,6 +110,38 @@ def filled_fields():
     return over_archive(night_of([scene_of(0, COUNTY)], fields("c")))
 
 
+def owned_fields():
+    """Fields that their buyer already holds."""
+    holdings = [{"customer": "c", "polygons": [COUNTY]}]
+    return over_archive({**night_of([], fields("c")), "holdings": holdings})
+
+
+def half_filled_fields():
+    """Fields across the county's edge, which the newest scene fills as far as that."""
+    orders = [("c", box(49_990, y, 50_010, y + 10)) for y in range(0, 50_000, 10)]
+    return over_archive(night_of([scene_of(0, COUNTY)], orders))
+
+
+def pairs_of_sites():
+    """5,000 orders, each for a site on either side of the county."""
+    night = night_of([], [("c", box(-9, y, -1, y + 10)) for y in range(0, 50_000, 10)])
+    for order in night["orders"]:
+        order["polygons"].append([[x + 60_000, y] for x, y in order["polygons"][0]])
+    return night
+
+
+def sites_around_archive():
+    """Pairs of sites with scenes between them."""
+    return over_archive(pairs_of_sites())
+
+
+def sites_around_holdings():
+    """Pairs of sites with holdings between them, which are their buyer's and another's."""
+    held = [blob(25_000, 25_000, 20_000, 2000) for _ in range(50)]
+    return [{**pairs_of_sites(), "holdings": [{"customer": holder, "polygons": held}]}
+            for holder in ["c", "other"]]
+
+
 CASES = [
     country,
     corridor,
@@ -119,6 +151,10 @@ CASES = [
     one_long_holding,
     detailed_footprints,
     filled_fields,
+    owned_fields,
+    half_filled_fields,
+    sites_around_archive,
+    sites_around_holdings,
 ]
 
 
