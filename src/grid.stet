@@ -197,6 +197,17 @@ fn Region.span_of_rows(self, bounds: Bounds) -> (Size, Size) {
   (first, max(first, @runs.partition_point(run => run.y < bounds.top)))
 }
 
+// Says whether the region has a cell inside the bounds. Its own bounds may be mostly empty.
+internal fn Region.meets(self, bounds: Bounds) -> Bool {
+  claim every cell: Cell {
+    if @has(cell) and bounds.has(cell) { result }
+  }
+
+  if not @bounds.meets(bounds) { return false }
+  (first, end) = @span_of_rows(bounds)
+  @runs[first..end].any(run => run.left < bounds.right and bounds.left < run.right)
+}
+
 // Returns the rows on which the region has a cell inside the bounds.
 internal fn Region.rows_within(self, bounds: Bounds) -> List<Row> {
   claim is_rising(result)

@@ -105,7 +105,7 @@ internal fn Order.fill(
           and not any done in catalog.scenes[..at] { @can_fill(cell, done, today) })
     }
 
-    if not catalog.bounds[at].meets(wanted.bounds) or not @accepts(scene, today) { continue }
+    if not wanted.meets(catalog.bounds[at]) or not @accepts(scene, today) { continue }
     ground = scene.extract_clear(edit wanted)
     if not ground.is_empty() { deliveries.push(Delivery { scene, ground }) }
   }

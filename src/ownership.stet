@@ -59,7 +59,7 @@ fn held_near(batches: [Batch], region: Region) -> Region {
       if region.has(cell) { any_has(runs, cell) == any_holds(batches[..at], cell) }
     }
 
-    if batch.bounds.meets(region.bounds) {
+    if region.meets(batch.bounds) {
       runs.extend(polygons.cells_near(batch.polygons, region).runs)
     }
   }
