@@ -88,9 +88,10 @@ def one_long_holding():
 
 
 def detailed_footprints():
-    """Distant scenes with 2,000 corners each, when all the fields are ordered and just 100."""
-    scenes = [STRIPED] + [scene_of(at, blob(-9000, 0, 2500, 2000)) for at in range(1, 200)]
-    return night_of(scenes, fields("c")), night_of(scenes, fields("c")[:100])
+    """Fields, when distant scenes with 2,000 corners each are acceptable and when they aren't."""
+    distant = [scene_of(at, blob(-9000, 0, 2500, 2000)) for at in range(1, 200)]
+    return [night_of([STRIPED] + [{**scene, "date": date} for scene in distant], fields("c"))
+            for date in ["2026-01-01", "2099-01-01"]]
 
 
 def archive(left):
