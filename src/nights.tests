@@ -141,3 +141,22 @@ test "an order is priced up to the night's limit on rows, however far apart they
   expect Night { ..night, max_order_rows: 10 }.price().map(bill => bill.cells.billed) == [5, 5]
   expect Night { ..night, max_order_rows: 9 }.price() fails :too_many_rows("first")
 }
+
+// Prices 100 orders for a strip, in the memory that about four of them need, and counts the cells
+// that were left unfilled.
+fn unfilled_of_strips(held: [Polygon], available: [Scene]) -> Int {
+  night = Night {
+    ..night_of(List.filled_by(100, at => order("o{at}", [box(0, 0, 1, 4000)]))),
+    holdings: [Holding { customer: "acme", polygons: held }],
+    scenes: available,
+  }
+
+  tasks.isolated(
+    limits: tasks.Limits { cpu: :total(30s), memory: 1 << 22 },
+    () => night.price().sum(bill => bill.cells.unfilled),
+  )
+}
+
+test "a bill keeps no memory for ground that was already owned" {
+  expect unfilled_of_strips([box(0, 0, 1, 4000)], []) == 0
+}
