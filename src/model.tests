@@ -250,6 +250,14 @@ test "a night that's split in two is billed as a whole one, given the new holdin
   expect library(Night { ..night, holdings, orders: night.orders[2..] }) == model(night)[2..]
 }
 
+test "a bill's regions have the bounds of their own cells, and not the order's" (seed: u64) {
+  for bill in random_night(seed).price() {
+    for region in bill.charges.map(charge => copy charge.ground) + [bill.unfilled] {
+      expect region.bounds == grid.Region.of(region.runs).bounds
+    }
+  }
+}
+
 test "the drawn nights reach the hard cases" {
   outcomes = List.filled_by(60, seed => u64(seed)).flat_map(seed => library(random_night(seed)))
   expect outcomes.any(outcome => outcome.counts.all(count => count > 0) and outcome.lines.size >= 3)

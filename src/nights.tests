@@ -160,3 +160,20 @@ fn unfilled_of_strips(held: [Polygon], available: [Scene]) -> Int {
 test "a bill keeps no memory for ground that was already owned" {
   expect unfilled_of_strips([box(0, 0, 1, 4000)], []) == 0
 }
+
+type FewRows = Int where 0 <= it <= 3
+
+test "a bill that leaves a few rows unfilled keeps memory for just those" (
+  below: FewRows,
+  above: FewRows,
+  is_held: Bool,
+) {
+  ground = box(0, below, 1, 4000 - above)
+  unfilled = if is_held {
+    unfilled_of_strips([ground], [])
+  } else {
+    unfilled_of_strips([], [scene("s", 0, ground)])
+  }
+
+  expect unfilled == 100 * (below + above)
+}
