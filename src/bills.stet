@@ -194,6 +194,7 @@ pub fn price_order(
   ordered = wanted.count()
   already_owned = ledger.remove_owned(order.customer, edit wanted)
   deliveries = order.fill(edit wanted, catalog, today)
+  wanted.trim()  // What's left is kept in the bill.
   billed = deliveries.sum(delivery => delivery.ground.count())
 
   proof prices.more_cells_may_overflow(price_list, license, billed, ordered)

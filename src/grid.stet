@@ -126,7 +126,7 @@ fn bounds_of(runs: [Run]) -> Bounds {
   bounds
 }
 
-// A set of cells. Its bounds hold them all, and don't shrink when some are extracted.
+// A set of cells. Its bounds hold them all, and only shrink when it's trimmed.
 pub type Region { pub readonly runs: List<Run>, pub readonly bounds: Bounds }
   claim in_order(@runs)
   claim every cell: Cell {
@@ -233,6 +233,14 @@ internal fn Region.rows_within(self, bounds: Bounds) -> List<Row> {
   }
 
   rows
+}
+
+// Shrinks the region's bounds and its memory to the cells that it still has.
+internal fn Region.trim(edit self) {
+  claim identical(@runs, old @runs)
+
+  @runs.shrink_to_fit()
+  @bounds = bounds_of(@runs)
 }
 
 // Removes the cells that are also in `other`, and returns them.
