@@ -56,6 +56,8 @@ For every night that `Night.price` returns bills for, from the polygons' corners
 - A cell is billed exactly if it was ordered, the customer doesn't own it, and an acceptable scene
   shows it clear. It's billed for the newest such scene, then the sharpest, then the first by id. A
   scene is acceptable exactly if it's within the order's limits and isn't dated after the night.
+- A bill has one charge for each scene that supplies a cell, and no others, with the preferred scene
+  first.
 - Billed, already owned and unfilled cells add up to the order's cell count.
 - A bill's patches are the connected pieces of its billed ground, with corners counted as touching.
 - The total is exactly the sum, over those patches, of the price or the minimum, whichever is more.
@@ -86,9 +88,9 @@ The proofs cover calls that return or refuse. They don't rule out a panic, or ru
 
 ## What's only tested
 
-- Who gets a top-up's spare cents, that each share reaches its own scene's charge, and that charges
-  list the preferred scene first. These are compared with a slow cell-by-cell model, as whole bills
-  are, on random nights with random dates and price lists.
+- Who gets a top-up's spare cents, and that each share reaches its own scene's charge. These are
+  compared with a slow cell-by-cell model, as whole bills are, on random nights with random dates
+  and price lists.
 - That the claims' idea of a polygon's inside is the usual one. The claims count the edges to a
   cell's left, and the model finds the inside another way, by angles.
 - Reading and writing JSON, and that the command prints the bills of the night that it read. Its

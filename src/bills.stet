@@ -57,6 +57,21 @@ pub spec fn Bill.uses_best_scenes(self, order: Order, scenes: [Scene], today: ti
   }
 }
 
+// Each charge has cells and a scene of its own, and the most preferred scene is first.
+pub spec fn Bill.ranks_scenes(self, scenes: [Scene]) -> Bool {
+  every charge in @charges { not charge.ground.is_empty() } and every j in 0..@charges.size {
+    every i in 0..j {
+      any first in scenes {
+        any second in scenes {
+          first.id == @charges[i].scene
+            and second.id == @charges[j].scene
+            and first.may_precede(second)
+        }
+      }
+    }
+  }
+}
+
 // An ordered cell that isn't owned is billed if a scene can fill it, and otherwise unfilled. No
 // other cell is either.
 pub spec fn Bill.settles(
@@ -169,6 +184,7 @@ pub fn price_order(
   }
 
   claim if succeeds { result.has_no_cell_twice() }
+  claim if succeeds { result.ranks_scenes(catalog.scenes) }
   claim if succeeds { result.uses_best_scenes(order, catalog.scenes, today) }
   claim if succeeds {
     every cell: Cell {

@@ -55,6 +55,7 @@ spec fn Night.agrees_with(self, bill: Bill, order: Order, earlier: [Bill]) -> Bo
   bill.order == order.id
     and bill.customer == order.customer
     and bill.has_no_cell_twice()
+    and bill.ranks_scenes(@scenes)
     and bill.uses_best_scenes(order, @scenes, @date)
     and bill.cells.ordered == grid.cell_count(polygons.cells_of(order.polygons).runs)
     and bill.cells_add_up()
@@ -127,6 +128,11 @@ pub fn Night.price(self) -> List<Bill> fails Problem {
   // Nobody pays more than their ground could cost at the dearest prices on the list.
   claim if succeeds {
     every i in 0..result.size { @caps(result[i], @orders[i]) }
+  }
+
+  // No scene is charged for twice on a bill, which would round its price twice.
+  claim if succeeds {
+    every bill in result { bill.charges.all_distinct(charge => charge.scene) }
   }
 
   // Nobody pays for a cell twice.

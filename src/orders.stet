@@ -95,6 +95,10 @@ internal fn Order.fill(
   }
 
   claim are_apart(result)
+  claim every j in 0..result.size {
+    every i in 0..j { result[i].scene.may_precede(result[j].scene) }
+  }
+
   claim delivered_count(result) + cell_count(wanted.runs) == cell_count((old wanted).runs)
 
   var deliveries = List<Delivery>()
@@ -105,9 +109,24 @@ internal fn Order.fill(
           and not any done in catalog.scenes[..at] { @can_fill(cell, done, today) })
     }
 
+    invariant every delivery in deliveries {
+      every later in catalog.scenes[at..] { not later.is_preferred_to(delivery.scene) }
+    }
+
+    // A scene that has supplied cells has none left to give, so it can't be used again.
+    invariant every delivery in deliveries {
+      every cell: Cell { not (wanted.has(cell) and delivery.scene.is_clear_at(cell)) }
+    }
+
+    invariant every j in 0..deliveries.size {
+      every i in 0..j { deliveries[i].scene.may_precede(deliveries[j].scene) }
+    }
+
     if not wanted.meets(catalog.bounds[at]) or not @accepts(scene, today) { continue }
     ground = scene.extract_clear(edit wanted)
-    if not ground.is_empty() { deliveries.push(Delivery { scene, ground }) }
+    if ground.is_empty() { continue }
+    prove ground.has(Cell { x: ground.runs[0].left, y: ground.runs[0].y })
+    deliveries.push(Delivery { scene, ground })
   }
 
   deliveries

@@ -51,6 +51,11 @@ pub fn Scene.is_preferred_to(self, other: Scene) -> Bool {
   @id < other.id
 }
 
+// They're different scenes, and the other isn't preferred. Only two with the same id can tie.
+pub spec fn Scene.may_precede(self, other: Scene) -> Bool {
+  not identical(self, other) and not other.is_preferred_to(self)
+}
+
 // Scenes with the most preferred first, and the bounds of each, so that an order can skip most.
 pub type Catalog { pub readonly scenes: List<Scene>, pub readonly bounds: List<Bounds> }
   claim @bounds.size == @scenes.size and every at in 0..@scenes.size {
