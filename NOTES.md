@@ -23,7 +23,10 @@
 6. **Should one bad order hold up the others?** Here it refuses the whole night. The alternative is
    to bill the rest, and list the orders that were refused.
 7. **How large can a real order be?** The spec gives no size. Here one over 20 million rows is taken
-   for a mistake, unless the night raises `max_order_rows`.
+   for a mistake, unless the night raises `max_order_rows`. Nothing limits clouds, holdings or the
+   night as a whole, so a small file can still use up the memory: 200 stripes of cloud across an
+   order 100,000 rows tall take 2 GB, and so do 40 orders of a million rows each. A limit on those
+   would stop that, but could refuse a real night.
 
 ## Rules that must always hold
 
