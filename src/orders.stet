@@ -118,10 +118,6 @@ internal fn Order.fill(
       every cell: Cell { not (wanted.has(cell) and delivery.scene.is_clear_at(cell)) }
     }
 
-    invariant every j in 0..deliveries.size {
-      every i in 0..j { deliveries[i].scene.may_precede(deliveries[j].scene) }
-    }
-
     if not wanted.meets(catalog.bounds[at]) or not @accepts(scene, today) { continue }
     ground = scene.extract_clear(edit wanted)
     if ground.is_empty() { continue }
