@@ -2,31 +2,12 @@
 
 ## Open questions about the spec
 
-1. **Does a customer own ground, or a scene of it?** The spec says both "previously licensed ground"
-   and "imagery the customer already owns". Here it's ground: a cell that a customer holds is never
-   billed to them again, even for a newer scene or a wider license. So a second order for the same
-   ground, as for a before-and-after pair, comes back as already owned. To sell ground again on a
-   later night, leave its holding out of that night's input.
-2. **Is a patch a piece of what's billed, or of what was ordered?** Here it's a piece of what's
+1. **Is a patch a piece of what's billed, or of what was ordered?** Here it's a piece of what's
    billed. So if a cloud or a holding cuts an order in two, each half has a minimum, and a cloudy
    order can cost more than a clear one. **It can cost far more.** Take the example's prices with
    10 m cells. The triangle (0, 0), (1000, 0), (1000, 334) costs 167.00. If the customer already
    holds the same triangle up to (1000, 333), the sliver that's left falls into 334 patches, and
    costs 8,350.00. One minimum for each piece of what was ordered would make that 25.00.
-3. **Is the minimum an amount or an area?** Here it's an amount, compared with the patch's price
-   after every multiplier.
-4. **Does a tier's rate cover the whole order, or only the area inside the tier?** Here only the
-   area inside it, so that the base price never drops as the area grows.
-5. **Is a price rounded for each patch, or once for each scene?** Here for each scene in each patch.
-   So with a minimum of 0, patches that are worth under half a cent are free, however many there
-   are: 10,000 of them, worth 40.00 together, cost 0.00.
-6. **Should one bad order hold up the others?** Here it refuses the whole night. The alternative is
-   to bill the rest, and list the orders that were refused.
-7. **How large can a real order be?** The spec gives no size. Here one over 20 million rows is taken
-   for a mistake, unless the night raises `max_order_rows`. Nothing limits clouds, holdings or the
-   night as a whole, so a small file can still use up the memory: 200 stripes of cloud across an
-   order 100,000 rows tall take 2 GB, and so do 40 orders of a million rows each. A limit on those
-   would stop that, but could refuse a real night.
 
 ## Rules that must always hold
 
@@ -41,15 +22,21 @@
 
 ## Other rules
 
+- A holding is ground, and not a scene of it. A cell that a customer holds is never billed to them
+  again, even for a newer scene or a wider license. To sell ground again on a later night, leave its
+  holding out of that night's input.
 - Orders are priced in the order listed, so a customer's first order pays for ground that theirs
   share, and the later ones count it as already owned. Two customers both pay for the same ground.
 - An owned cell counts as already owned even if no scene could fill it.
 - Of scenes from the same day, the sharper wins, and then the one whose id sorts first.
 - A scene dated after the night is never acceptable.
 - An order's `earliest`, `latest` and `max_resolution_m` each accept a scene that's right on them.
+- A tier's rate covers only the area inside it.
 - Tiers go by one order's billed area. A customer's orders aren't added together, and patches don't
   join across orders.
-- The price of one scene's cells in one patch is rounded to the cent, with half a cent rounded up.
+- The price of one scene's cells in one patch is rounded to the cent, with half a cent rounded up,
+  even where that comes to nothing.
+- The minimum is an amount, and is compared with a patch's price after every multiplier.
 - A patch's scenes share its top-up by their numbers of cells. Spare cents go to the shares that lost
   most in rounding, and then to the preferred scene.
 - An order with no billed cells costs nothing.
@@ -58,10 +45,13 @@
 - A polygon that overlaps itself covers the overlap. To make a hole, trace it the other way round
   within the same outline, and close both rings by repeating their first corners.
 - Ids, customers and licenses are compared exactly, including their case.
-- One mistake refuses the whole night, and no bills are returned: an unknown or missing field, a
-  repeated scene or order id, a license with no price, or an area in m² or an amount in cents that
-  doesn't fit in 63 bits. So does a scene whose multipliers would bring the whole of an order that
-  it supplies to more than about 10^20 cents, at any step.
+- One mistake refuses the whole night, and no bills are returned, since leaving an order out could
+  change what that customer's later orders pay. The mistakes are an unknown or missing field, a
+  repeated scene or order id, a license with no price, and an area in m² or an amount in cents that
+  doesn't fit in 63 bits. So is a scene whose multipliers would bring the whole of an order that it
+  supplies to more than about 10^20 cents, at any step.
 - An order over `max_order_rows` refuses the whole night too. A row counts each time that one of its
   outlines climbs through it, so a U counts nearly twice its height.
+- There's no other limit on a night's size, so enough clouds, holdings or orders can use up the
+  memory.
 - Amounts have 2 decimal places, multipliers 4, resolutions 3 and tier areas 6. More are refused.
