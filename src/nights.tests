@@ -177,3 +177,89 @@ test "a bill that leaves a few rows unfilled keeps memory for just those" (
 
   expect unfilled == 100 * (below + above)
 }
+
+// A night with one rate, no markup and a minimum of 25.00, whose one scene shows all but the
+// clouds.
+fn flat_night(wanted: [Polygon], clouds: [Polygon] = [], held: [Polygon] = []) -> Night {
+  Night {
+    date: today(),
+    prices: PriceList {
+      ..price_list(),
+      area_tiers: [prices.AreaTier { from_km2: 0, per_km2: 10 }],
+    },
+    scenes: [scene("wide", 30, box(0, 0, 2000, 2000), clouds)],
+    holdings: [Holding { customer: "acme", polygons: held }],
+    orders: [order("o", wanted)],
+  }
+}
+
+fn strip(left: Int, right: Int) -> Polygon { box(left, 0, right, 1) }
+
+// Each bill's cells, and then its patches and what it pays to each scene.
+fn summaries(night: Night) -> List<Text> {
+  night.price().map(bill => {
+    amounts = bill.charges.map(charge => "{charge.cost.imagery} + {charge.cost.top_up}").join(", ")
+    "{bill.cells.billed} billed, {bill.cells.already_owned} owned, {bill.cells.unfilled} unfilled; "
+      + "{bill.patches} for {amounts} = {bill.total}"
+  })
+}
+
+test "a cloud across an order doesn't split its patch" {
+  expect summaries(flat_night([strip(0, 5)], clouds: [strip(1, 4)]))
+    == ["2 billed, 0 owned, 3 unfilled; 1 for 20.00 + 5.00 = 25.00"]
+}
+
+test "a sliver beside owned ground pays one minimum" {
+  var night = flat_night([shape([(0, 0), (1000, 0), (1000, 334)])], held: [
+    shape([(0, 0), (1000, 0), (1000, 333)]),
+  ])
+
+  night.prices.cell_size_m = 10
+  expect summaries(night) == ["500 billed, 166500 owned, 0 unfilled; 1 for 0.50 + 24.50 = 25.00"]
+}
+
+test "a corridor so thin that its cells don't touch pays one minimum" {
+  var night = flat_night([shape([(0, 0), (1, 0), (1001, 300), (1000, 300)])])
+  night.prices.cell_size_m = 10
+  expect summaries(night) == ["300 billed, 0 owned, 0 unfilled; 1 for 0.30 + 24.70 = 25.00"]
+}
+
+test "a patch with no billed cell costs nothing, and isn't counted" {
+  night = flat_night(
+    [strip(0, 1), strip(2, 5), strip(6, 7), strip(8, 9)],
+    clouds: [strip(6, 7)],
+    held: [strip(8, 9)],
+  )
+
+  expect summaries(night) == ["4 billed, 1 owned, 1 unfilled; 2 for 40.00 + 15.00 = 55.00"]
+}
+
+test "an owned polygon joins those at its corners, even if it's listed last" {
+  middle = box(1, 1, 2, 2)
+  expect summaries(flat_night([box(0, 0, 1, 1), box(2, 2, 3, 3), middle], held: [middle]))
+    == ["2 billed, 1 owned, 0 unfilled; 1 for 20.00 + 5.00 = 25.00"]
+}
+
+test "scenes at the two ends of a patch share its top-up by their billed cells" {
+  var night = flat_night([strip(0, 5)])
+  night.prices.area_tiers = [prices.AreaTier { from_km2: 0, per_km2: 1 }]
+  night.scenes = [scene("newer", 30, strip(0, 1)), scene("older", 60, strip(3, 5))]
+  expect summaries(night)
+    == ["3 billed, 0 owned, 2 unfilled; 1 for 1.00 + 7.33, 2.00 + 14.67 = 25.00"]
+}
+
+test "a scene's cells on both sides of a cloud are rounded together" {
+  var night = flat_night([strip(0, 9)], clouds: [strip(4, 5)])
+  night.prices.cell_size_m = 10
+  night.prices.patch_minimum = 0
+  expect summaries(night) == ["8 billed, 0 owned, 1 unfilled; 1 for 0.01 + 0.00 = 0.01"]
+}
+
+test "ground bought earlier tonight doesn't split a patch, or join one across orders" {
+  var night = flat_night([strip(1, 2)])
+  night.orders.push(order("second", [strip(0, 3)]))
+  expect summaries(night) == [
+    "1 billed, 0 owned, 0 unfilled; 1 for 10.00 + 15.00 = 25.00",
+    "2 billed, 1 owned, 0 unfilled; 1 for 20.00 + 5.00 = 25.00",
+  ]
+}
