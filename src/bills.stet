@@ -202,6 +202,7 @@ pub fn price_order(
 
   claim if succeeds { result.follows(price_list, license, catalog.scenes, today) }
   claim if succeeds { result.is_capped(price_list, license) }
+  claim if succeeds { result.patches <= order.polygons.size }
   claim if fails {
     price_list.may_overflow(cell_count(polygons.cells_of(order.polygons).runs), license)
   }

@@ -92,7 +92,8 @@ fn model_order(
     }
   }
 
-  patches = samples.flood_patches(billed)
+  patches =
+    samples.ordered_patches(order.polygons).filter(patch => billed.any(cell => patch.has(cell)))
   var total = 0
   for patch in patches {
     counts = lines.map(line => Int(line.cells.count(cell => patch.has(cell))))
@@ -232,6 +233,33 @@ test "a night's bills match the model, cell for cell and cent for cent" (seed: u
   expect library(night) == model(night)
 }
 
+// A night whose orders each have many small polygons.
+fn scattered_night(seed: u64) -> Night {
+  var night = random_night(seed), rng = random.new(~seed)
+  for edit order in night.orders { order.polygons = samples.scattered_polygons(edit rng) }
+  night
+}
+
+test "orders of many small polygons match the model too" (seed: u64) {
+  night = scattered_night(seed)
+  expect library(night) == model(night)
+}
+
+test "no bill has more patches than it would under a clear sky, with nothing owned" (seed: u64) {
+  night = each(random_night(seed), scattered_night(seed))
+  for at, bill in night.price() {
+    order = night.orders[at]
+    clear = Night {
+      ..night,
+      scenes: [Scene { ..samples.scene("clear", 0, box(-5, -5, 10, 10)), date: night.date }],
+      holdings: [],
+      orders: [samples.order(order.id, order.polygons)],
+    }
+
+    expect bill.patches <= clear.price()[0].patches <= order.polygons.size
+  }
+}
+
 test "the order in which scenes are listed changes nothing" (seed: u64) {
   night = random_night(seed)
   expect library(Night { ..night, scenes: night.scenes.reversed() }) == library(night)
@@ -265,6 +293,11 @@ test "the drawn nights reach the hard cases" {
   expect outcomes.any(
     outcome => outcome.patches == 1 and outcome.lines.count(line => line.top_up > 0) == 2
   )
+}
+
+test "the drawn nights have bills of many patches" {
+  outcomes = List.filled_by(60, seed => u64(seed)).flat_map(seed => library(scattered_night(seed)))
+  expect outcomes.any(outcome => outcome.patches >= 4 and outcome.lines.size >= 2)
 }
 
 test "the drawn nights bill scenes in late bands, on other dates" {

@@ -130,6 +130,11 @@ pub fn Night.price(self) -> List<Bill> fails Problem {
     every i in 0..result.size { @caps(result[i], @orders[i]) }
   }
 
+  // However the billed cells lie, nobody pays more minimums than they ordered polygons.
+  claim if succeeds {
+    every i in 0..result.size { result[i].patches <= @orders[i].polygons.size }
+  }
+
   // No scene is charged for twice on a bill, which would round its price twice.
   claim if succeeds {
     every bill in result { bill.charges.all_distinct(charge => charge.scene) }

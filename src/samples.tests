@@ -1,5 +1,6 @@
 // Small values for the tests, on a grid that's small enough for them to overlap often.
 import math
+import random
 import time
 import ./grid { Cell, Region, Run }
 import ./orders { Order }
@@ -117,6 +118,43 @@ pub fn flood_patches(cells: [Cell]) -> List<List<Cell>> {
   }
 
   found
+}
+
+// Returns the cells of each patch that small polygons form, by a flood fill. It goes from a cell to
+// those that touch it, and to the rest of any polygon that it's in.
+pub fn ordered_patches(polygons: [Polygon]) -> List<Set<Cell>> {
+  covered = polygons.map(polygon => small_grid().filter(cell => is_inside(polygon, cell)))
+  var left = Set.of(covered.flat_map(cells => copy cells)), found = List<Set<Cell>>()
+  for start in small_grid() {
+    var patch = Set<Cell>(), reached: List<Cell> = [start]
+    while reached.pop() is some(from) {
+      if not left.swap_remove(from) { continue }
+      patch.add(from)
+      for y in from.y - 1..=from.y + 1 {
+        for x in from.x - 1..=from.x + 1 { reached.push(Cell { x, y }) }
+      }
+
+      for cells in covered {
+        if cells.has(from) { reached.extend(cells) }
+      }
+    }
+
+    if not patch.is_empty() { found.push(patch) }
+  }
+
+  found
+}
+
+// Up to 12 small boxes and slivers, which may overlap, touch, lie apart or have no cells.
+pub fn scattered_polygons(edit rng: random.Rng) -> List<Polygon> {
+  List.filled_by(rng.below(13), _ => {
+    (x, y) = (rng.below(11) - 5, rng.below(11) - 5)
+    if rng.below(3) == 0 {
+      shape([(x, y), (x + 1, y), (rng.below(14) - 5, rng.below(14) - 5)])
+    } else {
+      box(x, y, x + rng.below(4), y + 1 + rng.below(3))
+    }
+  })
 }
 
 // A cell is 1 km2, and a month-old scene at 1 m has no markup.
