@@ -17,6 +17,11 @@ pub spec fn is_rising(rows: [Row]) -> Bool {
 // The square whose corners are (x, y) and (x + 1, y + 1).
 pub data Cell { x: Coordinate, y: Coordinate }
 
+// The cells are the same, or meet at a side or a corner.
+pub spec fn Cell.touches(self, other: Cell) -> Bool {
+  -1 <= @x - other.x <= 1 and -1 <= @y - other.y <= 1
+}
+
 // A rectangle of cells. Column `right` and row `top` are just outside it.
 pub data Bounds { left: Coordinate, bottom: Coordinate, right: Coordinate, top: Coordinate }
 
@@ -70,13 +75,13 @@ pub spec fn Run.touches(self, other: Run) -> Bool {
 pub proof fn runs_touch_where_cells_do(a: Run, b: Run) {
   claim a.touches(b) == any p: Cell {
     any q: Cell {
-      a.has(p) and b.has(q) and -1 <= p.x - q.x <= 1 and -1 <= p.y - q.y <= 1
+      a.has(p) and b.has(q) and p.touches(q)
     }
   }
 
   p = Cell { x: min(max(a.left, b.left), a.right - 1), y: a.y }
   q = Cell { x: min(max(a.left, b.left), b.right - 1), y: b.y }
-  prove if a.touches(b) { a.has(p) and b.has(q) and -1 <= p.x - q.x <= 1 }
+  prove if a.touches(b) { a.has(p) and b.has(q) and p.touches(q) }
 }
 
 // A key that sorts runs row by row, and from left to right.

@@ -1,0 +1,2 @@
+// The terms and lemmas that only the proofs in layouts.stet use.
+part of layouts
