@@ -2,12 +2,7 @@
 
 ## Open questions about the spec
 
-1. **Is a patch a piece of what's billed, or of what was ordered?** Here it's a piece of what's
-   billed. So if a cloud or a holding cuts an order in two, each half has a minimum, and a cloudy
-   order can cost more than a clear one. **It can cost far more.** Take the example's prices with
-   10 m cells. The triangle (0, 0), (1000, 0), (1000, 334) costs 167.00. If the customer already
-   holds the same triangle up to (1000, 333), the sliver that's left falls into 334 patches, and
-   costs 8,350.00. One minimum for each piece of what was ordered would make that 25.00.
+None.
 
 ## Rules that must always hold
 
@@ -17,8 +12,11 @@
    isn't billed.
 3. Nobody is billed for ground that they already own, or that they didn't order.
 4. Billed, already owned and unfilled cells add up exactly to the order's cell count.
-5. Each patch costs its price or the minimum, whichever is more.
+5. Each patch with a billed cell costs its price or the minimum, whichever is more, and any other
+   costs nothing.
 6. The charges by scene add up to the order's total, to the cent, and none is negative.
+7. Cloud and owned ground never split a patch, and a bill never has more patches than its order has
+   polygons.
 
 ## Other rules
 
@@ -33,12 +31,12 @@
 - An order's `earliest`, `latest` and `max_resolution_m` each accept a scene that's right on them.
 - A tier's rate covers only the area inside it.
 - Tiers go by one order's billed area. A customer's orders aren't added together, and patches don't
-  join across orders.
+  join across orders or nights.
 - The price of one scene's cells in one patch is rounded to the cent, with half a cent rounded up,
   even where that comes to nothing.
 - The minimum is an amount, and is compared with a patch's price after every multiplier.
-- A patch's scenes share its top-up by their numbers of cells. Spare cents go to the shares that lost
-  most in rounding, and then to the preferred scene.
+- A patch's scenes share its top-up by their numbers of billed cells. Spare cents go to the shares
+  that lost most in rounding, and then to the preferred scene.
 - An order with no billed cells costs nothing.
 - Billed ground is owned from then on, even if it cost nothing.
 - A cell whose center is right on an edge belongs to the polygon on the edge's right, toward larger x.

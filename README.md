@@ -39,14 +39,20 @@ whose centers are inside it.
 1. The tiers give a base price for the billed area, with each tier's rate on the area inside it.
    Every billed cell has an equal share of that.
 2. A cell's share is multiplied for its scene's resolution and freshness, and the order's license.
-3. Billed cells that touch, even at a corner, are a patch. A patch that comes to less than the
-   minimum is topped up to it.
+3. A patch whose billed cells come to less than the minimum is topped up to it. One with no billed
+   cell costs nothing, and isn't counted in the bill's `patches`.
+
+A patch is a piece of what was ordered. All the cells of one polygon are in the same patch, even
+where it's so thin that they don't touch, so areas traced within one outline share a minimum. Two
+polygons of an order are in the same patch if they share a cell, or have cells that touch, even at a
+corner, and that carries along a chain of polygons. It makes no difference whether those cells are
+billed, owned or unfilled. A polygon with no cells joins nothing.
 
 The example bills 82 km², so its base price is 50 × 10.00 + 32 × 8.00 = 756.00. The January scene
 supplies 50 km², for 756.00 × 50/82 × 2 × 1.5 = 1,382.93. The October scene supplies 31 km² of the
 same patch for 285.80, and a patch of 1 km² whose 9.22 is topped up to 25.00.
 
-[NOTES.md](NOTES.md) has the finer rules, and the questions that the spec leaves open.
+[NOTES.md](NOTES.md) has the finer rules.
 
 ## What's proved
 

@@ -4,10 +4,11 @@ part proofs/bills
 import time
 import ./charges { Cost }
 import ./grid { Cell, Region, cell_count }
+import ./layouts
 import ./orders { Delivery, Order }
 import ./ownership { Holding, Ledger }
 import ./patches { Patch }
-import ./polygons { any_covers }
+import ./polygons { Polygon, any_covers }
 import ./prices { Multiplier, Price, PriceList, Rate }
 import ./scenes { Catalog, Scene }
 
@@ -110,9 +111,10 @@ pub spec fn Bill.is_capped(self, price_list: PriceList, license: Multiplier) -> 
         + 500_000_000_000_000_000 * @patches * @charges.size
 }
 
-// The bill comes to what the price list says, for the patches that its cells form.
+// The bill comes to what the price list says, for the patches that these outlines form.
 pub spec fn Bill.follows(
   self,
+  outlines: [Polygon],
   price_list: PriceList,
   license: Multiplier,
   scenes: [Scene],
@@ -122,16 +124,16 @@ pub spec fn Bill.follows(
 
   any found: List<Patch> {
     any rates: List<Rate> {
-      @has_patches(found)
+      @has_patches(found, outlines)
         and @has_rates(rates, price_list, license, scenes, today)
         and @costs(found, rates, price_list.patch_minimum)
     }
   }
 }
 
-spec fn Bill.has_patches(self, found: [Patch]) -> Bool {
+spec fn Bill.has_patches(self, found: [Patch], outlines: [Polygon]) -> Bool {
   @patches == found.size
-    and patches.are_patches(found, @charges.flat_map(charge => charge.ground.runs))
+    and patches.are_patches(found, @charges.flat_map(charge => charge.ground.runs), outlines)
 }
 
 // There's a rate for each charge, which is the price list's for that scene and this billed area.
@@ -200,14 +202,18 @@ pub fn price_order(
     result.cells_add_up() and result.money_adds_up(price_list.patch_minimum)
   }
 
-  claim if succeeds { result.follows(price_list, license, catalog.scenes, today) }
+  claim if succeeds {
+    result.follows(order.polygons, price_list, license, catalog.scenes, today)
+  }
+
   claim if succeeds { result.is_capped(price_list, license) }
   claim if succeeds { result.patches <= order.polygons.size }
   claim if fails {
     price_list.may_overflow(cell_count(polygons.cells_of(order.polygons).runs), license)
   }
 
-  var wanted = polygons.cells_of(order.polygons)
+  (ground, layout) = layouts.lay_out(order.polygons)
+  var wanted = ground
   ordered = wanted.count()
   already_owned = ledger.remove_owned(order.customer, edit wanted)
   deliveries = order.fill(edit wanted, catalog, today)
@@ -215,7 +221,7 @@ pub fn price_order(
   billed = deliveries.sum(delivery => delivery.ground.count())
 
   proof prices.more_cells_may_overflow(price_list, license, billed, ordered)
-  found = patches.find(deliveries)
+  found = patches.find(deliveries, layout)
   var rates = List<Rate>()
   for at, delivery in deliveries {
     invariant rates.size == at,
@@ -247,7 +253,7 @@ pub fn price_order(
     total,
   }
 
-  proof costs_by_ground(bill, deliveries, found, rates, price_list.patch_minimum)
+  proof costs_by_ground(bill, order.polygons, deliveries, found, rates, price_list.patch_minimum)
   prove bill.has_rates(rates, price_list, license, catalog.scenes, today)
   bill
 }

@@ -30,9 +30,9 @@ test "polygons that overlap are billed as their union" {
   expect amounts(bill) == ["s 12 120.00"]
 }
 
-test "a cloud that cuts an order in two makes two patches" {
+test "a cloud that cuts an order in two leaves it one patch" {
   bill = bill_for([box(0, 0, 3, 1)], [scene("s", 30, box(0, 0, 9, 9), [box(1, 0, 2, 1)])])
-  expect bill.patches == 2 and bill.total == 50
+  expect bill.patches == 1 and bill.total == 25
 }
 
 test "an order that gets nothing pays nothing, not even the minimum" {

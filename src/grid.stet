@@ -74,9 +74,7 @@ pub spec fn Run.touches(self, other: Run) -> Bool {
 
 pub proof fn runs_touch_where_cells_do(a: Run, b: Run) {
   claim a.touches(b) == any p: Cell {
-    any q: Cell {
-      a.has(p) and b.has(q) and p.touches(q)
-    }
+    any q: Cell { a.has(p) and b.has(q) and p.touches(q) }
   }
 
   p = Cell { x: min(max(a.left, b.left), a.right - 1), y: a.y }
@@ -111,7 +109,7 @@ spec fn all_before(runs: [Run], x: Int, y: Int) -> Bool {
 }
 
 // The runs are sorted, and no two of them share a cell.
-spec fn in_order(runs: [Run]) -> Bool {
+pub spec fn in_order(runs: [Run]) -> Bool {
   every j in 0..runs.size {
     every i in 0..j { runs[i].is_before(runs[j].left, runs[j].y) }
   }
@@ -179,6 +177,13 @@ pub fn Region.of(take runs: List<Run>) -> Region {
   }
 
   Region { bounds: bounds_of(merged), runs: merged }
+}
+
+// Returns the cells of runs that are already in order.
+internal fn Region.of_sorted(take runs: List<Run>) -> Region {
+  proved require in_order(runs)
+
+  Region { bounds: bounds_of(runs), runs }
 }
 
 pub fn Region.is_empty(self) -> Bool { @runs.is_empty() }

@@ -44,14 +44,21 @@ data Strand { run: Run, polygon: Size }
 
 // A patch is named by the index of its first polygon. Reading the order row by row, `changes` has
 // each run that's in another patch than the run before it, so most orders need just one.
-pub type Layout { changes: List<Strand>, pub readonly polygon_count: Size }
+pub type Layout {
+  changes: List<Strand>,
+  pub readonly polygon_count: Size,
+  pub readonly outlines: ProofOnly<List<Polygon>>,
+}
 
 // Returns the cells that the polygons cover, and their patches.
 pub fn lay_out(outlines: [Polygon]) -> (Region, Layout) {
   var groups = graph.UnionFind.new()
   strands = merge(traced(outlines), edit groups)
   join_rows(strands, edit groups)
-  (Region.of(strands.map(strand => strand.run)), layout_of(strands, groups.labels(outlines.size)))
+  (
+    Region.of_sorted(strands.map(strand => strand.run)),
+    layout_of(outlines, strands, groups.labels(outlines.size)),
+  )
 }
 
 // Returns the patch of a run whose cells were all ordered.
@@ -102,12 +109,12 @@ fn join_rows(strands: [Strand], edit groups: graph.UnionFind) {
 }
 
 // `labels` has the patch of each polygon.
-fn layout_of(strands: [Strand], labels: [Size]) -> Layout {
+fn layout_of(outlines: [Polygon], strands: [Strand], labels: [Size]) -> Layout {
   var changes = List<Strand>()
   for strand in strands {
     patch = labels[strand.polygon]
     if changes.last()?.polygon != patch { changes.push(Strand { ..strand, polygon: patch }) }
   }
 
-  Layout { changes, polygon_count: labels.size }
+  Layout { changes, polygon_count: outlines.size, outlines: proof_only(outlines) }
 }

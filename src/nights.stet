@@ -72,7 +72,7 @@ spec fn Night.sets_price(self, bill: Bill, order: Order) -> Bool {
   opaque
 
   @prices.licenses.get(order.license) is some(license)
-    and bill.follows(@prices, license, @scenes, @date)
+    and bill.follows(order.polygons, @prices, license, @scenes, @date)
 }
 
 spec fn Night.caps(self, bill: Bill, order: Order) -> Bool {
@@ -198,7 +198,9 @@ pub fn Night.price(self) -> List<Bill> fails Problem {
 
     // Stating this of the new bill alone keeps the proof quick.
     prove @agrees_with(bill, order, priced)
-    proof bills.follows_in_any_order(bill, @prices, license, catalog.scenes, @scenes, @date)
+    proof bills.follows_in_any_order(
+      bill, order.polygons, @prices, license, catalog.scenes, @scenes, @date,
+    )
 
     record(edit ledger, bill)
     priced.push(bill)

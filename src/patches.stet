@@ -1,22 +1,23 @@
-// Groups an order's delivered cells into connected patches.
+// Groups an order's delivered cells by the patches that they were ordered in.
 part proofs/patches
 
-import graph
-import ./grid { Run, cell_count }
+import ./grid { Cell, Run, cell_count }
+import ./layouts { Layout, share_a_patch }
 import ./orders { Delivery }
+import ./polygons { Polygon }
 
 // The cells of one patch that come from one scene. `delivery` is an index into the deliveries.
 pub data Piece { delivery: Size, cells: CellCount }
 pub type CellCount = Int where it >= 1
 
-// Delivered cells that touch at a side or a corner, whichever scenes they come from. Corners count
-// so that a thin diagonal strip, such as a pipeline, isn't charged a minimum for every cell.
+// The delivered cells of one piece of what was ordered, whichever scenes they come from.
 // Only claims read `runs`, to say where the patch lies.
 pub data Patch { pieces: List<Piece>, runs: ProofOnly<List<Run>> = proof_only([]) }
 
-// The patches are the connected pieces of the ground that these runs cover.
-pub spec fn are_patches(patches: [Patch], runs: [Run]) -> Bool {
-  share_out(patches, runs) and touch_no_other(patches) and span_no_gap(patches, runs)
+// The patches divide the cells of these runs by where they are in an order with these outlines.
+// None is empty, and two cells are together just if they share a patch of the order.
+pub spec fn are_patches(patches: [Patch], runs: [Run], outlines: [Polygon]) -> Bool {
+  share_out(patches, runs) and follow_outlines(patches, outlines)
 }
 
 spec fn share_out(patches: [Patch], runs: [Run]) -> Bool {
@@ -26,30 +27,17 @@ spec fn share_out(patches: [Patch], runs: [Run]) -> Bool {
     }
 }
 
-spec fn touch_no_other(patches: [Patch]) -> Bool {
-  every j in 0..patches.size {
-    every i in 0..j { patches[i].is_clear_of(patches[j]) }
-  }
-}
-
-spec fn Patch.is_clear_of(self, other: Patch) -> Bool {
-  every a in @runs {
-    every b in other.runs { not a.touches(b) }
-  }
-}
-
-// A part of the ground that touches none of the rest has either all of a patch or none of it.
-spec fn span_no_gap(patches: [Patch], runs: [Run]) -> Bool {
-  every part: List<Run> {
-    if is_cut_off(part, runs) {
-      every patch in patches {
-        every a in patch.runs {
-          every b in patch.runs { part.has(a) == part.has(b) }
-        }
+spec fn follow_outlines(patches: [Patch], outlines: [Polygon]) -> Bool {
+  every i in 0..patches.size {
+    every j in 0..patches.size {
+      every p: Cell, q: Cell {
+        if patches[i].has(p) and patches[j].has(q) { (i == j) == share_a_patch(outlines, p, q) }
       }
     }
   }
 }
+
+spec fn Patch.has(self, cell: Cell) -> Bool { grid.any_has(@runs, cell) }
 
 pub spec fn Patch.size(self) -> Int { @pieces.sum(piece => piece.cells) }
 
@@ -78,10 +66,11 @@ pub spec fn Patch.cells_from(self, delivery: Int) -> Int {
   @pieces.sum(piece => if piece.delivery == delivery { piece.cells } else { 0 })
 }
 
-// Returns the patches, each with its pieces in the order of the deliveries.
-pub fn find(deliveries: [Delivery]) -> List<Patch> {
-  proved require orders.are_apart(deliveries)
-  claim are_patches(result, runs_of(deliveries))
+// Returns the patches that have a delivered cell, each with its pieces in the order of the
+// deliveries.
+pub fn find(deliveries: [Delivery], layout: Layout) -> List<Patch> {
+  claim are_patches(result, runs_of(deliveries), layout.outlines)
+  claim result.size <= layout.outlines.size
   claim every patch in result {
     not patch.pieces.is_empty() and patch.has_rising_pieces(deliveries.size - 1)
   }
@@ -94,9 +83,9 @@ pub fn find(deliveries: [Delivery]) -> List<Patch> {
   claim result.sum(patch => patch.size()) == orders.delivered_count(deliveries)
 
   runs = deliveries.flat_map(delivery => copy delivery.ground.runs)
-  proof no_runs_overlap(deliveries)
-  labels = label_touching(runs)
-  var patches = List.filled_by(labels.size, label => empty_patch(runs, labels, label)), first = 0
+  labels = runs.map(run => layout.patch_of(run))
+  var patches = List.filled_by(layout.polygon_count, label => empty_patch(runs, labels, label))
+  var first = 0
   for at, delivery in deliveries {
     invariant first == runs_of(deliveries[..at]).size
     invariant patches.sum(patch => patch.size()) == orders.delivered_count(deliveries[..at])
@@ -123,7 +112,6 @@ pub fn find(deliveries: [Delivery]) -> List<Patch> {
     has_pieces_if_it_has_runs(patch, deliveries)
   }
 
-  proof labels_make_patches(patches, runs, labels)
   patches.retain(patch => not patch.pieces.is_empty())
   patches
 }
@@ -167,104 +155,4 @@ fn Patch.add(edit self, delivery: Size, cells: CellCount) {
   } else {
     @pieces.push(Piece { delivery, cells })
   }
-}
-
-// No run that's in `part` touches one that isn't.
-spec fn is_cut_off(part: [Run], runs: [Run]) -> Bool {
-  every a in runs {
-    every b in runs {
-      if a.touches(b) { part.has(a) == part.has(b) }
-    }
-  }
-}
-
-// Runs that touch have the same label, and no others do unless a chain of such runs joins them.
-spec fn are_labels(labels: [Size], runs: [Run]) -> Bool {
-  labels.size == runs.size
-    and every label in labels { label < runs.size }
-    and every i in 0..runs.size {
-      every j in 0..runs.size {
-        if runs[i].touches(runs[j]) { labels[i] == labels[j] }
-      }
-    }
-    and every part: List<Run> {
-      if is_cut_off(part, runs) {
-        every i in 0..runs.size {
-          every j in 0..runs.size {
-            if labels[i] == labels[j] { part.has(runs[i]) == part.has(runs[j]) }
-          }
-        }
-      }
-    }
-}
-
-// Labels each run with the index of the first run in its patch. The runs may be in any order.
-fn label_touching(runs: [Run]) -> List<Size> {
-  proved require grid.have_no_overlap(runs)
-  claim are_labels(result, runs)
-
-  sorted = sorted_with_indexes(runs)
-  var groups = graph.UnionFind.new(), first_near = 0
-  for at, (run, index) in sorted {
-    // Of the runs that are done, those that touch are joined, and none is joined across a gap.
-    invariant are_done(groups, sorted, at), groups_span_no_gap(groups, runs)
-    invariant if at < sorted.size {
-      every i in 0..first_near {
-        sorted[i].0.is_before(sorted[at].0.left - 1, sorted[at].0.y - 1)
-      }
-    }
-
-    // Only the row below and the run to the left can touch this one, of those that are done.
-    while sorted[first_near].0.is_before(run.left - 1, run.y - 1) {
-      invariant every i in 0..first_near { sorted[i].0.is_before(run.left - 1, run.y - 1) }
-
-      first_near += 1
-    }
-
-    for i, (below, other) in sorted[first_near..at] {
-      invariant groups_span_no_gap(groups, runs), are_done(groups, sorted, at)
-      invariant every k in first_near..first_near + i { are_joined(groups, sorted[k].1, index) }
-
-      if below.y == run.y or below.left > run.right { break }
-      join(edit groups, runs, index, other)
-    }
-
-    if at > 0 {
-      (previous, other) = sorted[at - 1]
-      if previous.y == run.y and previous.right == run.left {
-        join(edit groups, runs, index, other)
-      }
-    }
-  }
-
-  groups.labels(runs.size)
-}
-
-fn sorted_with_indexes(runs: [Run]) -> List<(Run, Size)> {
-  proved require grid.have_no_overlap(runs)
-  claim every entry in result { entry.1 < runs.size and runs[entry.1] == entry.0 }
-  claim every at in 0..runs.size {
-    any entry in result { entry.1 == at }
-  }
-
-  claim every j in 0..result.size {
-    every i in 0..j { result[i].0.is_before(result[j].0.left, result[j].0.y) }
-  }
-
-  var sorted = List.filled_by(runs.size, at => (runs[at], Size(at)))
-  sorted.sort_by_int(((run, _)) => run.position())
-  sorted
-}
-
-inline fn join(edit groups: graph.UnionFind, runs: [Run], a: Size, b: Size) {
-  proved require a < runs.size,
-    b < runs.size,
-    runs[a].touches(runs[b]),
-    groups_span_no_gap(groups, runs)
-  claim groups_span_no_gap(groups, runs), are_joined(groups, a, b)
-  claim every i: Size, j: Size {
-    if are_joined(old groups, i, j) { are_joined(groups, i, j) }
-  }
-
-  _ = groups.union(a, b)
 }

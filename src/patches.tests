@@ -1,12 +1,14 @@
 import ./grid { Cell, Region }
 import ./samples { box }
 
-// Returns each patch as its (delivery, cells) pairs, sorted.
+// Returns each patch as its (delivery, cells) pairs, sorted. Each run was ordered as a polygon.
 fn patches_of(grounds: [Region]) -> List<List<(Int, Int)>> {
   scene = samples.scene("s", 0, box(0, 0, 1, 1))
   var deliveries = List<Delivery>()
   for ground in grounds { deliveries.push(Delivery { scene, ground }) }
-  find(deliveries)
+  outlines =
+    grounds.flat_map(ground => ground.runs.map(run => box(run.left, run.y, run.right, run.y + 1)))
+  find(deliveries, layouts.lay_out(outlines).1)
     .map(patch => patch.pieces.map(piece => (Int(piece.delivery), Int(piece.cells))))
     .sorted()
 }

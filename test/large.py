@@ -76,7 +76,7 @@ def busy_night(scene_count, order_count):
 
 
 def vast_night(rows):
-    """One order as wide as the grid, in 1 m cells, cut in two by a cloud one cell wide."""
+    """One order as wide as the grid, in 1 m cells, crossed by a cloud one cell wide."""
     far = 1_000_000_000
     scene = {"id": "all", "date": "2026-01-01", "resolution_m": 1,
              "footprint": box(-far, -far, far, far), "clouds": [box(0, -far, 1, far)]}
@@ -97,7 +97,7 @@ def main():
 
     [bill] = price("vast order", vast_night(1_000_000))["bills"]
     assert (bill["cells"]["ordered"], bill["cells"]["unfilled"]) == (2 * 10**15, 10**6)
-    assert (bill["patches"], bill["total"]) == (2, 50 * 10 + (1_999_999_999 - 50) * 8)
+    assert (bill["patches"], bill["total"]) == (1, 50 * 10 + (1_999_999_999 - 50) * 8)
 
 
 if __name__ == "__main__":

@@ -4,6 +4,7 @@ part of bills
 // What's known of the deliveries and the pieces is true of the bill's own ground too.
 proof fn costs_by_ground(
   bill: Bill,
+  outlines: [Polygon],
   deliveries: [Delivery],
   found: [Patch],
   rates: [Rate],
@@ -11,7 +12,8 @@ proof fn costs_by_ground(
 ) {
   require bill.charges.size == deliveries.size, rates.size == deliveries.size
   require every at in 0..rates.size { identical(bill.charges[at].ground, deliveries[at].ground) }
-  require bill.patches == found.size, patches.are_patches(found, patches.runs_of(deliveries))
+  require bill.patches == found.size,
+    patches.are_patches(found, patches.runs_of(deliveries), outlines)
   require every patch in found { patch.counts(deliveries) }
   require bill.total.units == found.sum(patch => charges.patch_cents(patch, rates, minimum))
   require every at in 0..rates.size {
@@ -19,7 +21,7 @@ proof fn costs_by_ground(
       == found.sum(patch => charges.imagery_cents(patch, rates, at))
   }
 
-  claim bill.has_patches(found), bill.costs(found, rates, minimum)
+  claim bill.has_patches(found, outlines), bill.costs(found, rates, minimum)
 
   same_runs(bill.charges, deliveries)
   prove every patch in found {
@@ -41,14 +43,15 @@ proof fn same_runs(lines: [Charge], deliveries: [Delivery]) {
 
 pub proof fn follows_in_any_order(
   bill: Bill,
+  outlines: [Polygon],
   price_list: PriceList,
   license: Multiplier,
   ranked: [Scene],
   listed: [Scene],
   today: time.Date,
 ) {
-  require bill.follows(price_list, license, ranked, today), is_permutation(ranked, listed)
-  claim bill.follows(price_list, license, listed, today)
+  require bill.follows(outlines, price_list, license, ranked, today), is_permutation(ranked, listed)
+  claim bill.follows(outlines, price_list, license, listed, today)
 
   prove every rates: List<Rate> {
     if bill.has_rates(rates, price_list, license, ranked, today) {

@@ -1,49 +1,6 @@
 // The terms and lemmas that only the proofs in patches.stet use.
 part of patches
 
-proof fn no_runs_overlap(deliveries: [Delivery]) {
-  require orders.are_apart(deliveries)
-  claim grid.have_no_overlap(runs_of(deliveries))
-
-  if deliveries.last() is some(last) {
-    before = deliveries[..deliveries.size - 1]
-    no_runs_overlap(before)
-    prove every delivery in before {
-      every a in delivery.ground.runs {
-        every b in last.ground.runs { not a.overlaps(b) }
-      }
-    } by {
-      grid.apart_runs_do_not_overlap(delivery.ground, last.ground)
-    }
-  }
-}
-
-spec fn are_joined(groups: graph.UnionFind, a: Int, b: Int) -> Bool {
-  groups.smallest_in_set(a) == groups.smallest_in_set(b)
-}
-
-// No group has runs on both sides of a gap.
-spec fn groups_span_no_gap(groups: graph.UnionFind, runs: [Run]) -> Bool {
-  every part: List<Run> {
-    if is_cut_off(part, runs) {
-      every i in 0..runs.size {
-        every j in 0..runs.size {
-          if are_joined(groups, i, j) { part.has(runs[i]) == part.has(runs[j]) }
-        }
-      }
-    }
-  }
-}
-
-// Those of the first `count` runs that touch are joined.
-spec fn are_done(groups: graph.UnionFind, sorted: [(Run, Size)], count: Int) -> Bool {
-  count <= sorted.size and every j in 0..count {
-    every i in 0..j {
-      if sorted[i].0.touches(sorted[j].0) { are_joined(groups, sorted[i].1, sorted[j].1) }
-    }
-  }
-}
-
 spec fn with_label(runs: [Run], labels: [Size], label: Int) -> [Run] {
   claim every run in result {
     any at in 0..min(runs.size, labels.size) { runs[at] == run and labels[at] == label }
@@ -64,19 +21,10 @@ spec fn follow(patches: [Patch], runs: [Run], labels: [Size]) -> Bool {
 }
 
 proof fn labels_name_patches(patches: [Patch], runs: [Run], labels: [Size]) {
-  require are_labels(labels, runs), follow(patches, runs, labels)
+  require follow(patches, runs, labels)
   claim every label in 0..patches.size {
     every at in 0..runs.size { patches[label].runs.has(runs[at]) == (labels[at] == label) }
   }
-}
-
-proof fn labels_make_patches(patches: [Patch], runs: [Run], labels: [Size]) {
-  require are_labels(labels, runs), follow(patches, runs, labels)
-  require every patch in patches { patch.pieces.is_empty() == (patch.runs.size == 0) }
-  claim are_patches(patches.filter(patch => not patch.pieces.is_empty()), runs)
-
-  prove touch_no_other(patches)
-  prove every at in 0..runs.size { patches[labels[at]].runs.has(runs[at]) }
 }
 
 proof fn place_of_runs(deliveries: [Delivery], at: Int) {
