@@ -65,7 +65,10 @@ For every night that `Night.price` returns bills for, from the polygons' corners
 - A bill has one charge for each scene that supplies a cell, and no others, with the preferred scene
   first.
 - Billed, already owned and unfilled cells add up to the order's cell count.
-- A bill's patches are the connected pieces of its billed ground, with corners counted as touching.
+- Two billed cells of an order are in the same patch exactly if they're in one polygon, or in two
+  that a chain of touching polygons joins. So cloud and owned ground never split a patch.
+- A bill's `patches` counts the patches that have a billed cell, and is never more than the order's
+  number of polygons.
 - The total is exactly the sum, over those patches, of the price or the minimum, whichever is more.
   The price is the one above, from the night's own tiers, bands and date and the order's license,
   with each scene's cells in a patch rounded once.
@@ -85,7 +88,7 @@ if its area in m² doesn't fit in 63 bits, or its total wouldn't with every orde
 dearest price, rounded up, and a patch of its own. The dearest price is the highest tier rate times
 the largest multipliers, with each of those taken as at least 0.01 or 0.0001.
 
-A patch's top-up is split among its scenes by their numbers of cells, to within a cent.
+A patch's top-up is split among its scenes by their numbers of billed cells, to within a cent.
 
 More area never has a lower base price. The records that the command turns into JSON have each
 bill's own names, counts and amounts, and holdings of just the billed cells.

@@ -195,7 +195,7 @@ pub fn price_order(
   }
 
   claim if succeeds {
-    result.cells.ordered == cell_count(polygons.cells_of(order.polygons).runs)
+    result.cells.ordered == cell_count(layouts.lay_out(order.polygons).0.runs)
   }
 
   claim if succeeds {
@@ -209,7 +209,7 @@ pub fn price_order(
   claim if succeeds { result.is_capped(price_list, license) }
   claim if succeeds { result.patches <= order.polygons.size }
   claim if fails {
-    price_list.may_overflow(cell_count(polygons.cells_of(order.polygons).runs), license)
+    price_list.may_overflow(cell_count(layouts.lay_out(order.polygons).0.runs), license)
   }
 
   (ground, layout) = layouts.lay_out(order.polygons)

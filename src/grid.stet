@@ -85,6 +85,9 @@ pub proof fn runs_touch_where_cells_do(a: Run, b: Run) {
 // A key that sorts runs row by row, and from left to right.
 internal fn Run.position(self) -> Int { @y * (4 * max_coordinate) + @left }
 
+// Where the cell comes in the same order.
+pub spec fn Cell.position(self) -> Int { @y * (4 * max_coordinate) + @x }
+
 // Says whether the whole run comes before column x of row y, reading row by row.
 internal fn Run.is_before(self, x: Int, y: Int) -> Bool { @y < y or (@y == y and @right <= x) }
 
@@ -182,6 +185,7 @@ pub fn Region.of(take runs: List<Run>) -> Region {
 // Returns the cells of runs that are already in order.
 internal fn Region.of_sorted(take runs: List<Run>) -> Region {
   proved require in_order(runs)
+  claim identical(result.runs, old runs)
 
   Region { bounds: bounds_of(runs), runs }
 }

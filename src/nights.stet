@@ -3,6 +3,7 @@ import json { Json }
 import time
 import ./bills { Bill }
 import ./grid { Cell }
+import ./layouts
 import ./orders { Order }
 import ./ownership { Holding, Ledger, is_held }
 import ./polygons { any_covers }
@@ -57,7 +58,7 @@ spec fn Night.agrees_with(self, bill: Bill, order: Order, earlier: [Bill]) -> Bo
     and bill.has_no_cell_twice()
     and bill.ranks_scenes(@scenes)
     and bill.uses_best_scenes(order, @scenes, @date)
-    and bill.cells.ordered == grid.cell_count(polygons.cells_of(order.polygons).runs)
+    and bill.cells.ordered == grid.cell_count(layouts.lay_out(order.polygons).0.runs)
     and bill.cells_add_up()
     and bill.money_adds_up(@prices.patch_minimum)
     and every cell: Cell {
@@ -100,7 +101,7 @@ spec fn Night.has_problem(self, problem: Problem) -> Bool {
     :too_large(id) => any order in @orders {
       order.id == id
         and @prices.licenses.get(order.license) is some(license)
-        and @prices.may_overflow(grid.cell_count(polygons.cells_of(order.polygons).runs), license)
+        and @prices.may_overflow(grid.cell_count(layouts.lay_out(order.polygons).0.runs), license)
     }
   }
 }

@@ -4,7 +4,7 @@ part proofs/patches
 import ./grid { Cell, Run, cell_count }
 import ./layouts { Layout, share_a_patch }
 import ./orders { Delivery }
-import ./polygons { Polygon }
+import ./polygons { Polygon, any_covers }
 
 // The cells of one patch that come from one scene. `delivery` is an index into the deliveries.
 pub data Piece { delivery: Size, cells: CellCount }
@@ -66,9 +66,18 @@ pub spec fn Patch.cells_from(self, delivery: Int) -> Int {
   @pieces.sum(piece => if piece.delivery == delivery { piece.cells } else { 0 })
 }
 
+pub spec fn are_ordered(runs: [Run], outlines: [Polygon]) -> Bool {
+  every run in runs {
+    every cell: Cell {
+      if run.has(cell) { any_covers(outlines, cell) }
+    }
+  }
+}
+
 // Returns the patches that have a delivered cell, each with its pieces in the order of the
 // deliveries.
 pub fn find(deliveries: [Delivery], layout: Layout) -> List<Patch> {
+  proved require are_ordered(runs_of(deliveries), layout.outlines)
   claim are_patches(result, runs_of(deliveries), layout.outlines)
   claim result.size <= layout.outlines.size
   claim every patch in result {
@@ -84,12 +93,13 @@ pub fn find(deliveries: [Delivery], layout: Layout) -> List<Patch> {
 
   runs = deliveries.flat_map(delivery => copy delivery.ground.runs)
   labels = runs.map(run => layout.patch_of(run))
+  prove are_labels(labels, runs, layout)
   var patches = List.filled_by(layout.polygon_count, label => empty_patch(runs, labels, label))
   var first = 0
   for at, delivery in deliveries {
     invariant first == runs_of(deliveries[..at]).size
     invariant patches.sum(patch => patch.size()) == orders.delivered_count(deliveries[..at])
-    invariant follow(patches, runs, labels)
+    invariant patches.size == layout.polygon_count, follow(patches, runs, labels)
     invariant every patch in patches { patch.has_rising_pieces(at - 1) }
     invariant every i in 0..deliveries.size {
       cells_from(patches, i) == if i < at { cell_count(deliveries[i].ground.runs) } else { 0 }
@@ -103,7 +113,7 @@ pub fn find(deliveries: [Delivery], layout: Layout) -> List<Patch> {
 
     proof place_of_runs(deliveries, at)
     end = first + delivery.ground.runs.size
-    proof labels_name_patches(patches, runs, labels)
+    proof labels_name_patches(patches, runs, labels, layout)
     add_delivery(edit patches, at, delivery.ground.runs, labels[first..end])
     first = end
   }
@@ -112,6 +122,7 @@ pub fn find(deliveries: [Delivery], layout: Layout) -> List<Patch> {
     has_pieces_if_it_has_runs(patch, deliveries)
   }
 
+  proof labels_make_patches(patches, runs, labels, layout)
   patches.retain(patch => not patch.pieces.is_empty())
   patches
 }
@@ -128,6 +139,7 @@ fn empty_patch(runs: [Run], labels: [Size], label: Int) -> Patch {
 // Adds each of a delivery's runs to the patch that its label names.
 fn add_delivery(edit patches: List<Patch>, delivery: Size, runs: [Run], labels: [Size]) {
   proved require labels.size == runs.size,
+    every label in labels { label < patches.size },
     every patch in patches { patch.has_rising_pieces(delivery) }
   proved require every label in 0..patches.size {
     every at in 0..runs.size { patches[label].runs.has(runs[at]) == (labels[at] == label) }

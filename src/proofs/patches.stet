@@ -1,6 +1,15 @@
 // The terms and lemmas that only the proofs in patches.stet use.
 part of patches
 
+// Each run's label is the patch of all its cells.
+spec fn are_labels(labels: [Size], runs: [Run], layout: Layout) -> Bool {
+  labels.size == runs.size and every at in 0..runs.size {
+    labels[at] < layout.polygon_count and every cell: Cell {
+      if runs[at].has(cell) { layout.patch_at(cell) == labels[at] }
+    }
+  }
+}
+
 spec fn with_label(runs: [Run], labels: [Size], label: Int) -> [Run] {
   claim every run in result {
     any at in 0..min(runs.size, labels.size) { runs[at] == run and labels[at] == label }
@@ -15,16 +24,38 @@ spec fn with_label(runs: [Run], labels: [Size], label: Int) -> [Run] {
 
 // There's a patch for each label, with the runs that have that label.
 spec fn follow(patches: [Patch], runs: [Run], labels: [Size]) -> Bool {
-  patches.size == labels.size and every label in 0..patches.size {
+  every label in 0..patches.size {
     identical(patches[label].runs, with_label(runs, labels, label))
   }
 }
 
-proof fn labels_name_patches(patches: [Patch], runs: [Run], labels: [Size]) {
-  require follow(patches, runs, labels)
+proof fn labels_name_patches(patches: [Patch], runs: [Run], labels: [Size], layout: Layout) {
+  require are_labels(labels, runs, layout), follow(patches, runs, labels)
   claim every label in 0..patches.size {
     every at in 0..runs.size { patches[label].runs.has(runs[at]) == (labels[at] == label) }
   }
+
+  prove every at in 0..runs.size {
+    layout.patch_at(Cell { x: runs[at].left, y: runs[at].y }) == labels[at]
+  }
+}
+
+proof fn labels_make_patches(patches: [Patch], runs: [Run], labels: [Size], layout: Layout) {
+  require are_labels(labels, runs, layout), are_ordered(runs, layout.outlines)
+  require patches.size == layout.polygon_count, follow(patches, runs, labels)
+  require every patch in patches { patch.pieces.is_empty() == (patch.runs.size == 0) }
+  claim are_patches(patches.filter(patch => not patch.pieces.is_empty()), runs, layout.outlines)
+
+  prove every label in 0..patches.size {
+    every cell: Cell {
+      if patches[label].has(cell) {
+        any_covers(layout.outlines, cell) and layout.patch_at(cell) == label
+      }
+    }
+  }
+
+  prove follow_outlines(patches, layout.outlines)
+  prove every at in 0..runs.size { patches[labels[at]].runs.has(runs[at]) }
 }
 
 proof fn place_of_runs(deliveries: [Delivery], at: Int) {
