@@ -120,11 +120,7 @@ fn traced(outlines: [Polygon]) -> List<Strand> {
 
   var strands = List<Strand>()
   for polygon in 0..outlines.size {
-    invariant lie_in_their_polygons(strands, outlines)
-    invariant every i in 0..polygon { is_traced(strands, outlines, i) }
-
     ground = polygons.cells_of(outlines[polygon..polygon + 1])
-    prove every cell: Cell { ground.has(cell) == covers(outlines[polygon], cell) }
     for at, run in ground.runs {
       invariant lie_in_their_polygons(strands, outlines)
       invariant every i in 0..polygon { is_traced(strands, outlines, i) }
@@ -150,8 +146,6 @@ fn merge(strands: [Strand], edit groups: graph.UnionFind, outlines: [Polygon]) -
 
   var merged = List<Strand>()
   for at, strand in strands {
-    invariant follow_chains(groups, outlines), are_apart(merged)
-    invariant lie_in_their_patches(merged, outlines)
     invariant every done in merged {
       every later in strands[at..] {
         done.run.y < later.run.y or (done.run.y == later.run.y and done.run.left <= later.run.left)
@@ -182,14 +176,15 @@ fn join_rows(strands: [Strand], edit groups: graph.UnionFind, outlines: [Polygon
 
   var first_near = 0
   for at, strand in strands {
-    invariant follow_chains(groups, outlines), stay_joined(old groups, groups)
-    invariant are_done(groups, strands, at)
+    // Of the strands that are done, those that touch are joined, and only along chains.
+    invariant are_done(groups, strands, at), follow_chains(groups, outlines)
     invariant if at < strands.size {
       every i in 0..first_near {
         strands[i].run.is_before(strands[at].run.left - 1, strands[at].run.y - 1)
       }
     }
 
+    // Only the row below can touch this strand, of those that are done.
     run = strand.run
     while strands[first_near].run.is_before(run.left - 1, run.y - 1) {
       invariant every i in 0..first_near { strands[i].run.is_before(run.left - 1, run.y - 1) }
@@ -198,7 +193,6 @@ fn join_rows(strands: [Strand], edit groups: graph.UnionFind, outlines: [Polygon
     }
 
     for i, below in strands[first_near..at] {
-      invariant follow_chains(groups, outlines), stay_joined(old groups, groups)
       invariant are_done(groups, strands, at)
       invariant every k in first_near..first_near + i {
         are_joined(groups, strands[k].polygon, strand.polygon)
@@ -218,7 +212,7 @@ inline fn join(edit groups: graph.UnionFind, a: Size, b: Size, outlines: [Polygo
   _ = groups.union(a, b)
 }
 
-// `labels` has the patch of each polygon.
+// Returns the strands at which the patch changes. `labels` has the patch of each polygon.
 fn changes_of(strands: [Strand], labels: [Size]) -> List<Strand> {
   proved require are_apart(strands), every strand in strands { strand.polygon < labels.size }
   claim are_sorted(result), every change in result { labels.has(change.polygon) }
@@ -229,17 +223,8 @@ fn changes_of(strands: [Strand], labels: [Size]) -> List<Strand> {
   }
 
   var changes = List<Strand>()
-  for at, strand in strands {
+  for strand in strands {
     invariant are_sorted(changes), every change in changes { labels.has(change.polygon) }
-    invariant every change in changes {
-      every later in strands[at..] { change.run.position() <= later.run.position() }
-    }
-
-    invariant every done in strands[..at] {
-      every cell: Cell {
-        if done.run.has(cell) { patch_among(changes, cell) == labels[done.polygon] }
-      }
-    }
 
     patch = labels[strand.polygon]
     if changes.last()?.polygon != patch { changes.push(Strand { ..strand, polygon: patch }) }

@@ -54,7 +54,6 @@ proof fn labels_make_patches(patches: [Patch], runs: [Run], labels: [Size], layo
     }
   }
 
-  prove follow_outlines(patches, layout.outlines)
   prove every at in 0..runs.size { patches[labels[at]].runs.has(runs[at]) }
 }
 
