@@ -117,8 +117,8 @@ holdings that cross those rows, but not with its area. `max_order_rows` limits o
 | Night | Takes |
 |-|-|
 | 2,000 orders of about 600,000 cells each, over 5,000 scenes | 1 s |
-| One order 100,000 cells square, over the same scenes | 15 to 20 s and 2 GB |
-| One order that spans 20 million rows | 15 s and 3.7 GB |
+| One order 100,000 cells square, over the same scenes | 15 to 20 s and 1 GB |
+| One order that spans 20 million rows | 15 s and 3.2 GB |
 | 80,000 small orders from one customer | 15 s |
 
 Two costs grow faster than the input. Each order is compared with the bounds of every scene and of

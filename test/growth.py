@@ -143,6 +143,27 @@ def sites_around_holdings():
             for holder in ["c", "other"]]
 
 
+def together_and_apart(polygons):
+    """The polygons as one order, and as an order each from different customers."""
+    apart = night_of([scene_of(0, COUNTY)], [(f"c{at}", each) for at, each in enumerate(polygons)])
+    return {**apart, "orders": [{**apart["orders"][0], "polygons": polygons}]}, apart
+
+
+def stacked_polygons():
+    """40,000 polygons that all overlap."""
+    return together_and_apart([box(at, 0, at + 50_000, 5) for at in range(40_000)])
+
+
+def chained_polygons():
+    """40,000 polygons that each touch the next, listed from the far end."""
+    return together_and_apart([box(at, at, at + 1, at + 1) for at in range(40_000, 0, -1)])
+
+
+def separate_polygons():
+    """40,000 polygons side by side, each a patch of its own."""
+    return together_and_apart([box(2 * at, 0, 2 * at + 1, 5) for at in range(-20_000, 20_000)])
+
+
 CASES = [
     country,
     corridor,
@@ -156,6 +177,9 @@ CASES = [
     half_filled_fields,
     sites_around_archive,
     sites_around_holdings,
+    stacked_polygons,
+    chained_polygons,
+    separate_polygons,
 ]
 
 
