@@ -97,16 +97,6 @@ pub spec fn any_has(runs: [Run], cell: Cell) -> Bool {
 
 pub spec fn cell_count(runs: [Run]) -> Int { runs.sum(run => run.width()) }
 
-pub spec fn Run.overlaps(self, other: Run) -> Bool {
-  @y == other.y and @left < other.right and other.left < @right
-}
-
-pub spec fn have_no_overlap(runs: [Run]) -> Bool {
-  every j in 0..runs.size {
-    every i in 0..j { not runs[i].overlaps(runs[j]) }
-  }
-}
-
 spec fn all_before(runs: [Run], x: Int, y: Int) -> Bool {
   every run in runs { run.is_before(x, y) }
 }
@@ -143,16 +133,6 @@ pub spec fn Region.has(self, cell: Cell) -> Bool { any_has(@runs, cell) }
 
 pub spec fn are_apart(a: Region, b: Region) -> Bool {
   every cell: Cell { not (a.has(cell) and b.has(cell)) }
-}
-
-pub proof fn apart_runs_do_not_overlap(ours: Region, theirs: Region) {
-  require are_apart(ours, theirs)
-  claim every a in ours.runs {
-    every b in theirs.runs { not a.overlaps(b) }
-  } by {
-    cell = Cell { x: max(a.left, b.left), y: a.y }
-    prove if a.overlaps(b) { ours.has(cell) and theirs.has(cell) }
-  }
 }
 
 pub fn Region.empty() -> Region { Region { runs: [], bounds: no_bounds } }

@@ -58,8 +58,8 @@ pub proof fn patches_are_never_split(outlines: [Polygon], p: Cell, q: Cell, r: C
 data Strand { run: Run, polygon: Size }
 
 // A patch is named by the index of its first polygon. Reading the order row by row, `changes` has
-// each run that's in another patch than the run before it, so most orders need just one. Only
-// claims read `outlines`.
+// the first run, and each one that's in another patch than the run before it. So an order of one
+// patch keeps just one run. Only claims read `outlines`.
 pub type Layout {
   changes: List<Strand>,
   pub readonly polygon_count: Size,

@@ -53,9 +53,7 @@ proof fn touching_strands_are_chained(a: Strand, b: Strand, outlines: [Polygon])
   require lies_in_its_patch(a, outlines), lies_in_its_patch(b, outlines), a.run.touches(b.run)
   claim are_chained(outlines, a.polygon, b.polygon)
 
-  p = Cell { x: min(max(a.run.left, b.run.left), a.run.right - 1), y: a.run.y }
-  q = Cell { x: min(max(a.run.left, b.run.left), b.run.right - 1), y: b.run.y }
-  prove is_in_patch(p, a.polygon, outlines) and is_in_patch(q, b.polygon, outlines) and p.touches(q)
+  grid.runs_touch_where_cells_do(a.run, b.run)
 }
 
 spec fn are_joined(groups: graph.UnionFind, a: Int, b: Int) -> Bool {
