@@ -4,6 +4,7 @@ pub module
 import ./src/bills
 import ./src/charges
 import ./src/grid
+import ./src/images
 import ./src/nights
 import ./src/orders
 import ./src/ownership
@@ -15,6 +16,7 @@ import ./src/scenes
 pub type Night = nights.Night
 pub type Order = orders.Order
 pub type Holding = ownership.Holding
+pub type Image = images.Image
 pub type Scene = scenes.Scene
 pub type Resolution = scenes.Resolution
 pub type Meters = scenes.Meters

@@ -3,6 +3,7 @@ import json { Json }
 import time
 import ./bills { Bill }
 import ./grid { Cell }
+import ./images { Image }
 import ./layouts
 import ./orders { Order }
 import ./ownership { Holding, Ledger, is_held }
@@ -26,11 +27,13 @@ pub data Night {
 
 pub Night is Json
 
-// Why a night can't be priced. Each case holds an id.
+// Why a night can't be priced. Each case holds an id or a customer.
 pub type Problem =
   | repeated_scene(Text)
   | repeated_order(Text)
   | unknown_license(order: Text, license: Text)
+  | unknown_held_license(customer: Text, license: Text)
+  | mismatched_image(customer: Text, scene: Text)
   | too_many_rows(order: Text)
   | too_large(order: Text)
 
@@ -41,6 +44,10 @@ pub Problem is Shown {
       :repeated_order(id) => "two orders have the id \"{id}\""
       :unknown_license(order, license) =>
         "order \"{order}\": the license \"{license}\" has no price"
+      :unknown_held_license(customer, license) =>
+        "customer \"{customer}\": the held license \"{license}\" has no price"
+      :mismatched_image(customer, scene) =>
+        "customer \"{customer}\": the held scene \"{scene}\" has another date or resolution tonight"
       :too_many_rows(order) => "order \"{order}\": its polygons span more rows than max_order_rows"
       :too_large(order) => "order \"{order}\": its area or its price is too large to work out"
     }
@@ -87,6 +94,12 @@ spec fn Night.has_no_mistake(self) -> Bool {
     and @orders.all_distinct(order => order.id)
     and every order in @orders { @prices.licenses.has(order.license) }
     and every order in @orders { polygons.rows_climbed(order.polygons) <= @max_order_rows }
+    and every holding in @holdings { @allows(holding.image) }
+}
+
+spec fn Night.allows(self, held: Image?) -> Bool {
+  image = held else return true
+  @prices.licenses.has(image.license) and every scene in @scenes { not image.contradicts(scene) }
 }
 
 spec fn Night.has_problem(self, problem: Problem) -> Bool {
@@ -95,6 +108,15 @@ spec fn Night.has_problem(self, problem: Problem) -> Bool {
     :repeated_order(id) => is_repeated(@orders.map(order => order.id), id)
     :unknown_license(id, license) => not @prices.licenses.has(license)
       and any order in @orders { order.id == id and order.license == license }
+    :unknown_held_license(customer, license) => not @prices.licenses.has(license)
+      and any holding in @holdings {
+        holding.customer == customer and holding.image is some(image) and image.license == license
+      }
+    :mismatched_image(customer, id) => any holding in @holdings {
+      holding.customer == customer
+        and holding.image is some(image)
+        and any scene in @scenes { scene.id == id and image.contradicts(scene) }
+    }
     :too_many_rows(id) => any order in @orders {
       order.id == id and polygons.rows_climbed(order.polygons) > @max_order_rows
     }
@@ -175,6 +197,7 @@ pub fn Night.price(self) -> List<Bill> fails Problem {
     fail Problem.repeated_order(id)
   }
 
+  @check_images()
   catalog = Catalog.of(@scenes)
   var ledger = Ledger.of(@holdings), priced = List<Bill>()
   for at, order in @orders {
@@ -208,6 +231,29 @@ pub fn Night.price(self) -> List<Bill> fails Problem {
   }
 
   priced
+}
+
+fn Night.check_images(self) fails Problem {
+  proved require @scenes.all_distinct(scene => scene.id)
+  claim if succeeds {
+    every holding in @holdings { @allows(holding.image) }
+  }
+
+  claim if fails problem { @has_problem(problem) }
+
+  var positions = Map<Text, Size>()
+  for at, scene in @scenes { positions[scene.id] = at }
+  for holding in @holdings {
+    image = holding.image else continue
+    if not @prices.licenses.has(image.license) {
+      fail Problem.unknown_held_license(holding.customer, image.license)
+    }
+
+    scene = @scenes[positions.get(image.scene) else continue]
+    if image.date != scene.date or image.resolution_m != scene.resolution_m {
+      fail Problem.mismatched_image(holding.customer, image.scene)
+    }
+  }
 }
 
 // Returns the ground that these bills are for, to add to the holdings of later nights. Ground that

@@ -1,9 +1,10 @@
 // The ground that each customer already owns.
 import ./grid { Bounds, Cell, Region, Run, any_has, cell_count }
+import ./images { Image }
 import ./polygons { Polygon, any_covers }
 
-// Ground that was licensed before tonight.
-pub data Holding { customer: Text, polygons: List<Polygon> }
+// What was licensed before tonight. With no image, it's the ground itself.
+pub data Holding { customer: Text, polygons: List<Polygon>, image: Image? = none }
 
 pub spec fn is_held(holdings: [Holding], customer: Str, cell: Cell) -> Bool {
   any holding in holdings {

@@ -139,6 +139,27 @@ test "a mistake in the night is named, and nothing is billed" with scenarios {
   })
 }
 
+test "a mistake in an image is named, even where there are no orders" with scenarios {
+  mismatch = `customer "acme": the held scene "october" has another date or resolution tonight`
+  (before, after, message) = each(
+    ("internal", "trial", `customer "acme": the held license "trial" has no price`),
+    ("2026-10-12", "2026-10-13", mismatch),
+    ("1.5", "2", mismatch),
+    (`"scene": "october", `, "", `"holdings[0].image.scene": is needed`),
+    (`"date": "2026-10-12", `, "", `"holdings[0].image.date": is needed`),
+    (`"resolution_m": 1.5, `, "", `"holdings[0].image.resolution_m": is needed`),
+    (`, "license": "internal"`, "", `"holdings[0].image.license": is needed`),
+  )
+
+  image = `{"scene": "october", "date": "2026-10-12", "resolution_m": 1.5, "license": "internal"}`
+  start = example.find_bytes(`"holdings"`) else panic("the example has holdings")
+  rest = `"orders": [], "holdings": [{"customer": "acme", "polygons": [], "image": ` + image + "}]}"
+  with_tool(() => {
+    expect run_command("", input: example[..start] + rest).exit_code == 0
+    expect_refused(example[start..], rest.replace(before, after), message)
+  })
+}
+
 test "the limit on an order's rows has a default, and the night can set it" with scenarios {
   message = `order "A-1": its polygons span more rows than max_order_rows`
   with_tool(() => {

@@ -1,0 +1,72 @@
+// Whole nights on which a customer holds images. A cell is 1 km2, and costs 10.00 for internal use.
+import time
+import ./images { Image }
+import ./nights { Night }
+import ./orders { Order }
+import ./ownership { Holding }
+import ./polygons { Polygon }
+import ./prices { Multiplier, PriceList }
+import ./samples { box }
+import ./scenes { Scene }
+
+fn strip(left: Int, right: Int) -> Polygon { box(left, 0, right, 1) }
+
+fn day(year: Int, month: Int, day: Int) -> time.Date { time.Date { year, month, day } }
+
+fn clear_scene(id: Str, date: time.Date) -> Scene {
+  Scene { id, date, resolution_m: 1, footprint: box(0, 0, 9, 9), clouds: [] }
+}
+
+fn june() -> Scene { clear_scene("june", day(2026, 6, 1)) }
+fn january() -> Scene { clear_scene("january", day(2027, 1, 4)) }
+
+fn image_of(scene: Scene, license: Str) -> Image {
+  Image { scene: scene.id, date: scene.date, resolution_m: scene.resolution_m, license }
+}
+
+fn held(scene: Scene, license: Str, ground: Polygon) -> Holding {
+  Holding { customer: "acme", polygons: [ground], image: image_of(scene, license) }
+}
+
+// The orders are given their ids here.
+fn night_of(holdings: [Holding], orders: [Order]) -> Night {
+  Night {
+    date: day(2027, 1, 6),
+    prices: PriceList {
+      cell_size_m: 1000,
+      area_tiers: [prices.AreaTier { from_km2: 0, per_km2: 10 }],
+      resolution: [prices.ResolutionBand { from_m: 0, multiplier: 1 }],
+      freshness: [prices.FreshnessBand { from_days: 0, multiplier: 1 }],
+      licenses: Map.of_pairs([
+        ("internal", Multiplier(1)),
+        ("partner", Multiplier(1.5)),
+        ("agency", Multiplier(1.5)),
+        ("publish", Multiplier(2)),
+      ]),
+      patch_minimum: 0,
+    },
+    scenes: [june(), january()],
+    holdings,
+    orders: List.filled_by(orders.size, at => Order { ..orders[at], id: "o{at}" }),
+  }
+}
+
+test "an image whose license has no price refuses the night, even with no orders" {
+  license = each("trial", "Internal")
+  scene = each(june(), clear_scene("old", day(2016, 6, 1)))
+  holdings = [held(january(), "internal", strip(0, 1)), held(scene, license, strip(0, 1))]
+  expect night_of(holdings, []).price() fails :unknown_held_license(customer, named)
+    and customer == "acme"
+    and named == license
+}
+
+test "an image that differs from tonight's scene refuses the night, even if it covers nothing" {
+  scene = each(Scene { ..june(), date: day(2026, 6, 2) }, Scene { ..june(), resolution_m: 2 })
+  holding = Holding { ..held(scene, "internal", strip(0, 1)), polygons: each([], [strip(0, 1)]) }
+  expect night_of([holding], []).price() fails :mismatched_image("acme", "june")
+}
+
+test "images of a scene that isn't among tonight's needn't agree" {
+  holdings = [1, 2].map(at => held(clear_scene("June", day(2016, 6, at)), "internal", strip(0, 1)))
+  expect night_of(holdings, []).price().is_empty()
+}
