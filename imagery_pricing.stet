@@ -55,7 +55,7 @@ pub type Bounds = grid.Bounds
 // Returns the ground that these bills are for, to add to the holdings of later nights.
 pub fn new_holdings(priced: [Bill]) -> List<Holding> {
   claim every customer: Text, cell: Cell {
-    ownership.is_held(result, customer, cell) == nights.is_billed(priced, customer, cell)
+    ownership.is_held(result, customer, none, cell) == nights.is_billed(priced, customer, cell)
   }
 
   nights.new_holdings(priced)

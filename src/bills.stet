@@ -4,6 +4,7 @@ part proofs/bills
 import time
 import ./charges { Cost }
 import ./grid { Cell, Region, cell_count }
+import ./images { Image }
 import ./layouts
 import ./orders { Delivery, Order }
 import ./ownership { Holding, Ledger }
@@ -190,7 +191,12 @@ pub fn price_order(
   claim if succeeds { result.uses_best_scenes(order, catalog.scenes, today) }
   claim if succeeds {
     every cell: Cell {
-      result.settles(cell, order, ledger.owns(order.customer, cell), catalog.scenes, today)
+      is_owned = any image: Image? {
+        ledger.holds(order.customer, image, cell)
+          and images.would_serve(image, order, price_list, today)
+      }
+
+      result.settles(cell, order, is_owned, catalog.scenes, today)
     }
   }
 
@@ -215,7 +221,9 @@ pub fn price_order(
   (ground, layout) = layouts.lay_out(order.polygons)
   var wanted = ground
   ordered = wanted.count()
-  already_owned = ledger.remove_owned(order.customer, edit wanted)
+  lots = ledger.lots_near(order.customer, wanted)
+  serving = lots.filter(lot => images.serves(lot.image, order, price_list, today))
+  already_owned = ownership.remove_held(serving, edit wanted)
   deliveries = order.fill(edit wanted, catalog, today)
   wanted.trim()  // What's left is kept in the bill.
   billed = deliveries.sum(delivery => delivery.ground.count())

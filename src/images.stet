@@ -1,5 +1,7 @@
 // The imagery that a customer holds a license for.
 import time
+import ./orders { Order }
+import ./prices { PriceList }
 import ./scenes { Resolution, Scene }
 
 // `scene` is an id, which needn't be among tonight's.
@@ -8,4 +10,26 @@ pub data Image { scene: Text, date: time.Date, resolution_m: Resolution, license
 // The image has the scene's id, but another date or resolution.
 pub spec fn Image.contradicts(self, scene: Scene) -> Bool {
   @scene == scene.id and (@date != scene.date or @resolution_m != scene.resolution_m)
+}
+
+// A holding with no image serves any order. One with an image serves an order that would accept it,
+// and whose license isn't wider.
+pub spec fn would_serve(
+  held: Image?,
+  order: Order,
+  price_list: PriceList,
+  today: time.Date,
+) -> Bool {
+  image = held else return true
+  not order.rules_out(image.date, image.resolution_m, today)
+    and price_list.width(order.license) <= price_list.width(image.license)
+}
+
+// Both licenses have to be on the price list.
+internal fn serves(held: Image?, order: Order, price_list: PriceList, today: time.Date) -> Bool {
+  claim result == would_serve(held, order, price_list, today)
+
+  image = held else return true
+  order.allows(image.date, image.resolution_m, today)
+    and price_list.licenses[order.license] <= price_list.licenses[image.license]
 }

@@ -28,6 +28,10 @@ fn held(scene: Scene, license: Str, ground: Polygon) -> Holding {
   Holding { customer: "acme", polygons: [ground], image: image_of(scene, license) }
 }
 
+fn order(license: Str, ground: Polygon) -> Order {
+  Order { ..samples.order("", [ground]), license }
+}
+
 // The orders are given their ids here.
 fn night_of(holdings: [Holding], orders: [Order]) -> Night {
   Night {
@@ -49,6 +53,41 @@ fn night_of(holdings: [Holding], orders: [Order]) -> Night {
     holdings,
     orders: List.filled_by(orders.size, at => Order { ..orders[at], id: "o{at}" }),
   }
+}
+
+// Each bill's cells, its charges and its total.
+fn summaries(night: Night) -> List<Text> {
+  night.price().map(bill => {
+    charges = bill.charges.map(charge => "{charge.ground.count()} {charge.scene} {charge.amount}")
+    "{bill.cells.billed} billed, {bill.cells.already_owned} owned, {bill.cells.unfilled} unfilled: "
+      + (charges + ["total {bill.total}"]).join(", ")
+  })
+}
+
+test "a coarse image serves only an order that would accept it, and ground serves any" {
+  coarse = Scene { ..clear_scene("old", day(2016, 6, 1)), resolution_m: 10 }
+  holdings = [
+    held(coarse, "publish", strip(0, 2)),
+    Holding { customer: "acme", polygons: [strip(2, 3)] },
+  ]
+  easy = order("internal", strip(0, 4))
+  expect summaries(night_of(holdings, [Order { ..easy, max_resolution_m: 1 }]))
+    == ["3 billed, 1 owned, 0 unfilled: 3 january 30.00, total 30.00"]
+  expect summaries(night_of(holdings, [easy]))
+    == ["1 billed, 3 owned, 0 unfilled: 1 january 10.00, total 10.00"]
+}
+
+test "an image serves an order for an equal or a narrower license, even under a newer scene" {
+  (license, owned) = each(("internal", 4), ("partner", 4), ("agency", 4), ("publish", 0))
+  night = night_of([held(june(), "partner", strip(0, 4))], [order(license, strip(0, 4))])
+  expect night.price()[0].cells.already_owned == owned
+}
+
+test "an image that's dated after the night serves no order" {
+  (date, owned) = each((day(2027, 1, 6), 4), (day(2027, 1, 7), 0), (day(9999, 1, 1), 0))
+  holding = held(clear_scene("next", date), "publish", strip(0, 4))
+  expect night_of([holding], [order("internal", strip(0, 4))]).price()[0].cells.already_owned
+    == owned
 }
 
 test "an image whose license has no price refuses the night, even with no orders" {

@@ -3,25 +3,49 @@
 import random
 import time
 import ./grid { Cell }
+import ./images { Image }
 import ./nights { Night }
 import ./orders { Order }
 import ./ownership { Holding }
 import ./polygons { Polygon }
 import ./prices { Money, Multiplier, PriceList }
 import ./samples { box, is_inside, is_inside_any }
-import ./scenes { Meters, Scene }
+import ./scenes { Meters, Resolution, Scene }
 
 pub data Line { scene: Text, cells: List<Cell>, imagery: Int = 0, top_up: Int = 0 }
 pub data Outcome { counts: List<Int>, patches: Int, lines: List<Line>, total: Int }
 
+fn is_acceptable(
+  order: Order,
+  date: time.Date,
+  resolution_m: Resolution,
+  today: time.Date,
+) -> Bool {
+  if date > today { return false }
+  if order.earliest is some(earliest) and date < earliest { return false }
+  if order.latest is some(latest) and date > latest { return false }
+  not (order.max_resolution_m is some(limit) and resolution_m > limit)
+}
+
 fn best_scene(order: Order, scenes: [Scene], today: time.Date, cell: Cell) -> Size? {
   scenes.find_where(scene => {
-    if scene.date > today { return false }
-    if order.earliest is some(earliest) and scene.date < earliest { return false }
-    if order.latest is some(latest) and scene.date > latest { return false }
-    if order.max_resolution_m is some(limit) and scene.resolution_m > limit { return false }
+    if not is_acceptable(order, scene.date, scene.resolution_m, today) { return false }
     is_inside(scene.footprint, cell) and not is_inside_any(scene.clouds, cell)
   })
+}
+
+fn multiplier_of(night: Night, license: Str) -> Int {
+  for name, multiplier in night.prices.licenses {
+    if name == license { return multiplier.units }
+  }
+
+  panic("every license has a price")
+}
+
+fn is_served(order: Order, held: Image?, night: Night) -> Bool {
+  image = held else return true
+  is_wider = multiplier_of(night, order.license) > multiplier_of(night, image.license)
+  is_acceptable(order, image.date, image.resolution_m, night.date) and not is_wider
 }
 
 fn days_before(date: time.Date, days: Int) -> time.Date {
@@ -39,7 +63,7 @@ fn imagery_cents(night: Night, order: Order, scene: Scene, cells: Int, billed: I
     rate = tier.per_km2.units
   }
 
-  var sharpness = 0, freshness = 0, license = 0
+  var sharpness = 0, freshness = 0
   for band in night.prices.resolution {
     if scene.resolution_m >= band.from_m { sharpness = band.multiplier.units }
   }
@@ -48,10 +72,7 @@ fn imagery_cents(night: Night, order: Order, scene: Scene, cells: Int, billed: I
     if scene.date <= days_before(night.date, band.from_days) { freshness = band.multiplier.units }
   }
 
-  for name, multiplier in night.prices.licenses {
-    if name == order.license { license = multiplier.units }
-  }
-
+  license = multiplier_of(night, order.license)
   numerator = i128(base) * cells * sharpness * freshness * license
   denominator = i128(billed) * 1_000_000_000_000_000_000
   Int(numerator / denominator) + Int(2 * (numerator % denominator) >= denominator)
@@ -78,10 +99,12 @@ fn model_order(
   for cell in samples.small_grid() {
     if not is_inside_any(order.polygons, cell) { continue }
     ordered += 1
-    is_held = night.holdings.any(
-      held => held.customer == order.customer and is_inside_any(held.polygons, cell)
-    )
-    if is_held or bought.has((order.customer, cell)) {
+    held = night.holdings
+      .filter(
+        holding => holding.customer == order.customer and is_inside_any(holding.polygons, cell)
+      )
+      .map(holding => copy holding.image)
+    if held.any(image => is_served(order, image, night)) or bought.has((order.customer, cell)) {
       owned += 1
     } else if best_scene(order, scenes, night.date, cell) is some(at) {
       lines[at].cells.push(cell)
@@ -242,6 +265,51 @@ fn scattered_night(seed: u64) -> Night {
 
 test "orders of many small polygons match the model too" (seed: u64) {
   night = scattered_night(seed)
+  expect library(night) == model(night)
+}
+
+// An image of one of the night's scenes, or of one that's gone, under any license.
+fn random_image(edit rng: random.Rng, night: Night) -> Image {
+  license = night.prices.licenses.key_at(rng.below(night.prices.licenses.size))
+  if rng.below(5) > 0 and rng.choice(night.scenes) is some(scene) {
+    return Image { scene: scene.id, date: scene.date, resolution_m: scene.resolution_m, license }
+  }
+
+  Image {
+    scene: "gone",
+    date: days_before(night.date, [-1, 0, 28, 29, 30, 31][rng.below(6)]),
+    resolution_m: Meters.units(499 + rng.below(3)),
+    license,
+  }
+}
+
+// A night of a few scenes, whose customers hold many images. Licenses are often equally wide.
+pub fn licensed_night(seed: u64) -> Night {
+  var night = random_night(seed), rng = random.new(~seed)
+  names = ["partner", "internal", "publish", "Publish", "agency"]
+  widths = [0, 10_000, 10_000, 15_000, 15_000, 15_001, 20_000]
+  night.prices.licenses = Map.of(names, name => (copy name, Multiplier.units(widths[rng.below(7)])))
+  night.scenes.truncate(1 + rng.below(3))
+  night.holdings.truncate(rng.below(2))
+  for _ in 0..rng.below(12) {
+    night.holdings.push(Holding {
+      customer: if rng.below(4) == 0 { "zenith" } else { "acme" },
+      polygons: random_polygons(edit rng, 1 + rng.below(2)),
+      image: random_image(edit rng, night),
+    })
+  }
+
+  for edit order in night.orders {
+    order.license = names[rng.below(names.size)]
+    if rng.below(2) == 0 { order.customer = "acme" }
+    if rng.below(4) == 0 { order.polygons = samples.scattered_polygons(edit rng) }
+  }
+
+  night
+}
+
+test "nights with held images match the model too" (seed: u64) {
+  night = licensed_night(seed)
   expect library(night) == model(night)
 }
 

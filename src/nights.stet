@@ -58,6 +58,19 @@ pub spec fn is_billed(earlier: [Bill], customer: Str, cell: Cell) -> Bool {
   any bill in earlier { bill.customer == customer and bill.bills(cell) }
 }
 
+// The customer has the cell in that image, from before tonight or from one of the earlier bills.
+spec fn Night.holds(self, earlier: [Bill], customer: Str, image: Image?, cell: Cell) -> Bool {
+  is_held(@holdings, customer, image, cell)
+    or (image is none and is_billed(earlier, customer, cell))
+}
+
+spec fn Night.is_owned(self, cell: Cell, order: Order, earlier: [Bill]) -> Bool {
+  any image: Image? {
+    @holds(earlier, order.customer, image, cell)
+      and images.would_serve(image, order, @prices, @date)
+  }
+}
+
 // The bill is right for the order, given the bills that came before it.
 spec fn Night.agrees_with(self, bill: Bill, order: Order, earlier: [Bill]) -> Bool {
   bill.order == order.id
@@ -69,9 +82,7 @@ spec fn Night.agrees_with(self, bill: Bill, order: Order, earlier: [Bill]) -> Bo
     and bill.cells_add_up()
     and bill.money_adds_up(@prices.patch_minimum)
     and every cell: Cell {
-      is_owned =
-        is_held(@holdings, order.customer, cell) or is_billed(earlier, order.customer, cell)
-      bill.settles(cell, order, is_owned, @scenes, @date)
+      bill.settles(cell, order, @is_owned(cell, order, earlier), @scenes, @date)
     }
 }
 
@@ -176,13 +187,14 @@ pub fn Night.price(self) -> List<Bill> fails Problem {
     }
   }
 
-  // Nobody pays for a cell that they didn't order, that they hold or that no scene shows.
+  // Nobody pays for a cell that they didn't order, that no scene shows, or where a holding serves
+  // their order.
   claim if succeeds {
     every i in 0..result.size {
       every cell: Cell {
         if result[i].bills(cell) {
           any_covers(@orders[i].polygons, cell)
-            and not is_held(@holdings, result[i].customer, cell)
+            and not @is_owned(cell, @orders[i], result[..i])
             and any scene in @scenes { scene.is_clear_at(cell) }
         }
       }
@@ -205,9 +217,8 @@ pub fn Night.price(self) -> List<Bill> fails Problem {
 
     // Each bill so far is right, and the ledger has what was held and what they billed.
     invariant every i in 0..at { @agrees_with(priced[i], @orders[i], priced[..i]) }
-    invariant every customer: Text, cell: Cell {
-      ledger.owns(customer, cell)
-        == (is_held(@holdings, customer, cell) or is_billed(priced, customer, cell))
+    invariant every customer: Text, image: Image?, cell: Cell {
+      ledger.holds(customer, image, cell) == @holds(priced, customer, image, cell)
     }
 
     license =
@@ -260,7 +271,7 @@ fn Night.check_images(self) fails Problem {
 // cost nothing is owned too.
 pub fn new_holdings(priced: [Bill]) -> List<Holding> {
   claim every customer: Text, cell: Cell {
-    is_held(result, customer, cell) == is_billed(priced, customer, cell)
+    is_held(result, customer, none, cell) == is_billed(priced, customer, cell)
   }
 
   priced.filter_map(bill => if bill.charges.is_empty() { none } else { bill.new_holding() })
@@ -278,20 +289,12 @@ pub proof fn no_cell_is_billed_again(earlier: [Bill], later: Night, customer: Te
 }
 
 fn record(edit ledger: Ledger, bill: Bill) {
-  claim every customer: Text, cell: Cell {
-    ledger.owns(customer, cell)
-      == ((old ledger).owns(customer, cell) or (customer == bill.customer and bill.bills(cell)))
+  claim every customer: Text, image: Image?, cell: Cell {
+    is_new = customer == bill.customer and image is none and bill.bills(cell)
+    ledger.holds(customer, image, cell) == ((old ledger).holds(customer, image, cell) or is_new)
   }
 
-  for at, charge in bill.charges {
-    invariant every customer: Text, cell: Cell {
-      is_new = customer == bill.customer
-        and any done in bill.charges[..at] { done.ground.has(cell) }
-      ledger.owns(customer, cell) == ((old ledger).owns(customer, cell) or is_new)
-    }
-
-    ledger.add(bill.customer, charge.ground)
-  }
+  for charge in bill.charges { ledger.add(bill.customer, none, charge.ground) }
 }
 
 fn first_repeat(ids: [Text]) -> Text? {

@@ -20,25 +20,34 @@ fn is_date_range(earliest: time.Date?, latest: time.Date?) -> Bool {
   first <= (latest else first)
 }
 
-spec fn Order.rules_out(self, scene: Scene, today: time.Date) -> Bool {
-  scene.date > today
-    or (@earliest is some(first) and scene.date < first)
-    or (@latest is some(last) and scene.date > last)
-    or (@max_resolution_m is some(coarsest) and scene.resolution_m > coarsest)
+pub spec fn Order.rules_out(
+  self,
+  date: time.Date,
+  resolution_m: Resolution,
+  today: time.Date,
+) -> Bool {
+  date > today
+    or (@earliest is some(first) and date < first)
+    or (@latest is some(last) and date > last)
+    or (@max_resolution_m is some(coarsest) and resolution_m > coarsest)
 }
 
-// A scene from after `today` is never acceptable. Otherwise one with a mistyped year would win
+// Imagery from after `today` is never acceptable. Otherwise a scene with a mistyped year would win
 // every cell under it, at the price of the freshest imagery.
-pub fn Order.accepts(self, scene: Scene, today: time.Date) -> Bool {
-  claim result == not @rules_out(scene, today)
+pub fn Order.allows(self, date: time.Date, resolution_m: Resolution, today: time.Date) -> Bool {
+  claim result == not @rules_out(date, resolution_m, today)
 
-  (@earliest else scene.date) <= scene.date <= (@latest else scene.date)
-    and scene.date <= today
-    and scene.resolution_m <= (@max_resolution_m else scene.resolution_m)
+  (@earliest else date) <= date <= (@latest else date)
+    and date <= today
+    and resolution_m <= (@max_resolution_m else resolution_m)
+}
+
+pub fn Order.accepts(self, scene: Scene, today: time.Date) -> Bool {
+  @allows(scene.date, scene.resolution_m, today)
 }
 
 pub spec fn Order.can_fill(self, cell: Cell, scene: Scene, today: time.Date) -> Bool {
-  not @rules_out(scene, today) and scene.is_clear_at(cell)
+  not @rules_out(scene.date, scene.resolution_m, today) and scene.is_clear_at(cell)
 }
 
 // The scene can fill the cell, and none that's preferred to it can.

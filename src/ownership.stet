@@ -1,4 +1,4 @@
-// The ground that each customer already owns.
+// The ground and the imagery that each customer already holds.
 import ./grid { Bounds, Cell, Region, Run, any_has, cell_count }
 import ./images { Image }
 import ./polygons { Polygon, any_covers }
@@ -6,122 +6,136 @@ import ./polygons { Polygon, any_covers }
 // What was licensed before tonight. With no image, it's the ground itself.
 pub data Holding { customer: Text, polygons: List<Polygon>, image: Image? = none }
 
-pub spec fn is_held(holdings: [Holding], customer: Str, cell: Cell) -> Bool {
+pub spec fn is_held(holdings: [Holding], customer: Str, image: Image?, cell: Cell) -> Bool {
   any holding in holdings {
-    holding.customer == customer and any_covers(holding.polygons, cell)
+    holding.customer == customer and holding.image == image and any_covers(holding.polygons, cell)
   }
-}
-
-// Polygons that are listed together usually lie together, so an order can skip a batch at a time.
-type Batch { polygons: List<Polygon>, bounds: Bounds }
-  claim every cell: Cell {
-    if any_covers(@polygons, cell) { @bounds.has(cell) }
-  }
-
-const batch_size = 256
-
-spec fn any_holds(batches: [Batch], cell: Cell) -> Bool {
-  any batch in batches { any_covers(batch.polygons, cell) }
 }
 
 // Holdings stay as polygons, since tonight's orders will touch few of them.
-type Account { held: List<Batch> = [], bought: List<Region> = [] }
+type Ground = held(List<Polygon>) | bought(Region)
 
-spec fn Account.owns(self, cell: Cell) -> Bool {
-  any_holds(@held, cell) or any region in @bought { region.has(cell) }
-}
-
-fn batches_of(held: [Polygon]) -> List<Batch> {
-  claim every cell: Cell { any_holds(result, cell) == any_covers(held, cell) }
-
-  var batches = List<Batch>(), first: Size = 0
-  while first < held.size {
-    end = min(first + batch_size, held.size)
-    batches.push(Batch {
-      polygons: held[first..end],
-      bounds: polygons.bounds_of_all(held[first..end]),
-    })
-
-    first = end
+spec fn Ground.has(self, cell: Cell) -> Bool {
+  match self {
+    :held(outlines) => any_covers(outlines, cell)
+    :bought(region) => region.has(cell)
   }
-
-  batches
 }
 
-// Returns the held cells, as far as they matter to `region`.
-fn held_near(batches: [Batch], region: Region) -> Region {
+// A batch of a holding's polygons, or the cells of one of tonight's charges.
+pub type Lot { pub readonly image: Image?, ground: Ground, bounds: Bounds }
   claim every cell: Cell {
-    if region.has(cell) { result.has(cell) == any_holds(batches, cell) }
+    if @has(cell) { @bounds.has(cell) }
   }
 
-  var runs = List<Run>()
-  for at, batch in batches {
-    invariant every cell: Cell {
-      if region.has(cell) { any_has(runs, cell) == any_holds(batches[..at], cell) }
-    }
+pub spec fn Lot.has(self, cell: Cell) -> Bool { @ground.has(cell) }
 
-    if region.meets(batch.bounds) {
-      runs.extend(polygons.cells_near(batch.polygons, region).runs)
-    }
-  }
-
-  Region.of(runs)
+pub spec fn any_holds(lots: [read Lot], cell: Cell) -> Bool {
+  any lot in lots { lot.has(cell) }
 }
 
-pub type Ledger { accounts: Map<Text, Account> }
+pub spec fn any_holds_image(lots: [read Lot], image: Image?, cell: Cell) -> Bool {
+  any lot in lots { lot.image == image and lot.has(cell) }
+}
 
-pub spec fn Ledger.owns(self, customer: Str, cell: Cell) -> Bool {
-  @accounts.get(customer) is some(account) and account.owns(cell)
+// Polygons that are listed together usually lie together, so an order can skip a batch at a time.
+const batch_size = 256
+
+pub type Ledger { accounts: Map<Text, List<Lot>> }
+
+pub spec fn Ledger.holds(self, customer: Str, image: Image?, cell: Cell) -> Bool {
+  @accounts.get(customer) is some(lots) and any lot in lots { lot.image == image and lot.has(cell) }
 }
 
 pub fn Ledger.of(holdings: [Holding]) -> Ledger {
-  claim every customer: Text, cell: Cell {
-    result.owns(customer, cell) == is_held(holdings, customer, cell)
+  claim every customer: Text, image: Image?, cell: Cell {
+    result.holds(customer, image, cell) == is_held(holdings, customer, image, cell)
   }
 
   var ledger = Ledger { accounts: Map() }
   for at, holding in holdings {
-    invariant every customer: Text, cell: Cell {
-      ledger.owns(customer, cell) == is_held(holdings[..at], customer, cell)
+    invariant every customer: Text, image: Image?, cell: Cell {
+      ledger.holds(customer, image, cell) == is_held(holdings[..at], customer, image, cell)
     }
 
-    ledger.accounts.get_or_insert(holding.customer, Account {}).held
-      .append(batches_of(holding.polygons))
+    ledger.accounts.get_or_insert(holding.customer, []).append(lots_of(holding))
   }
 
   ledger
 }
 
-// Records that the customer now owns this ground.
-pub fn Ledger.add(edit self, customer: Str, ground: Region) {
-  claim every anyone: Text, cell: Cell {
-    @owns(anyone, cell)
-      == ((old self).owns(anyone, cell) or (anyone == customer and ground.has(cell)))
+fn lots_of(holding: Holding) -> List<Lot> {
+  claim every lot in result { lot.image == holding.image }
+  claim every cell: Cell {
+    result.any(lot => lot.has(cell)) == any_covers(holding.polygons, cell)
   }
 
-  @accounts.get_or_insert(customer, Account {}).bought.push(ground)
+  var lots = List<Lot>(), first: Size = 0
+  while first < holding.polygons.size {
+    end = min(first + batch_size, holding.polygons.size)
+    batch = holding.polygons[first..end]
+    lots.push(Lot {
+      image: holding.image,
+      ground: :held(batch),
+      bounds: polygons.bounds_of_all(batch),
+    })
+
+    first = end
+  }
+
+  lots
 }
 
-// Removes the cells that the customer owns from `wanted`, and returns how many there were.
-pub fn Ledger.remove_owned(self, customer: Str, edit wanted: Region) -> Int {
+// Records that the customer now holds this ground.
+pub fn Ledger.add(edit self, customer: Str, image: Image?, ground: Region) {
+  claim every anyone: Text, other: Image?, cell: Cell {
+    is_new = anyone == customer and other == image and ground.has(cell)
+    @holds(anyone, other, cell) == ((old self).holds(anyone, other, cell) or is_new)
+  }
+
+  @accounts.get_or_insert(customer, [])
+    .push(Lot { image, ground: :bought(ground), bounds: ground.bounds })
+}
+
+// Returns the customer's lots, as far as they matter to `region`.
+pub fn Ledger.lots_near(self, customer: Str, region: Region) -> List<read Lot> {
+  from self
+  claim every image: Image?, cell: Cell {
+    if region.has(cell) {
+      any_holds_image(result, image, cell) == @holds(customer, image, cell)
+    }
+  }
+
+  var near = List<read Lot>()
+  lots = @accounts.get(customer) else return near
+  for lot in lots {
+    if region.meets(lot.bounds) { near.push(lot) }
+  }
+
+  near
+}
+
+// Removes the cells of these lots from `wanted`, and returns how many there were.
+pub fn remove_held(lots: [read Lot], edit wanted: Region) -> Int {
   claim every cell: Cell {
-    wanted.has(cell) == ((old wanted).has(cell) and not @owns(customer, cell))
+    wanted.has(cell) == ((old wanted).has(cell) and not any_holds(lots, cell))
   }
 
   claim result >= 0 and result + cell_count(wanted.runs) == cell_count((old wanted).runs)
 
-  account = @accounts.get(customer) else return 0
-  var owned = wanted.extract(held_near(account.held, wanted)).count()
-  for at, ground in account.bought {
+  // The polygons' cells are taken out together, since each removal shifts the rest of the region.
+  var removed = 0, runs = List<Run>()
+  for at, lot in lots {
     invariant every cell: Cell {
-      wanted.has(cell)
-        == ((old wanted).has(cell)
-          and not any_holds(account.held, cell)
-          and not any done in account.bought[..at] { done.has(cell) })
+      (wanted.has(cell) and not any_has(runs, cell))
+        == ((old wanted).has(cell) and not any_holds(lots[..at], cell))
     }
 
-    owned += wanted.extract(ground).count()
+    match lot.ground {
+      :held(outlines) => runs.extend(polygons.cells_near(outlines, wanted).runs)
+      :bought(region) => removed += wanted.extract(region).count()
+    }
   }
 
-  owned
+  removed + wanted.extract(Region.of(runs)).count()
 }

@@ -3,7 +3,7 @@ import ./samples { box }
 // Returns how many cells of a 10 by 10 square the customer owns, and how many are left.
 fn owned_and_left(ledger: Ledger, customer: Str) -> (Int, Int) {
   var wanted = polygons.cells_of([box(0, 0, 10, 10)])
-  owned = ledger.remove_owned(customer, edit wanted)
+  owned = remove_held(ledger.lots_near(customer, wanted), edit wanted)
   (owned, wanted.count())
 }
 
@@ -21,8 +21,8 @@ test "a cell in several holdings is owned once, and only by their customer" {
 
 test "ground that's added is owned from then on" {
   var ledger = Ledger.of([Holding { customer: "acme", polygons: [box(0, 0, 2, 10)] }])
-  ledger.add("acme", polygons.cells_of([box(1, 0, 3, 10)]))
-  ledger.add("zenith", polygons.cells_of([box(9, 9, 12, 12)]))
+  ledger.add("acme", none, polygons.cells_of([box(1, 0, 3, 10)]))
+  ledger.add("zenith", none, polygons.cells_of([box(9, 9, 12, 12)]))
   expect owned_and_left(ledger, "acme") == (30, 70)
   expect owned_and_left(ledger, "zenith") == (1, 99)
 }
@@ -33,5 +33,5 @@ test "every polygon of a long holding counts" {
   ledger = Ledger.of([Holding { customer: "acme", polygons: steps }])
   from = each(0, batch_size - 1, batch_size)
   var wanted = polygons.cells_of([box(from, from, 1000, 1000)])
-  expect ledger.remove_owned("acme", edit wanted) == max(count - from, 0)
+  expect remove_held(ledger.lots_near("acme", wanted), edit wanted) == max(count - from, 0)
 }

@@ -41,6 +41,11 @@ pub data PriceList {
   patch_minimum: Price,
 }
 
+// A license's multiplier, in ten-thousandths. No night is priced if one that it names has none.
+pub spec fn PriceList.width(self, license: Str) -> Int {
+  if @licenses.get(license) is some(multiplier) { multiplier.units } else { 0 }
+}
+
 // An area or an amount has more than the 18 digits or so that are kept.
 pub data TooLarge {}
 

@@ -64,7 +64,7 @@ fn report_for(priced: [Bill], lists_holdings: Bool) -> Report {
   claim (result.new_holdings is not none) == lists_holdings
   claim if result.new_holdings is some(holdings) {
     every customer: Text, cell: Cell {
-      is_held(holdings, customer, cell) == nights.is_billed(priced, customer, cell)
+      is_held(holdings, customer, none, cell) == nights.is_billed(priced, customer, cell)
     }
   }
 
