@@ -12,13 +12,22 @@ import ./patches { Patch }
 import ./polygons { Polygon, any_covers }
 import ./prices { Multiplier, Price, PriceList, Rate }
 import ./scenes { Catalog, Scene }
+import ./upgrades
 
 pub data CellCounts { ordered: Int, billed: Int, already_owned: Int, unfilled: Int }
 
-// What an order pays for one scene, and for which cells. `amount` is the whole of `cost`.
-pub data Charge { scene: Text, ground: Region, cost: Cost, amount: Price }
+// What an order pays for one scene, and for which cells. An upgrade names the license that those
+// are held under. `amount` is the whole of `cost`.
+pub data Charge {
+  scene: Text,
+  upgraded_from: Text? = none,
+  ground: Region,
+  cost: Cost,
+  amount: Price,
+}
 
-// The charges are for the scenes that supply a cell, with the most preferred first.
+// The charges are for the scenes that supply a cell, with the most preferred first. A scene's
+// full-price charge comes before its upgrades, which are in order of license name.
 pub data Bill {
   order: Text,
   customer: Text,
@@ -59,19 +68,20 @@ pub spec fn Bill.uses_best_scenes(self, order: Order, scenes: [Scene], today: ti
   }
 }
 
-// Each charge has cells and a scene of its own, and the most preferred scene is first.
-pub spec fn Bill.ranks_scenes(self, scenes: [Scene]) -> Bool {
+// Each charge has cells, and they're listed in order.
+pub spec fn Bill.ranks_charges(self, scenes: [Scene]) -> Bool {
   every charge in @charges { not charge.ground.is_empty() } and every j in 0..@charges.size {
-    every i in 0..j {
-      any first in scenes {
-        any second in scenes {
-          first.id == @charges[i].scene
-            and second.id == @charges[j].scene
-            and first.may_precede(second)
-        }
+    every i in 0..j { @charges[i].may_precede(@charges[j], scenes) }
+  }
+}
+
+spec fn Charge.may_precede(self, other: Charge, scenes: [Scene]) -> Bool {
+  (@scene == other.scene and upgrades.is_listed_before(@upgraded_from, other.upgraded_from))
+    or any first in scenes {
+      any second in scenes {
+        first.id == @scene and second.id == other.scene and first.may_precede(second)
       }
     }
-  }
 }
 
 // An ordered cell that isn't owned is billed if a scene can fill it, and otherwise unfilled. No
@@ -103,7 +113,7 @@ pub spec fn Bill.money_adds_up(self, minimum: Price) -> Bool {
 }
 
 // The customer pays no more than the dearest price for each billed cell, a minimum for each patch,
-// and half a cent of rounding for each scene in each patch. So if no cell is billed, nothing is
+// and half a cent of rounding for each charge in each patch. So if no cell is billed, nothing is
 // due.
 pub spec fn Bill.is_capped(self, price_list: PriceList, license: Multiplier) -> Bool {
   @patches <= @cells.billed
@@ -138,6 +148,7 @@ spec fn Bill.has_patches(self, found: [Patch], outlines: [Polygon]) -> Bool {
 }
 
 // There's a rate for each charge, which is the price list's for that scene and this billed area.
+// An upgrade's license multiplier is only the difference.
 spec fn Bill.has_rates(
   self,
   rates: [Rate],
@@ -147,9 +158,10 @@ spec fn Bill.has_rates(
   today: time.Date,
 ) -> Bool {
   rates.size == @charges.size and every at in 0..rates.size {
+    multiplier = license.units - price_list.credit(@charges[at].upgraded_from)
     any scene in scenes {
       scene.id == @charges[at].scene
-        and price_list.gives(rates[at], scene, today, license, @cells.billed)
+        and price_list.gives(rates[at], scene, today, multiplier, @cells.billed)
     }
   }
 }
@@ -173,7 +185,8 @@ spec fn Bill.part_cents(self, patch: Patch, rates: [Rate], at: Int) -> Int {
   rates[at].cents(patch.cells_among(@charges[at].ground.runs))
 }
 
-// `license` is the multiplier for the order's license.
+// `license` is the multiplier for the order's license. The ledger's images have to agree with the
+// catalog, and their licenses have to be on the price list.
 pub fn price_order(
   order: Order,
   license: Multiplier,
@@ -187,7 +200,7 @@ pub fn price_order(
   }
 
   claim if succeeds { result.has_no_cell_twice() }
-  claim if succeeds { result.ranks_scenes(catalog.scenes) }
+  claim if succeeds { result.ranks_charges(catalog.scenes) }
   claim if succeeds { result.uses_best_scenes(order, catalog.scenes, today) }
   claim if succeeds {
     every cell: Cell {
@@ -197,6 +210,21 @@ pub fn price_order(
       }
 
       result.settles(cell, order, is_owned, catalog.scenes, today)
+    }
+  }
+
+  claim if succeeds {
+    every charge in result.charges {
+      every cell: Cell {
+        if charge.ground.has(cell) {
+          upgrades.is_widest_held(
+            charge.upgraded_from,
+            charge.scene,
+            price_list,
+            image => ledger.holds(order.customer, image, cell),
+          )
+        }
+      }
     }
   }
 
@@ -224,7 +252,8 @@ pub fn price_order(
   lots = ledger.lots_near(order.customer, wanted)
   serving = lots.filter(lot => images.serves(lot.image, order, price_list, today))
   already_owned = ownership.remove_held(serving, edit wanted)
-  deliveries = order.fill(edit wanted, catalog, today)
+  others = lots.filter(lot => not images.serves(lot.image, order, price_list, today))
+  deliveries = upgrades.divide(order.fill(edit wanted, catalog, today), others, price_list)
   wanted.trim()  // What's left is kept in the bill.
   billed = deliveries.sum(delivery => delivery.ground.count())
 
@@ -234,11 +263,13 @@ pub fn price_order(
   for at, delivery in deliveries {
     invariant rates.size == at,
       every i in 0..at {
-        price_list.gives(rates[i], deliveries[i].scene, today, license, billed)
+        due = license.units - price_list.credit(deliveries[i].upgraded_from)
+        price_list.gives(rates[i], deliveries[i].scene, today, due, billed)
           and rates[i].is_at_most(price_list.dearest_cell(license))
       }
 
-    rates.push(price_list.rate(delivery.scene, today, license, billed))
+    multiplier = price_list.less_credit(license, delivery.upgraded_from)
+    rates.push(price_list.rate(delivery.scene, today, multiplier, billed))
   }
 
   proof charges.patches_are_capped(
@@ -280,6 +311,7 @@ fn itemize(deliveries: [Delivery], costs: [Cost]) -> (List<Charge>, Price) {
     total = charges.add(total, amount)
     lines.push(Charge {
       scene: delivery.scene.id,
+      upgraded_from: delivery.upgraded_from,
       ground: delivery.ground,
       cost: costs[at],
       amount,
@@ -296,6 +328,7 @@ spec fn are_for(lines: [Charge], deliveries: [Delivery], costs: [Cost], total: P
     and lines.sum(line => cell_count(line.ground.runs)) == orders.delivered_count(deliveries)
     and every i in 0..lines.size {
       lines[i].scene == deliveries[i].scene.id
+        and lines[i].upgraded_from == deliveries[i].upgraded_from
         and identical(lines[i].ground, deliveries[i].ground)
         and lines[i].cost == costs[i]
         and lines[i].amount.units == lines[i].cost.cents()

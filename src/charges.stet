@@ -1,11 +1,11 @@
-// Turns an order's patches into a cost for each scene, with a minimum for each patch.
+// Turns an order's patches into a cost for each delivery, with a minimum for each patch.
 part proofs/charges
 
 import ./patches { Patch }
 import ./prices { Money, Price, Rate, TooLarge }
 
-// `imagery` is what the cells cost at their rate, and `top_up` is the scene's share of what it took
-// to bring small patches up to the minimum.
+// `imagery` is what the cells cost at their rate, and `top_up` is the charge's share of what it
+// took to bring small patches up to the minimum.
 pub data Cost { imagery: Price = 0, top_up: Price = 0 }
 
 pub spec fn Cost.cents(self) -> Int { @imagery.units + @top_up.units }
@@ -50,7 +50,7 @@ fn patch_costs(patch: Patch, rates: [Rate], minimum: Price) -> List<Cost> {
     }
   }
 
-  // No scene's share of the top-up is a whole cent away from its share of the cells.
+  // No piece's share of the top-up is a whole cent away from its share of the cells.
   claim if succeeds {
     every i in 0..result.size {
       error = result[i].top_up.units * patch.size()

@@ -58,7 +58,11 @@ fn night_of(holdings: [Holding], orders: [Order]) -> Night {
 // Each bill's cells, its charges and its total.
 fn summaries(night: Night) -> List<Text> {
   night.price().map(bill => {
-    charges = bill.charges.map(charge => "{charge.ground.count()} {charge.scene} {charge.amount}")
+    charges = bill.charges.map(charge => {
+      upgrade = if charge.upgraded_from is some(license) { " from {license}" } else { "" }
+      "{charge.ground.count()} {charge.scene}{upgrade} {charge.amount}"
+    })
+
     "{bill.cells.billed} billed, {bill.cells.already_owned} owned, {bill.cells.unfilled} unfilled: "
       + (charges + ["total {bill.total}"]).join(", ")
   })
@@ -88,6 +92,55 @@ test "an image that's dated after the night serves no order" {
   holding = held(clear_scene("next", date), "publish", strip(0, 4))
   expect night_of([holding], [order("internal", strip(0, 4))]).price()[0].cells.already_owned
     == owned
+}
+
+test "each cell is upgraded from the widest license that it's held under" {
+  holdings = [held(january(), "internal", strip(0, 3)), held(january(), "partner", strip(2, 4))]
+  expect summaries(night_of(holdings, [order("publish", strip(0, 6))])) == [
+    "6 billed, 0 owned, 0 unfilled: 2 january 40.00, 2 january from internal 20.00, "
+      + "2 january from partner 10.00, total 70.00",
+  ]
+}
+
+test "only the scene that a cell is billed for earns anything off" {
+  wish = order("publish", strip(0, 4))
+  var night = night_of([held(june(), "internal", strip(0, 4))], [wish])
+  night.scenes = [june(), Scene { ..january(), clouds: [strip(0, 1)] }]
+  expect summaries(night)
+    == ["4 billed, 0 owned, 0 unfilled: 3 january 60.00, 1 june from internal 10.00, total 70.00"]
+  expect summaries(Night { ..night, orders: [Order { ..wish, latest: day(2026, 7, 1) }] })
+    == ["4 billed, 0 owned, 0 unfilled: 4 june from internal 40.00, total 40.00"]
+  expect summaries(Night { ..night, scenes: [] }) == ["0 billed, 0 owned, 4 unfilled: total 0.00"]
+}
+
+test "upgraded cells count for the tiers and the minimum, and a spare cent goes to the earlier charge" {
+  var night = night_of([held(january(), "internal", strip(0, 2))], [order("publish", strip(0, 4))])
+  night.prices.area_tiers = [
+    prices.AreaTier { from_km2: 0, per_km2: 10 },
+    prices.AreaTier { from_km2: 2, per_km2: 4 },
+  ]
+  night.prices.patch_minimum = 50.01
+  bill = night.price()[0]
+  expect bill.charges.map(charge => "{charge.cost.imagery} + {charge.cost.top_up}")
+    == ["28.00 + 4.01", "14.00 + 4.00"]
+  expect bill.patches == 1 and bill.total == 50.01
+}
+
+test "of equally wide licenses, the one whose name sorts first is upgraded from" {
+  holdings = [held(january(), "partner", strip(0, 2)), held(january(), "agency", strip(1, 2))]
+  orders = [order("agency", strip(0, 2)), order("publish", strip(0, 2))]
+  expect summaries(night_of(each(holdings, holdings.reversed()), orders)) == [
+    "0 billed, 2 owned, 0 unfilled: total 0.00",
+    "2 billed, 0 owned, 0 unfilled: 1 january from agency 5.00, 1 january from partner 5.00, "
+      + "total 10.00",
+  ]
+}
+
+test "a license with an empty name and a multiplier of 0 is still upgraded from" {
+  var night = night_of([held(january(), "", strip(0, 1))], [order("publish", strip(0, 2))])
+  night.prices.licenses[""] = 0
+  expect summaries(night)
+    == ["2 billed, 0 owned, 0 unfilled: 1 january 20.00, 1 january from  20.00, total 40.00"]
 }
 
 test "an image whose license has no price refuses the night, even with no orders" {

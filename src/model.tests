@@ -12,7 +12,14 @@ import ./prices { Money, Multiplier, PriceList }
 import ./samples { box, is_inside, is_inside_any }
 import ./scenes { Meters, Resolution, Scene }
 
-pub data Line { scene: Text, cells: List<Cell>, imagery: Int = 0, top_up: Int = 0 }
+pub data Line {
+  scene: Text,
+  upgraded_from: Text?,
+  cells: List<Cell> = [],
+  imagery: Int = 0,
+  top_up: Int = 0,
+}
+
 pub data Outcome { counts: List<Int>, patches: Int, lines: List<Line>, total: Int }
 
 fn is_acceptable(
@@ -52,8 +59,25 @@ fn days_before(date: time.Date, days: Int) -> time.Date {
   date.plus_days(-days) else panic("that's a date")
 }
 
-fn imagery_cents(night: Night, order: Order, scene: Scene, cells: Int, billed: Int) -> Int {
+// Returns the widest license in which this scene is held, and of equal ones, the first by name.
+fn widest_held(held: [Image?], scene: Scene, night: Night) -> Text? {
+  var widest: Text? = none
+  for name in night.prices.licenses.keys().sorted() {
+    if not held.any(image => image?.scene == scene.id and image?.license == name) { continue }
+    if widest is some(best) and multiplier_of(night, best) >= multiplier_of(night, name) {
+      continue
+    }
+
+    widest = name
+  }
+
+  widest
+}
+
+fn imagery_cents(night: Night, order: Order, line: Line, cells: Int, billed: Int) -> Int {
   if cells == 0 { return 0 }
+  scene =
+    night.scenes.first_where(each => each.id == line.scene) else panic("it's one of tonight's")
 
   // Each tier changes the rate for all the area beyond its start.
   area = billed * night.prices.cell_size_m * night.prices.cell_size_m
@@ -72,7 +96,8 @@ fn imagery_cents(night: Night, order: Order, scene: Scene, cells: Int, billed: I
     if scene.date <= days_before(night.date, band.from_days) { freshness = band.multiplier.units }
   }
 
-  license = multiplier_of(night, order.license)
+  var license = multiplier_of(night, order.license)
+  if line.upgraded_from is some(held) { license -= multiplier_of(night, held) }
   numerator = i128(base) * cells * sharpness * freshness * license
   denominator = i128(billed) * 1_000_000_000_000_000_000
   Int(numerator / denominator) + Int(2 * (numerator % denominator) >= denominator)
@@ -94,7 +119,14 @@ fn model_order(
   night: Night,
   edit bought: Set<(Text, Cell)>,
 ) -> Outcome {
-  var lines = scenes.map(scene => Line { scene: scene.id, cells: [] })
+  var lines = List<Line>()
+  for scene in scenes {
+    lines.push(Line { scene: scene.id, upgraded_from: none })
+    for name in night.prices.licenses.keys().sorted() {
+      lines.push(Line { scene: scene.id, upgraded_from: name })
+    }
+  }
+
   var ordered = 0, owned = 0, unfilled = 0, billed = List<Cell>()
   for cell in samples.small_grid() {
     if not is_inside_any(order.polygons, cell) { continue }
@@ -107,7 +139,13 @@ fn model_order(
     if held.any(image => is_served(order, image, night)) or bought.has((order.customer, cell)) {
       owned += 1
     } else if best_scene(order, scenes, night.date, cell) is some(at) {
-      lines[at].cells.push(cell)
+      upgraded_from = widest_held(held, scenes[at], night)
+      for edit line in lines {
+        if line.scene == scenes[at].id and line.upgraded_from == upgraded_from {
+          line.cells.push(cell)
+        }
+      }
+
       billed.push(cell)
       bought.add((order.customer, cell))
     } else {
@@ -121,8 +159,8 @@ fn model_order(
   for patch in patches {
     counts = lines.map(line => Int(line.cells.count(cell => patch.has(cell))))
     cents = List.filled_by(
-      scenes.size,
-      at => imagery_cents(night, order, scenes[at], counts[at], billed.size),
+      lines.size,
+      at => imagery_cents(night, order, lines[at], counts[at], billed.size),
     )
     for at, share in shares_of(max(night.prices.patch_minimum.units - cents.sum(), 0), counts) {
       lines[at].imagery += cents[at]
@@ -150,6 +188,7 @@ fn library(night: Night) -> List<Outcome> {
     patches: bill.patches,
     lines: bill.charges.map(charge => Line {
       scene: charge.scene,
+      upgraded_from: charge.upgraded_from,
       cells: samples.cells_of(charge.ground.runs),
       imagery: charge.cost.imagery.units,
       top_up: charge.cost.top_up.units,
@@ -347,7 +386,7 @@ test "a night that's split in two is billed as a whole one, given the new holdin
 }
 
 test "a bill's regions have the bounds of their own cells, and not the order's" (seed: u64) {
-  for bill in random_night(seed).price() {
+  for bill in each(random_night(seed), licensed_night(seed)).price() {
     for region in bill.charges.map(charge => copy charge.ground) + [bill.unfilled] {
       expect region.bounds == grid.Region.of(region.runs).bounds
     }
@@ -360,6 +399,18 @@ test "the drawn nights reach the hard cases" {
   expect outcomes.any(outcome => outcome.counts[1] > 50)
   expect outcomes.any(
     outcome => outcome.patches == 1 and outcome.lines.count(line => line.top_up > 0) == 2
+  )
+}
+
+test "the drawn nights have upgrades from several licenses, which share top-ups" {
+  outcomes = List.filled_by(200, seed => u64(seed)).flat_map(seed => library(licensed_night(seed)))
+  expect outcomes.any(
+    outcome => outcome.lines
+      .chunks_by(line => copy line.scene)
+      .any(lines => lines.size >= 3 and lines[0].upgraded_from is none)
+  )
+  expect outcomes.any(
+    outcome => outcome.lines.count(line => line.upgraded_from is not none and line.top_up > 0) >= 2
   )
 }
 

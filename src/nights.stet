@@ -10,6 +10,7 @@ import ./ownership { Holding, Ledger, is_held }
 import ./polygons { any_covers }
 import ./prices { PriceList, TooLarge }
 import ./scenes { Catalog, Scene }
+import ./upgrades
 
 // This is about from pole to pole in 1 m cells. An order takes memory for each row, so without a
 // limit, one mistyped corner could use it all up.
@@ -76,13 +77,25 @@ spec fn Night.agrees_with(self, bill: Bill, order: Order, earlier: [Bill]) -> Bo
   bill.order == order.id
     and bill.customer == order.customer
     and bill.has_no_cell_twice()
-    and bill.ranks_scenes(@scenes)
+    and bill.ranks_charges(@scenes)
     and bill.uses_best_scenes(order, @scenes, @date)
     and bill.cells.ordered == grid.cell_count(layouts.lay_out(order.polygons).0.runs)
     and bill.cells_add_up()
     and bill.money_adds_up(@prices.patch_minimum)
     and every cell: Cell {
       bill.settles(cell, order, @is_owned(cell, order, earlier), @scenes, @date)
+    }
+    and every charge in bill.charges {
+      every cell: Cell {
+        if charge.ground.has(cell) {
+          upgrades.is_widest_held(
+            charge.upgraded_from,
+            charge.scene,
+            @prices,
+            image => @holds(earlier, order.customer, image, cell),
+          )
+        }
+      }
     }
 }
 
@@ -169,9 +182,11 @@ pub fn Night.price(self) -> List<Bill> fails Problem {
     every i in 0..result.size { result[i].patches <= @orders[i].polygons.size }
   }
 
-  // No scene is charged for twice on a bill, which would round its price twice.
+  // No two charges of a bill have the same scene and held license, which would round a price twice.
   claim if succeeds {
-    every bill in result { bill.charges.all_distinct(charge => charge.scene) }
+    every bill in result {
+      bill.charges.all_distinct(charge => (charge.scene, charge.upgraded_from))
+    }
   }
 
   // Nobody pays for a cell twice.

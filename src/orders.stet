@@ -63,8 +63,8 @@ pub spec fn Order.is_best(
   }
 }
 
-// The cells that one scene supplies to an order.
-pub data Delivery { scene: read Scene, ground: Region }
+// The cells that one scene supplies to an order, at full price or as an upgrade from one license.
+pub data Delivery { scene: read Scene, ground: Region, upgraded_from: Text? = none }
 
 pub spec fn is_delivered(deliveries: [Delivery], cell: Cell) -> Bool {
   any delivery in deliveries { delivery.ground.has(cell) }

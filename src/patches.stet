@@ -6,7 +6,7 @@ import ./layouts { Layout, share_a_patch }
 import ./orders { Delivery }
 import ./polygons { Polygon, any_covers }
 
-// The cells of one patch that come from one scene. `delivery` is an index into the deliveries.
+// The cells of one patch that come from one delivery. `delivery` is an index into the deliveries.
 pub data Piece { delivery: Size, cells: CellCount }
 pub type CellCount = Int where it >= 1
 

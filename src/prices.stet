@@ -46,6 +46,18 @@ pub spec fn PriceList.width(self, license: Str) -> Int {
   if @licenses.get(license) is some(multiplier) { multiplier.units } else { 0 }
 }
 
+// What an upgrade takes off the order's multiplier, in ten-thousandths.
+pub spec fn PriceList.credit(self, upgraded_from: Text?) -> Int {
+  if upgraded_from is some(held) { @width(held) } else { 0 }
+}
+
+// Returns the multiplier to charge. A license that's upgraded from has to be a narrower one.
+internal fn PriceList.less_credit(self, license: Multiplier, upgraded_from: Text?) -> Multiplier {
+  claim result.units == license.units - @credit(upgraded_from)
+
+  if upgraded_from is some(held) { license - @licenses[held] } else { license }
+}
+
 // An area or an amount has more than the 18 digits or so that are kept.
 pub data TooLarge {}
 
@@ -109,13 +121,13 @@ spec fn is_in_freshness_band(bands: FreshnessBands, at: Int, age: Int) -> Bool {
 }
 
 // The rate is one cell's share of the order's base price, times the multipliers of the two bands
-// that the scene is in, and the license's.
+// that the scene is in, and one for the license, in ten-thousandths.
 internal spec fn PriceList.gives(
   self,
   rate: Rate,
   scene: Scene,
   today: time.Date,
-  license: Multiplier,
+  license: Int,
   order_cells: Int,
 ) -> Bool {
   base = tiered_price(@area_tiers, @area_tiers.size, order_cells * @cell_size_m * @cell_size_m)
@@ -124,7 +136,7 @@ internal spec fn PriceList.gives(
       is_in_resolution_band(@resolution, i, scene.resolution_m)
         and is_in_freshness_band(@freshness, j, time.days_between(scene.date, today))
         and rate.numerator
-          == base * @resolution[i].multiplier.units * @freshness[j].multiplier.units * license.units
+          == base * @resolution[i].multiplier.units * @freshness[j].multiplier.units * license
     }
   }
 }
@@ -163,7 +175,7 @@ internal fn PriceList.rate(
   order_cells: Int,
 ) -> Rate {
   require scene.date <= today, order_cells >= 1
-  claim if succeeds { @gives(result, scene, today, license, order_cells) }
+  claim if succeeds { @gives(result, scene, today, license.units, order_cells) }
   claim if succeeds { result.is_at_most(@dearest_cell(license)) }
   claim if fails { @may_overflow(order_cells, license) }
 

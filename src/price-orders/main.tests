@@ -45,13 +45,18 @@ fn object(fields: [(Str, Text)]) -> Text {
 
 // Writes a bill as the command should, but with no spaces.
 fn bill_json(id: Str, customer: Str, outcome: model.Outcome) -> Text {
-  charges = outcome.lines.map(line => object([
-    ("scene", "\"{line.scene}\""),
-    ("cells", "{line.cells.size}"),
-    ("imagery", amount(line.imagery)),
-    ("top_up", amount(line.top_up)),
-    ("amount", amount(line.imagery + line.top_up)),
-  ]))
+  charges = outcome.lines.map(line => {
+    var fields: List<(Str, Text)> = [
+      ("scene", "\"{line.scene}\""),
+      ("cells", "{line.cells.size}"),
+      ("imagery", amount(line.imagery)),
+      ("top_up", amount(line.top_up)),
+      ("amount", amount(line.imagery + line.top_up)),
+    ]
+
+    if line.upgraded_from is some(license) { fields.insert(1, ("upgraded_from", "\"{license}\"")) }
+    object(fields)
+  })
 
   names = ["ordered", "billed", "already_owned", "unfilled"]
   object([
@@ -66,7 +71,7 @@ fn bill_json(id: Str, customer: Str, outcome: model.Outcome) -> Text {
 
 test "the command prints the model's bills, and holdings of just their cells" (seed: u64)
     with scenarios {
-  night = model.random_night(seed)
+  night = each(model.random_night(seed), model.licensed_night(seed))
   outcomes = model.model(night)
   entries = List.filled_by(
     outcomes.size,

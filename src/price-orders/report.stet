@@ -17,7 +17,14 @@ data BillEntry {
   total: Price,
 }
 
-data ChargeEntry { scene: Text, cells: Int, imagery: Price, top_up: Price, amount: Price }
+data ChargeEntry {
+  scene: Text,
+  upgraded_from: Text?,
+  cells: Int,
+  imagery: Price,
+  top_up: Price,
+  amount: Price,
+}
 
 Report is Json
 
@@ -33,6 +40,7 @@ spec fn BillEntry.shows(self, bill: Bill) -> Bool {
 
 spec fn ChargeEntry.shows(self, charge: bills.Charge) -> Bool {
   @scene == charge.scene
+    and @upgraded_from == charge.upgraded_from
     and @cells == grid.cell_count(charge.ground.runs)
     and @imagery == charge.cost.imagery
     and @top_up == charge.cost.top_up
@@ -49,6 +57,7 @@ fn entry_for(bill: Bill) -> BillEntry {
     patches: bill.patches,
     charges: bill.charges.map(charge => ChargeEntry {
       scene: charge.scene,
+      upgraded_from: charge.upgraded_from,
       cells: charge.ground.count(),
       imagery: charge.cost.imagery,
       top_up: charge.cost.top_up,
