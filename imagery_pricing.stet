@@ -52,10 +52,12 @@ pub type Region = grid.Region
 pub type Run = grid.Run
 pub type Bounds = grid.Bounds
 
-// Returns the ground that these bills are for, to add to the holdings of later nights.
+// Returns a holding for each charge of these bills, to add to the holdings of later nights.
 pub fn new_holdings(priced: [Bill]) -> List<Holding> {
-  claim every customer: Text, cell: Cell {
-    ownership.is_held(result, customer, none, cell) == nights.is_billed(priced, customer, cell)
+  claim nights.are_granted(result, priced)
+  claim every customer: Text, image: Image?, cell: Cell {
+    ownership.is_held(result, customer, image, cell)
+      == nights.is_billed(priced, customer, image, cell)
   }
 
   nights.new_holdings(priced)

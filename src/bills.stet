@@ -11,7 +11,7 @@ import ./ownership { Holding, Ledger }
 import ./patches { Patch }
 import ./polygons { Polygon, any_covers }
 import ./prices { Multiplier, Price, PriceList, Rate }
-import ./scenes { Catalog, Scene }
+import ./scenes { Catalog, Resolution, Scene }
 import ./upgrades
 
 pub data CellCounts { ordered: Int, billed: Int, already_owned: Int, unfilled: Int }
@@ -20,6 +20,8 @@ pub data CellCounts { ordered: Int, billed: Int, already_owned: Int, unfilled: I
 // are held under. `amount` is the whole of `cost`.
 pub data Charge {
   scene: Text,
+  date: time.Date,
+  resolution_m: Resolution,
   upgraded_from: Text? = none,
   ground: Region,
   cost: Cost,
@@ -31,6 +33,7 @@ pub data Charge {
 pub data Bill {
   order: Text,
   customer: Text,
+  license: Text,
   cells: CellCounts,
   unfilled: Region,
   patches: Size,
@@ -38,17 +41,62 @@ pub data Bill {
   total: Price,
 }
 
-// Returns the billed ground, to add to the holdings of later nights.
-pub fn Bill.new_holding(self) -> Holding {
-  claim result.customer == @customer
-  claim every cell: Cell { any_covers(result.polygons, cell) == @bills(cell) }
+// Returns what the customer holds once they've paid this charge.
+pub fn Bill.image_of(self, charge: Charge) -> Image {
+  Image {
+    scene: charge.scene,
+    date: charge.date,
+    resolution_m: charge.resolution_m,
+    license: @license,
+  }
+}
 
-  ground = Region.of(@charges.flat_map(charge => copy charge.ground.runs))
-  Holding { customer: @customer, polygons: polygons.rectangles_of(ground) }
+// Returns a holding for each charge, to add to the holdings of later nights.
+pub fn Bill.new_holdings(self) -> List<Holding> {
+  claim result.size == @charges.size
+  claim every at in 0..result.size { @grants(@charges[at], result[at]) }
+
+  @charges.map(charge => Holding {
+    customer: @customer,
+    polygons: polygons.rectangles_of(charge.ground),
+    image: @image_of(charge),
+  })
+}
+
+// The holding is of just the charge's cells, in its scene and under the bill's license.
+pub spec fn Bill.grants(self, charge: Charge, holding: Holding) -> Bool {
+  holding.customer == @customer
+    and holding.image is some(image)
+    and image.scene == charge.scene
+    and image.date == charge.date
+    and image.resolution_m == charge.resolution_m
+    and image.license == @license
+    and every cell: Cell {
+      any_covers(holding.polygons, cell) == charge.ground.has(cell)
+    }
+}
+
+pub spec fn Bill.sells(self, image: Image?, cell: Cell) -> Bool {
+  any charge in @charges { image == @image_of(charge) and charge.ground.has(cell) }
+}
+
+spec fn Charge.is_for(self, scene: Scene) -> Bool {
+  @scene == scene.id and @date == scene.date and @resolution_m == scene.resolution_m
 }
 
 pub spec fn Bill.bills(self, cell: Cell) -> Bool {
   any charge in @charges { charge.ground.has(cell) }
+}
+
+// If the bill has this cell of the image's scene, it's an upgrade to a wider license, and at least
+// the image's own multiplier comes off.
+pub spec fn Bill.only_upgrades(self, held: Image, cell: Cell, price_list: PriceList) -> Bool {
+  every charge in @charges {
+    if charge.scene == held.scene and charge.ground.has(cell) {
+      charge.upgraded_from is some(license)
+        and price_list.width(held.license) <= price_list.width(license) < price_list.width(@license)
+    }
+  }
 }
 
 pub spec fn Bill.has_no_cell_twice(self) -> Bool {
@@ -61,7 +109,7 @@ pub spec fn Bill.has_no_cell_twice(self) -> Bool {
 pub spec fn Bill.uses_best_scenes(self, order: Order, scenes: [Scene], today: time.Date) -> Bool {
   every charge in @charges {
     any scene in scenes {
-      scene.id == charge.scene and every cell: Cell {
+      charge.is_for(scene) and every cell: Cell {
         if charge.ground.has(cell) { order.is_best(cell, scene, scenes, today) }
       }
     }
@@ -196,7 +244,9 @@ pub fn price_order(
   today: time.Date,
 ) -> Bill {
   claim if succeeds {
-    result.order == order.id and result.customer == order.customer
+    result.order == order.id
+      and result.customer == order.customer
+      and result.license == order.license
   }
 
   claim if succeeds { result.has_no_cell_twice() }
@@ -285,6 +335,7 @@ pub fn price_order(
   bill = Bill {
     order: order.id,
     customer: order.customer,
+    license: order.license,
     cells: CellCounts { ordered, billed, already_owned, unfilled: wanted.count() },
     unfilled: wanted,
     patches: found.size,
@@ -311,6 +362,8 @@ fn itemize(deliveries: [Delivery], costs: [Cost]) -> (List<Charge>, Price) {
     total = charges.add(total, amount)
     lines.push(Charge {
       scene: delivery.scene.id,
+      date: delivery.scene.date,
+      resolution_m: delivery.scene.resolution_m,
       upgraded_from: delivery.upgraded_from,
       ground: delivery.ground,
       cost: costs[at],
@@ -327,7 +380,7 @@ spec fn are_for(lines: [Charge], deliveries: [Delivery], costs: [Cost], total: P
     and total.units == costs.sum(cost => cost.cents())
     and lines.sum(line => cell_count(line.ground.runs)) == orders.delivered_count(deliveries)
     and every i in 0..lines.size {
-      lines[i].scene == deliveries[i].scene.id
+      lines[i].is_for(deliveries[i].scene)
         and lines[i].upgraded_from == deliveries[i].upgraded_from
         and identical(lines[i].ground, deliveries[i].ground)
         and lines[i].cost == costs[i]

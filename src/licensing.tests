@@ -1,12 +1,11 @@
 // Whole nights on which a customer holds images. A cell is 1 km2, and costs 10.00 for internal use.
 import time
-import ./images { Image }
 import ./nights { Night }
 import ./orders { Order }
 import ./ownership { Holding }
 import ./polygons { Polygon }
 import ./prices { Multiplier, PriceList }
-import ./samples { box }
+import ./samples { box, image_of }
 import ./scenes { Scene }
 
 fn strip(left: Int, right: Int) -> Polygon { box(left, 0, right, 1) }
@@ -19,10 +18,6 @@ fn clear_scene(id: Str, date: time.Date) -> Scene {
 
 fn june() -> Scene { clear_scene("june", day(2026, 6, 1)) }
 fn january() -> Scene { clear_scene("january", day(2027, 1, 4)) }
-
-fn image_of(scene: Scene, license: Str) -> Image {
-  Image { scene: scene.id, date: scene.date, resolution_m: scene.resolution_m, license }
-}
 
 fn held(scene: Scene, license: Str, ground: Polygon) -> Holding {
   Holding { customer: "acme", polygons: [ground], image: image_of(scene, license) }
@@ -94,12 +89,17 @@ test "an image that's dated after the night serves no order" {
     == owned
 }
 
-test "each cell is upgraded from the widest license that it's held under" {
+test "each cell is upgraded from the widest license that it's held under, and only once" {
   holdings = [held(january(), "internal", strip(0, 3)), held(january(), "partner", strip(2, 4))]
-  expect summaries(night_of(holdings, [order("publish", strip(0, 6))])) == [
+  night = night_of(holdings, List.filled(2, order("publish", strip(0, 6))))
+  expect summaries(night) == [
     "6 billed, 0 owned, 0 unfilled: 2 january 40.00, 2 january from internal 20.00, "
       + "2 january from partner 10.00, total 70.00",
+    "0 billed, 6 owned, 0 unfilled: total 0.00",
   ]
+
+  expect nights.new_holdings(night.price())
+    == [strip(4, 6), strip(0, 2), strip(2, 4)].map(ground => held(january(), "publish", ground))
 }
 
 test "only the scene that a cell is billed for earns anything off" {
@@ -141,6 +141,40 @@ test "a license with an empty name and a multiplier of 0 is still upgraded from"
   night.prices.licenses[""] = 0
   expect summaries(night)
     == ["2 billed, 0 owned, 0 unfilled: 1 january 20.00, 1 january from  20.00, total 40.00"]
+}
+
+test "both orders of a before-and-after pair are billed" {
+  any_date = order("internal", strip(0, 4))
+  before = Order { ..any_date, latest: day(2026, 7, 1) }
+  after = Order { ..any_date, earliest: day(2027, 1, 1) }
+  night = night_of([], [before, after, any_date])
+  expect summaries(night) == [
+    "4 billed, 0 owned, 0 unfilled: 4 june 40.00, total 40.00",
+    "4 billed, 0 owned, 0 unfilled: 4 january 40.00, total 40.00",
+    "0 billed, 4 owned, 0 unfilled: total 0.00",
+  ]
+
+  expect nights.new_holdings(night.price())
+    == [held(june(), "internal", strip(0, 4)), held(january(), "internal", strip(0, 4))]
+}
+
+test "a new holding is upgraded on a later night, at that night's freshness" {
+  var first = night_of([], [order("internal", strip(0, 4))])
+  first.prices.freshness = [
+    prices.FreshnessBand { from_days: 0, multiplier: 1.5 },
+    prices.FreshnessBand { from_days: 30, multiplier: 1 },
+  ]
+
+  expect summaries(first) == ["4 billed, 0 owned, 0 unfilled: 4 january 60.00, total 60.00"]
+
+  publish = order("publish", strip(0, 4))
+  orders = [publish, order("partner", strip(0, 4)), Order { ..publish, customer: "zenith" }]
+  later = night_of(nights.new_holdings(first.price()), orders)
+  expect summaries(Night { ..later, date: day(2027, 3, 1), prices: first.prices }) == [
+    "4 billed, 0 owned, 0 unfilled: 4 january from internal 40.00, total 40.00",
+    "0 billed, 4 owned, 0 unfilled: total 0.00",
+    "4 billed, 0 owned, 0 unfilled: 4 january 80.00, total 80.00",
+  ]
 }
 
 test "an image whose license has no price refuses the night, even with no orders" {

@@ -112,12 +112,13 @@ fn shares_of(cents: Int, weights: [Int]) -> List<Int> {
   shares
 }
 
-// `scenes` has the most preferred first, and `bought` has each customer's cells so far.
+// `scenes` has the most preferred first, and `bought` has the images that each customer has
+// bought of each cell so far.
 fn model_order(
   order: Order,
   scenes: [Scene],
   night: Night,
-  edit bought: Set<(Text, Cell)>,
+  edit bought: Map<(Text, Cell), List<Image?>>,
 ) -> Outcome {
   var lines = List<Line>()
   for scene in scenes {
@@ -131,12 +132,13 @@ fn model_order(
   for cell in samples.small_grid() {
     if not is_inside_any(order.polygons, cell) { continue }
     ordered += 1
-    held = night.holdings
+    var held = night.holdings
       .filter(
         holding => holding.customer == order.customer and is_inside_any(holding.polygons, cell)
       )
       .map(holding => copy holding.image)
-    if held.any(image => is_served(order, image, night)) or bought.has((order.customer, cell)) {
+    if bought.get((order.customer, cell)) is some(tonight) { held.extend(tonight) }
+    if held.any(image => is_served(order, image, night)) {
       owned += 1
     } else if best_scene(order, scenes, night.date, cell) is some(at) {
       upgraded_from = widest_held(held, scenes[at], night)
@@ -147,7 +149,8 @@ fn model_order(
       }
 
       billed.push(cell)
-      bought.add((order.customer, cell))
+      bought.get_or_insert((order.customer, cell), [])
+        .push(samples.image_of(scenes[at], order.license))
     } else {
       unfilled += 1
     }
@@ -178,7 +181,7 @@ pub fn model(night: Night) -> List<Outcome> {
   scenes = night.scenes.sorted_by(
     scene => (time.days_between(scene.date, night.date), scene.resolution_m.units, scene.id[..])
   )
-  var bought = Set<(Text, Cell)>()
+  var bought = Map<(Text, Cell), List<Image?>>()
   night.orders.map(order => model_order(order, scenes, night, edit bought))
 }
 
@@ -311,7 +314,7 @@ test "orders of many small polygons match the model too" (seed: u64) {
 fn random_image(edit rng: random.Rng, night: Night) -> Image {
   license = night.prices.licenses.key_at(rng.below(night.prices.licenses.size))
   if rng.below(5) > 0 and rng.choice(night.scenes) is some(scene) {
-    return Image { scene: scene.id, date: scene.date, resolution_m: scene.resolution_m, license }
+    return samples.image_of(scene, license)
   }
 
   Image {
@@ -373,13 +376,38 @@ test "the order in which scenes are listed changes nothing" (seed: u64) {
 }
 
 test "with its new holdings, a night that's priced again bills nothing" (seed: u64) {
-  night = random_night(seed)
-  holdings = night.holdings + night.price().map(bill => bill.new_holding())
+  night = each(random_night(seed), licensed_night(seed))
+  holdings = night.holdings + night.price().flat_map(bill => bill.new_holdings())
   expect Night { ..night, holdings }.price().all(bill => bill.cells.billed == 0 and bill.total == 0)
 }
 
+test "an order that's repeated in the same night bills nothing" (seed: u64) {
+  night = licensed_night(seed)
+  again = night.orders.reversed().map(order => Order { ..order, id: "{order.id} again" })
+  priced = Night { ..night, orders: night.orders + again }.price()
+  expect priced[again.size..].all(bill => bill.cells.billed == 0 and bill.total == 0)
+}
+
+test "the multipliers paid for a cell of a scene add up to that of the last license bought" (
+  seed: u64,
+) {
+  night = Night { ..licensed_night(seed), holdings: [] }
+  var paid = Map<(Text, Text, Cell), Int>()
+  for bill in night.price() {
+    whole = multiplier_of(night, bill.license)
+    for charge in bill.charges {
+      credit = if charge.upgraded_from is some(held) { multiplier_of(night, held) } else { 0 }
+      for cell in samples.cells_of(charge.ground.runs) {
+        edit sum = paid.get_or_insert((bill.customer, charge.scene, cell), 0)
+        sum += whole - credit
+        expect sum == whole
+      }
+    }
+  }
+}
+
 test "a night that's split in two is billed as a whole one, given the new holdings" (seed: u64) {
-  night = random_night(seed)
+  night = each(random_night(seed), licensed_night(seed))
   first = Night { ..night, orders: night.orders[..2] }
   holdings = night.holdings + nights.new_holdings(first.price())
   expect library(Night { ..night, holdings, orders: night.orders[2..] }) == model(night)[2..]

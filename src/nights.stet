@@ -55,14 +55,13 @@ pub Problem is Shown {
   }
 }
 
-pub spec fn is_billed(earlier: [Bill], customer: Str, cell: Cell) -> Bool {
-  any bill in earlier { bill.customer == customer and bill.bills(cell) }
+pub spec fn is_billed(earlier: [Bill], customer: Str, image: Image?, cell: Cell) -> Bool {
+  any bill in earlier { bill.customer == customer and bill.sells(image, cell) }
 }
 
 // The customer has the cell in that image, from before tonight or from one of the earlier bills.
 spec fn Night.holds(self, earlier: [Bill], customer: Str, image: Image?, cell: Cell) -> Bool {
-  is_held(@holdings, customer, image, cell)
-    or (image is none and is_billed(earlier, customer, cell))
+  is_held(@holdings, customer, image, cell) or is_billed(earlier, customer, image, cell)
 }
 
 spec fn Night.is_owned(self, cell: Cell, order: Order, earlier: [Bill]) -> Bool {
@@ -76,6 +75,7 @@ spec fn Night.is_owned(self, cell: Cell, order: Order, earlier: [Bill]) -> Bool 
 spec fn Night.agrees_with(self, bill: Bill, order: Order, earlier: [Bill]) -> Bool {
   bill.order == order.id
     and bill.customer == order.customer
+    and bill.license == order.license
     and bill.has_no_cell_twice()
     and bill.ranks_charges(@scenes)
     and bill.uses_best_scenes(order, @scenes, @date)
@@ -158,8 +158,8 @@ spec fn is_repeated(ids: [Text], id: Str) -> Bool {
   }
 }
 
-// Returns a bill for each order, in the same order. Ground that's billed to a customer is already
-// owned when their later orders are priced.
+// Returns a bill for each order, in the same order. What's billed to a customer is held
+// when their later orders are priced.
 pub fn Night.price(self) -> List<Bill> fails Problem {
   claim if succeeds { @has_no_mistake() }
   claim if fails problem { @has_problem(problem) }
@@ -189,15 +189,23 @@ pub fn Night.price(self) -> List<Bill> fails Problem {
     }
   }
 
-  // Nobody pays for a cell twice.
+  // Nobody pays again for a cell of a scene that they hold, or bought earlier tonight, except the
+  // difference for a wider license.
+  claim if succeeds {
+    every i in 0..result.size {
+      every image: Image, cell: Cell {
+        if @holds(result[..i], result[i].customer, image, cell) {
+          result[i].only_upgrades(image, cell, @prices)
+        }
+      }
+    }
+  }
+
+  // An order that's repeated bills nothing.
   claim if succeeds {
     every j in 0..result.size {
       every i in 0..j {
-        every cell: Cell {
-          if result[i].bills(cell) and result[j].bills(cell) {
-            result[i].customer != result[j].customer
-          }
-        }
+        if @orders[j].repeats(@orders[i]) { result[j].charges.is_empty() and result[j].total == 0 }
       }
     }
   }
@@ -282,22 +290,39 @@ fn Night.check_images(self) fails Problem {
   }
 }
 
-// Returns the ground that these bills are for, to add to the holdings of later nights. Ground that
-// cost nothing is owned too.
+// Returns a holding for each charge of these bills, to add to the holdings of later nights. Imagery
+// that cost nothing is held too.
 pub fn new_holdings(priced: [Bill]) -> List<Holding> {
-  claim every customer: Text, cell: Cell {
-    is_held(result, customer, none, cell) == is_billed(priced, customer, cell)
+  claim are_granted(result, priced)
+  claim every customer: Text, image: Image?, cell: Cell {
+    is_held(result, customer, image, cell) == is_billed(priced, customer, image, cell)
   }
 
-  priced.filter_map(bill => if bill.charges.is_empty() { none } else { bill.new_holding() })
+  var holdings = List<Holding>()
+  for bill in priced { holdings.append(bill.new_holdings()) }
+  holdings
 }
 
-// Nobody pays again on a later night whose holdings include the new ones, whatever else it has.
-pub proof fn no_cell_is_billed_again(earlier: [Bill], later: Night, customer: Text, cell: Cell) {
+// There's a holding for each charge, in the order of the bills and their charges.
+pub spec fn are_granted(holdings: [Holding], priced: [Bill]) -> Bool {
+  bill = priced.last() else return holdings.size == 0
+  first = holdings.size - bill.charges.size
+  first >= 0
+    and are_granted(holdings[..first], priced[..priced.size - 1])
+    and every at in 0..bill.charges.size { bill.grants(bill.charges[at], holdings[first + at]) }
+}
+
+// On a later night whose holdings include the new ones, whatever else it has, nobody pays again for
+// a cell of a scene, except the difference for a wider license.
+pub proof fn no_cell_is_billed_again(earlier: [Bill], later: Night, image: Image, cell: Cell) {
   claim if new_holdings(earlier) returns added {
     if later.price() returns priced {
       if added.all(holding => later.holdings.has(holding)) {
-        not (is_billed(earlier, customer, cell) and is_billed(priced, customer, cell))
+        every bill in priced {
+          if is_billed(earlier, bill.customer, image, cell) {
+            bill.only_upgrades(image, cell, later.prices)
+          }
+        }
       }
     }
   }
@@ -305,11 +330,21 @@ pub proof fn no_cell_is_billed_again(earlier: [Bill], later: Night, customer: Te
 
 fn record(edit ledger: Ledger, bill: Bill) {
   claim every customer: Text, image: Image?, cell: Cell {
-    is_new = customer == bill.customer and image is none and bill.bills(cell)
+    is_new = customer == bill.customer and bill.sells(image, cell)
     ledger.holds(customer, image, cell) == ((old ledger).holds(customer, image, cell) or is_new)
   }
 
-  for charge in bill.charges { ledger.add(bill.customer, none, charge.ground) }
+  for at, charge in bill.charges {
+    invariant every customer: Text, image: Image?, cell: Cell {
+      is_new = customer == bill.customer and any done in bill.charges[..at] {
+        image == bill.image_of(done) and done.ground.has(cell)
+      }
+
+      ledger.holds(customer, image, cell) == ((old ledger).holds(customer, image, cell) or is_new)
+    }
+
+    ledger.add(bill.customer, bill.image_of(charge), charge.ground)
+  }
 }
 
 fn first_repeat(ids: [Text]) -> Text? {

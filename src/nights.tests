@@ -85,7 +85,8 @@ test "ground that cost nothing is a new holding, and an order that got nothing a
   expect priced.map(bill => (bill.cells.billed, bill.total.units)) == [(16, 0), (0, 0)]
 
   holdings = new_holdings(priced)
-  expect holdings == [Holding { customer: "acme", polygons: [ground] }]
+  image = Image { scene: "wide", date: samples.days_ago(30), resolution_m: 1, license: "internal" }
+  expect holdings == [Holding { customer: "acme", polygons: [ground], image }]
 
   later = Night { ..night_of([order("wider", [box(0, 0, 5, 4)])]), holdings }.price()
   expect later.map(bill => (bill.cells.billed, bill.cells.already_owned)) == [(4, 16)]

@@ -20,6 +20,11 @@ fn is_date_range(earliest: time.Date?, latest: time.Date?) -> Bool {
   first <= (latest else first)
 }
 
+// The two differ in nothing but their ids.
+pub spec fn Order.repeats(self, other: Order) -> Bool {
+  identical(Order { ..self, id: other.id }, other)
+}
+
 pub spec fn Order.rules_out(
   self,
   date: time.Date,

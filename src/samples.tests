@@ -3,6 +3,7 @@ import math
 import random
 import time
 import ./grid { Cell, Region, Run }
+import ./images { Image }
 import ./orders { Order }
 import ./polygons { Point, Polygon }
 import ./prices { PriceList }
@@ -90,6 +91,10 @@ pub fn scene(
   resolution_m: Resolution = 1,
 ) -> Scene {
   Scene { id, date: days_ago(age), resolution_m, footprint, clouds }
+}
+
+pub fn image_of(scene: Scene, license: Str) -> Image {
+  Image { scene: scene.id, date: scene.date, resolution_m: scene.resolution_m, license }
 }
 
 pub fn order(id: Str, polygons: [Polygon], customer: Str = "acme") -> Order {

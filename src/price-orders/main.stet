@@ -9,7 +9,7 @@ import ./report
 // Prices a night's imagery orders, given as JSON in FILE or on standard input.
 data Options {
   file: cli.File?,
-  holdings: Bool,  // also list the billed ground, as holdings for later nights
+  holdings: Bool,  // also list what was billed, as holdings for later nights
 }
 
 Options is cli.Cli { file as "FILE" }

@@ -24,7 +24,7 @@ test "the example is priced from a file or from standard input" with scenarios {
 test "the example costs nothing once its new holdings are added" with scenarios {
   with_tool(() => {
     printed = json.parse(run_command("--holdings night.json").stdout)
-    added = printed.at("new_holdings").item(0).json()
+    added = printed.at("new_holdings").items().map(holding => holding.json()).join(",")
     again = run_command("", input: example.replace(`"holdings": [`, `"holdings": [` + added + ","))
     bill = json.parse(again.stdout)
     expect bill.at("bills").item(0).json()
@@ -69,7 +69,7 @@ fn bill_json(id: Str, customer: Str, outcome: model.Outcome) -> Text {
   ])
 }
 
-test "the command prints the model's bills, and holdings of just their cells" (seed: u64)
+test "the command prints the model's bills, and a holding for each charge" (seed: u64)
     with scenarios {
   night = each(model.random_night(seed), model.licensed_night(seed))
   outcomes = model.model(night)
@@ -87,12 +87,16 @@ test "the command prints the model's bills, and holdings of just their cells" (s
 
     var unlisted = json.decode<Listed>(printed.json()).new_holdings
     for at, outcome in outcomes {
-      if outcome.lines.is_empty() { continue }
-      holding = unlisted.remove(0)
-      expect holding.customer == night.orders[at].customer
-      expect Set.of(
-        samples.small_grid().filter(cell => samples.is_inside_any(holding.polygons, cell))
-      ) == Set.of(outcome.lines.flat_map(line => copy line.cells))
+      order = night.orders[at]
+      for line in outcome.lines {
+        holding = unlisted.remove(0)
+        scene = night.scenes.first_where(each => each.id == line.scene)
+          else panic("it's one of tonight's")
+        expect holding.customer == order.customer
+        expect holding.image == samples.image_of(scene, order.license)
+        expect samples.small_grid().filter(cell => samples.is_inside_any(holding.polygons, cell))
+          == line.cells
+      }
     }
 
     expect unlisted.is_empty()

@@ -2,6 +2,7 @@
 import json { Json }
 import ../bills { Bill, CellCounts }
 import ../grid { Cell }
+import ../images { Image }
 import ../nights
 import ../ownership { Holding, is_held }
 import ../prices { Price }
@@ -72,8 +73,8 @@ fn report_for(priced: [Bill], lists_holdings: Bool) -> Report {
   claim every i in 0..priced.size { result.bills[i].shows(priced[i]) }
   claim (result.new_holdings is not none) == lists_holdings
   claim if result.new_holdings is some(holdings) {
-    every customer: Text, cell: Cell {
-      is_held(holdings, customer, none, cell) == nights.is_billed(priced, customer, cell)
+    nights.are_granted(holdings, priced) and every customer: Text, image: Image?, cell: Cell {
+      is_held(holdings, customer, image, cell) == nights.is_billed(priced, customer, image, cell)
     }
   }
 
