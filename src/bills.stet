@@ -132,6 +132,23 @@ spec fn Charge.may_precede(self, other: Charge, scenes: [Scene]) -> Bool {
     }
 }
 
+// Each cell is upgraded from the widest license that it's held under in its charge's scene, if it's
+// held in that scene at all.
+pub spec fn Bill.credits(self, price_list: PriceList, is_held: fn(Image, Cell) -> Bool) -> Bool {
+  every charge in @charges {
+    every cell: Cell {
+      if charge.ground.has(cell) {
+        upgrades.is_widest_held(
+          charge.upgraded_from,
+          charge.scene,
+          price_list,
+          image => is_held(image, cell),
+        )
+      }
+    }
+  }
+}
+
 // An ordered cell that isn't owned is billed if a scene can fill it, and otherwise unfilled. No
 // other cell is either.
 pub spec fn Bill.settles(
@@ -254,28 +271,13 @@ pub fn price_order(
   claim if succeeds { result.uses_best_scenes(order, catalog.scenes, today) }
   claim if succeeds {
     every cell: Cell {
-      is_owned = any image: Image? {
-        ledger.holds(order.customer, image, cell)
-          and images.would_serve(image, order, price_list, today)
-      }
-
+      is_owned = ledger.serves(order, cell, price_list, today)
       result.settles(cell, order, is_owned, catalog.scenes, today)
     }
   }
 
   claim if succeeds {
-    every charge in result.charges {
-      every cell: Cell {
-        if charge.ground.has(cell) {
-          upgrades.is_widest_held(
-            charge.upgraded_from,
-            charge.scene,
-            price_list,
-            image => ledger.holds(order.customer, image, cell),
-          )
-        }
-      }
-    }
+    result.credits(price_list, (image, cell) => ledger.holds(order.customer, image, cell))
   }
 
   claim if succeeds {
@@ -299,14 +301,18 @@ pub fn price_order(
   (ground, layout) = layouts.lay_out(order.polygons)
   var wanted = ground
   ordered = wanted.count()
-  lots = ledger.lots_near(order.customer, wanted)
-  serving = lots.filter(lot => images.serves(lot.image, order, price_list, today))
-  already_owned = ownership.remove_held(serving, edit wanted)
-  others = lots.filter(lot => not images.serves(lot.image, order, price_list, today))
+  (already_owned, others) = ledger.remove_owned(order, edit wanted, price_list, today)
   deliveries = upgrades.divide(order.fill(edit wanted, catalog, today), others, price_list)
+  prove every delivery in deliveries {
+    catalog.scenes.has(delivery.scene) and not delivery.ground.is_empty() and every cell: Cell {
+      if delivery.ground.has(cell) { order.is_best(cell, delivery.scene, catalog.scenes, today) }
+    }
+  }
+
   wanted.trim()  // What's left is kept in the bill.
   billed = deliveries.sum(delivery => delivery.ground.count())
 
+  prove billed == orders.delivered_count(deliveries)
   proof prices.more_cells_may_overflow(price_list, license, billed, ordered)
   found = patches.find(deliveries, layout)
   var rates = List<Rate>()
@@ -319,6 +325,7 @@ pub fn price_order(
       }
 
     multiplier = price_list.less_credit(license, delivery.upgraded_from)
+    proof prices.narrower_is_no_dearer(price_list, multiplier, license, billed)
     rates.push(price_list.rate(delivery.scene, today, multiplier, billed))
   }
 
@@ -344,6 +351,8 @@ pub fn price_order(
   }
 
   proof costs_by_ground(bill, order.polygons, deliveries, found, rates, price_list.patch_minimum)
+  proof charges_follow_scenes(bill, deliveries, order, catalog.scenes, today)
+  proof charges_follow_holdings(bill, deliveries, others, ledger, price_list)
   prove bill.has_rates(rates, price_list, license, catalog.scenes, today)
   bill
 }

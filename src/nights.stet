@@ -1,4 +1,6 @@
 // Prices a night's orders.
+part proofs/nights
+
 import json { Json }
 import time
 import ./bills { Bill }
@@ -10,7 +12,6 @@ import ./ownership { Holding, Ledger, is_held }
 import ./polygons { any_covers }
 import ./prices { PriceList, TooLarge }
 import ./scenes { Catalog, Scene }
-import ./upgrades
 
 // This is about from pole to pole in 1 m cells. An order takes memory for each row, so without a
 // limit, one mistyped corner could use it all up.
@@ -85,18 +86,7 @@ spec fn Night.agrees_with(self, bill: Bill, order: Order, earlier: [Bill]) -> Bo
     and every cell: Cell {
       bill.settles(cell, order, @is_owned(cell, order, earlier), @scenes, @date)
     }
-    and every charge in bill.charges {
-      every cell: Cell {
-        if charge.ground.has(cell) {
-          upgrades.is_widest_held(
-            charge.upgraded_from,
-            charge.scene,
-            @prices,
-            image => @holds(earlier, order.customer, image, cell),
-          )
-        }
-      }
-    }
+    and bill.credits(@prices, (image, cell) => @holds(earlier, order.customer, image, cell))
 }
 
 // The bill's amounts are those of the night's price list, on its date, for the order's license.
@@ -264,6 +254,24 @@ pub fn Night.price(self) -> List<Bill> fails Problem {
     priced.push(bill)
   }
 
+  prove every i in 0..priced.size {
+    every image: Image, cell: Cell {
+      if @holds(priced[..i], priced[i].customer, image, cell) {
+        priced[i].only_upgrades(image, cell, @prices)
+      }
+    }
+  } by {
+    held_cells_are_only_upgraded(self, priced, i)
+  }
+
+  prove every j in 0..priced.size {
+    every i in 0..j {
+      if @orders[j].repeats(@orders[i]) { priced[j].charges.is_empty() }
+    }
+  } by {
+    repeat_bills_nothing(self, priced, i, j)
+  }
+
   priced
 }
 
@@ -276,7 +284,13 @@ fn Night.check_images(self) fails Problem {
   claim if fails problem { @has_problem(problem) }
 
   var positions = Map<Text, Size>()
-  for at, scene in @scenes { positions[scene.id] = at }
+  for at, scene in @scenes {
+    invariant every id, position in positions { position < at and @scenes[position].id == id }
+    invariant every i in 0..at { positions.get(@scenes[i].id) == i }
+
+    positions[scene.id] = at
+  }
+
   for holding in @holdings {
     image = holding.image else continue
     if not @prices.licenses.has(image.license) {

@@ -1,7 +1,10 @@
 // The ground and the imagery that each customer already holds.
+import time
 import ./grid { Bounds, Cell, Region, Run, any_has, cell_count }
 import ./images { Image }
+import ./orders { Order }
 import ./polygons { Polygon, any_covers }
+import ./prices { PriceList }
 
 // What was licensed before tonight. With no image, it's the ground itself.
 pub data Holding { customer: Text, polygons: List<Polygon>, image: Image? = none }
@@ -45,6 +48,18 @@ pub type Ledger { accounts: Map<Text, List<Lot>> }
 
 pub spec fn Ledger.holds(self, customer: Str, image: Image?, cell: Cell) -> Bool {
   @accounts.get(customer) is some(lots) and any lot in lots { lot.image == image and lot.has(cell) }
+}
+
+pub spec fn Ledger.serves(
+  self,
+  order: Order,
+  cell: Cell,
+  price_list: PriceList,
+  today: time.Date,
+) -> Bool {
+  any image: Image? {
+    @holds(order.customer, image, cell) and images.would_serve(image, order, price_list, today)
+  }
 }
 
 pub fn Ledger.of(holdings: [Holding]) -> Ledger {
@@ -97,8 +112,35 @@ pub fn Ledger.add(edit self, customer: Str, image: Image?, ground: Region) {
     .push(Lot { image, ground: :bought(ground), bounds: ground.bounds })
 }
 
+// Removes the cells where a holding serves the order from `wanted`. Returns how many there were,
+// and the customer's lots over the rest, which the order may upgrade.
+pub fn Ledger.remove_owned(
+  self,
+  order: Order,
+  edit wanted: Region,
+  price_list: PriceList,
+  today: time.Date,
+) -> (Int, List<read Lot>) {
+  from self
+  claim every cell: Cell {
+    wanted.has(cell) == ((old wanted).has(cell) and not @serves(order, cell, price_list, today))
+  }
+
+  claim result.0 >= 0 and result.0 + cell_count(wanted.runs) == cell_count((old wanted).runs)
+  claim every image: Image?, cell: Cell {
+    if wanted.has(cell) {
+      any_holds_image(result.1, image, cell) == @holds(order.customer, image, cell)
+    }
+  }
+
+  lots = @lots_near(order.customer, wanted)
+  serving = lots.filter(lot => images.serves(lot.image, order, price_list, today))
+  others = lots.filter(lot => not images.serves(lot.image, order, price_list, today))
+  (remove_held(serving, edit wanted), others)
+}
+
 // Returns the customer's lots, as far as they matter to `region`.
-pub fn Ledger.lots_near(self, customer: Str, region: Region) -> List<read Lot> {
+fn Ledger.lots_near(self, customer: Str, region: Region) -> List<read Lot> {
   from self
   claim every image: Image?, cell: Cell {
     if region.has(cell) {
@@ -108,7 +150,14 @@ pub fn Ledger.lots_near(self, customer: Str, region: Region) -> List<read Lot> {
 
   var near = List<read Lot>()
   lots = @accounts.get(customer) else return near
-  for lot in lots {
+  for at, lot in lots {
+    invariant every image: Image?, cell: Cell {
+      if region.has(cell) {
+        any_holds_image(near, image, cell)
+          == any done in lots[..at] { done.image == image and done.has(cell) }
+      }
+    }
+
     if region.meets(lot.bounds) { near.push(lot) }
   }
 

@@ -53,7 +53,7 @@ pub spec fn PriceList.credit(self, upgraded_from: Text?) -> Int {
 
 // Returns the multiplier to charge. A license that's upgraded from has to be a narrower one.
 internal fn PriceList.less_credit(self, license: Multiplier, upgraded_from: Text?) -> Multiplier {
-  claim result.units == license.units - @credit(upgraded_from)
+  claim result.units == license.units - @credit(upgraded_from), result <= license
 
   if upgraded_from is some(held) { license - @licenses[held] } else { license }
 }

@@ -2,7 +2,7 @@
 // license.
 import ./grid { Cell, Region, cell_count }
 import ./images { Image }
-import ./orders { Delivery }
+import ./orders { Delivery, delivered_count, is_delivered }
 import ./ownership { Lot }
 import ./prices { PriceList }
 
@@ -29,6 +29,41 @@ pub spec fn is_widest_held(
     }
 }
 
+pub spec fn is_upgraded_rightly(
+  delivery: Delivery,
+  lots: [read Lot],
+  price_list: PriceList,
+) -> Bool {
+  every cell: Cell {
+    if delivery.ground.has(cell) {
+      is_widest_held(
+        delivery.upgraded_from,
+        delivery.scene.id,
+        price_list,
+        image => ownership.any_holds_image(lots, image, cell),
+      )
+    }
+  }
+}
+
+// The part has some of the whole's cells, from the same scene.
+pub spec fn is_part_of(part: Delivery, whole: Delivery) -> Bool {
+  identical(part.scene, whole.scene) and not part.ground.is_empty() and every cell: Cell {
+    if part.ground.has(cell) { whole.ground.has(cell) }
+  }
+}
+
+// The preferred scene is first, and a scene's deliveries are in the order of `is_listed_before`.
+pub spec fn are_in_order(deliveries: [Delivery]) -> Bool {
+  every j in 0..deliveries.size {
+    every i in 0..j {
+      deliveries[i].scene.may_precede(deliveries[j].scene)
+        or (deliveries[i].scene.id == deliveries[j].scene.id
+          and is_listed_before(deliveries[i].upgraded_from, deliveries[j].upgraded_from))
+    }
+  }
+}
+
 // Divides each delivery by the license that its cells are upgraded from. The lots' licenses have to
 // be on the price list.
 internal fn divide(
@@ -36,12 +71,53 @@ internal fn divide(
   lots: [read Lot],
   price_list: PriceList,
 ) -> List<Delivery> {
+  proved require orders.are_apart(deliveries)
+  proved require every delivery in deliveries {
+    delivery.upgraded_from is none and not delivery.ground.is_empty()
+  }
+
+  proved require every j in 0..deliveries.size {
+    every i in 0..j { deliveries[i].scene.may_precede(deliveries[j].scene) }
+  }
+
+  claim every part in result {
+    any whole in old deliveries { is_part_of(part, whole) }
+  }
+
+  claim every part in result { is_upgraded_rightly(part, lots, price_list) }
+  claim every cell: Cell {
+    is_delivered(result, cell) == is_delivered(old deliveries, cell)
+  }
+
+  claim delivered_count(result) == delivered_count(old deliveries)
+  claim orders.are_apart(result), are_in_order(result)
+
   by_scene = lots.group_by(lot => lot.image?.scene)
   var divided = List<Delivery>()
-  for delivery in take deliveries {
+  for at, delivery in take deliveries {
+    invariant every part in divided {
+      any whole in (old deliveries)[..at] { is_part_of(part, whole) }
+    }
+
+    invariant every part in divided { is_upgraded_rightly(part, lots, price_list) }
+    invariant every cell: Cell {
+      is_delivered(divided, cell) == is_delivered((old deliveries)[..at], cell)
+    }
+
+    invariant delivered_count(divided) == delivered_count((old deliveries)[..at])
+    invariant orders.are_apart(divided), are_in_order(divided)
+
     if by_scene.get(delivery.scene.id) is some(held) {
+      prove every image: Image, cell: Cell {
+        if image.scene == delivery.scene.id {
+          ownership.any_holds_image(held, image, cell)
+            == ownership.any_holds_image(lots, image, cell)
+        }
+      }
+
       divided.append(parts_of(delivery, held, price_list))
     } else {
+      prove is_upgraded_rightly(delivery, lots, price_list)
       divided.push(delivery)
     }
   }
@@ -49,23 +125,69 @@ internal fn divide(
   divided
 }
 
-// Returns the full-price cells, and then the upgrades by license name. The lots are all of the
-// delivery's scene.
+// Returns the full-price cells, and then the upgrades by license name.
 fn parts_of(take delivery: Delivery, lots: [read Lot], price_list: PriceList) -> List<Delivery> {
-  var parts = List<Delivery>()
-  for license in ranked_licenses(lots, price_list) {
-    ground = extract_held(lots.filter(lot => lot.image?.license == license), edit delivery.ground)
-    if ground.is_empty() { continue }
-    parts.push(Delivery { scene: delivery.scene, ground, upgraded_from: license })
+  proved require delivery.upgraded_from is none
+  proved require every lot in lots {
+    lot.image is some(image) and image.scene == delivery.scene.id
   }
 
+  claim every part in result { is_part_of(part, old delivery) }
+  claim every part in result { is_upgraded_rightly(part, lots, price_list) }
+  claim every cell: Cell {
+    is_delivered(result, cell) == (old delivery).ground.has(cell)
+  }
+
+  claim delivered_count(result) == cell_count((old delivery).ground.runs)
+  claim orders.are_apart(result), are_in_order(result)
+
+  var parts = List<Delivery>()
+  licenses = ranked_licenses(lots, price_list)
+  for at, license in licenses {
+    invariant identical(delivery.scene, (old delivery).scene), delivery.upgraded_from is none
+    invariant every cell: Cell {
+      delivery.ground.has(cell)
+        == ((old delivery).ground.has(cell) and not is_delivered(parts, cell))
+    }
+
+    // What's left isn't held under any license that's done.
+    invariant every cell: Cell {
+      if delivery.ground.has(cell) {
+        every done in licenses[..at] { not is_held_under(lots, done, cell) }
+      }
+    }
+
+    invariant every part in parts { is_part_of(part, old delivery) }
+    invariant every part in parts { is_upgraded_rightly(part, lots, price_list) }
+    invariant every part in parts {
+      any done in licenses[..at] { part.upgraded_from == done }
+    }
+
+    invariant delivered_count(parts) + cell_count(delivery.ground.runs)
+      == cell_count((old delivery).ground.runs)
+    invariant orders.are_apart(parts), parts.all_distinct(part => part.upgraded_from)
+
+    ground = extract_held(lots, license, edit delivery.ground)
+    if ground.is_empty() { continue }
+    prove ground.has(Cell { x: ground.runs[0].left, y: ground.runs[0].y })
+    part = Delivery { scene: delivery.scene, ground, upgraded_from: license }
+    prove is_upgraded_rightly(part, lots, price_list)
+    parts.push(part)
+  }
+
+  prove is_upgraded_rightly(delivery, lots, price_list)
   if not delivery.ground.is_empty() { parts.push(delivery) }
+  prove orders.are_apart(parts) and parts.all_distinct(part => part.upgraded_from)
   parts.sort_with((a, b) => is_listed_before(a.upgraded_from, b.upgraded_from))
   parts
 }
 
 // The full price comes first, and then the upgrades by license name.
 pub fn is_listed_before(upgraded_from: Text?, other: Text?) -> Bool {
+  // The claims about a bill's order call this too, so without this one, any order would pass them.
+  claim result
+    == (other is some(b) and (upgraded_from is none or (upgraded_from is some(a) and a < b)))
+
   second = other else return false
   first = upgraded_from else return true
   first < second
@@ -73,16 +195,40 @@ pub fn is_listed_before(upgraded_from: Text?, other: Text?) -> Bool {
 
 // Returns the lots' licenses, with the highest ranking first.
 fn ranked_licenses(lots: [read Lot], price_list: PriceList) -> List<Text> {
+  claim every lot in lots {
+    if lot.image is some(image) { result.has(image.license) }
+  }
+
+  claim every j in 0..result.size {
+    every i in 0..j { not outranks(result[j], result[i], price_list) }
+  }
+
   var names = lots.filter_map(lot => lot.image?.license)
   names.sort()
   names.dedup()
   names.sorted_by(name => (-price_list.licenses[name].units, name[..]))
 }
 
-// Removes the cells of these lots from `ground`, and returns them.
-fn extract_held(lots: [read Lot], edit ground: Region) -> Region {
+spec fn is_held_under(lots: [read Lot], license: Str, cell: Cell) -> Bool {
+  any lot in lots {
+    lot.image is some(image) and image.license == license and lot.has(cell)
+  }
+}
+
+// Removes the cells that are held under this license from `ground`, and returns them.
+fn extract_held(lots: [read Lot], license: Str, edit ground: Region) -> Region {
+  claim every cell: Cell {
+    result.has(cell) == ((old ground).has(cell) and is_held_under(lots, license, cell))
+  }
+
+  claim every cell: Cell {
+    ground.has(cell) == ((old ground).has(cell) and not is_held_under(lots, license, cell))
+  }
+
+  claim cell_count(result.runs) + cell_count(ground.runs) == cell_count((old ground).runs)
+
   var unheld = copy ground
-  _ = ownership.remove_held(lots, edit unheld)
+  _ = ownership.remove_held(lots.filter(lot => lot.image?.license == license), edit unheld)
   var held = replace(edit ground, Region.empty())
   ground = held.extract(unheld)
   held.trim()

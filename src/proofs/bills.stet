@@ -31,6 +31,49 @@ proof fn costs_by_ground(
   }
 }
 
+spec fn match_up(lines: [Charge], deliveries: [Delivery]) -> Bool {
+  lines.size == deliveries.size and every at in 0..lines.size {
+    lines[at].is_for(deliveries[at].scene)
+      and lines[at].upgraded_from == deliveries[at].upgraded_from
+      and identical(lines[at].ground, deliveries[at].ground)
+  }
+}
+
+proof fn charges_follow_scenes(
+  bill: Bill,
+  deliveries: [Delivery],
+  order: Order,
+  scenes: [Scene],
+  today: time.Date,
+) {
+  require match_up(bill.charges, deliveries), upgrades.are_in_order(deliveries)
+  require every delivery in deliveries {
+    scenes.has(delivery.scene) and not delivery.ground.is_empty() and every cell: Cell {
+      if delivery.ground.has(cell) { order.is_best(cell, delivery.scene, scenes, today) }
+    }
+  }
+
+  claim bill.ranks_charges(scenes), bill.uses_best_scenes(order, scenes, today)
+}
+
+proof fn charges_follow_holdings(
+  bill: Bill,
+  deliveries: [Delivery],
+  lots: [read ownership.Lot],
+  ledger: Ledger,
+  price_list: PriceList,
+) {
+  require match_up(bill.charges, deliveries)
+  require every delivery in deliveries { upgrades.is_upgraded_rightly(delivery, lots, price_list) }
+  require every image: Image?, cell: Cell {
+    if orders.is_delivered(deliveries, cell) {
+      ownership.any_holds_image(lots, image, cell) == ledger.holds(bill.customer, image, cell)
+    }
+  }
+
+  claim bill.credits(price_list, (image, cell) => ledger.holds(bill.customer, image, cell))
+}
+
 proof fn same_runs(lines: [Charge], deliveries: [Delivery]) {
   require lines.size == deliveries.size
   require every at in 0..lines.size { identical(lines[at].ground, deliveries[at].ground) }

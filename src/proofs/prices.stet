@@ -76,3 +76,20 @@ pub proof fn more_cells_may_overflow(list: PriceList, license: Multiplier, fewer
     list.dearest_cell(license) + (list.patch_minimum.units + 1) * 1_000_000_000_000_000_000
   product_grows(fewer, more, worst_cell, worst_cell)
 }
+
+// An upgrade costs no more than the whole license would.
+pub proof fn narrower_is_no_dearer(
+  list: PriceList,
+  narrower: Multiplier,
+  license: Multiplier,
+  cells: Int,
+) {
+  require narrower <= license, cells >= 0
+  claim every rate: Rate {
+    if rate.is_at_most(list.dearest_cell(narrower)) { rate.is_at_most(list.dearest_cell(license)) }
+  }
+
+  claim if list.may_overflow(cells, narrower) { list.may_overflow(cells, license) }
+
+  prove list.dearest_cell(narrower) <= list.dearest_cell(license)
+}
