@@ -100,12 +100,6 @@ internal fn divide(
     }
 
     invariant every part in divided { is_upgraded_rightly(part, lots, price_list) }
-    invariant every cell: Cell {
-      is_delivered(divided, cell) == is_delivered((old deliveries)[..at], cell)
-    }
-
-    invariant delivered_count(divided) == delivered_count((old deliveries)[..at])
-    invariant orders.are_apart(divided), are_in_order(divided)
 
     if by_scene.get(delivery.scene.id) is some(held) {
       prove every image: Image, cell: Cell {

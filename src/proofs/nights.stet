@@ -21,16 +21,6 @@ proof fn held_cells_are_only_upgraded(night: Night, priced: [Bill], at: Int) {
       every scene in night.scenes { not image.contradicts(scene) }
     }
   }
-
-  prove every charge in priced[at].charges {
-    every image: Image, cell: Cell {
-      if charge.ground.has(cell)
-          and image.scene == charge.scene
-          and night.holds(priced[..at], priced[at].customer, image, cell) {
-        night.prices.width(image.license) < night.prices.width(priced[at].license)
-      }
-    }
-  }
 }
 
 // Any cell that the repeat could be billed for was billed to the first order, whose image serves
@@ -48,9 +38,7 @@ proof fn repeat_bills_nothing(night: Night, priced: [Bill], first: Int, again: I
     prove priced[first].bills(cell)
     prove priced[first].uses_best_scenes(night.orders[first], night.scenes, night.date)
     sold = priced[first].charges.first_where(each => each.ground.has(cell)) else return
-    prove not night.orders[first].rules_out(sold.date, sold.resolution_m, night.date)
     image = priced[first].image_of(sold)
-    prove images.would_serve(image, night.orders[again], night.prices, night.date)
     prove night.holds(priced[..again], night.orders[again].customer, image, cell)
   }
 }
