@@ -191,6 +191,16 @@ fn Region.span_of_rows(self, bounds: Bounds) -> (Size, Size) {
   (first, max(first, @runs.partition_point(run => run.y < bounds.top)))
 }
 
+// Returns the runs on the rows of `bounds`.
+internal fn Region.runs_beside(self, bounds: Bounds) -> [Run] {
+  claim every cell: Cell {
+    if bounds.has(cell) { any_has(result, cell) == @has(cell) }
+  }
+
+  (first, end) = @span_of_rows(bounds)
+  @runs[first..end]
+}
+
 // Says whether the region has a cell inside the bounds. Its own bounds may be mostly empty.
 internal fn Region.meets(self, bounds: Bounds) -> Bool {
   claim every cell: Cell {

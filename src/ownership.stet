@@ -165,7 +165,7 @@ fn Ledger.lots_near(self, customer: Str, region: Region) -> List<read Lot> {
 }
 
 // Removes the cells of these lots from `wanted`, and returns how many there were.
-pub fn remove_held(lots: [read Lot], edit wanted: Region) -> Int {
+fn remove_held(lots: [read Lot], edit wanted: Region) -> Int {
   claim every cell: Cell {
     wanted.has(cell) == ((old wanted).has(cell) and not any_holds(lots, cell))
   }
@@ -187,4 +187,25 @@ pub fn remove_held(lots: [read Lot], edit wanted: Region) -> Int {
   }
 
   removed + wanted.extract(Region.of(runs)).count()
+}
+
+// Returns the cells of these lots, as far as they matter to `region`.
+pub fn cells_near(lots: [read Lot], region: Region) -> Region {
+  claim every cell: Cell {
+    if region.has(cell) { result.has(cell) == any_holds(lots, cell) }
+  }
+
+  var runs = List<Run>()
+  for at, lot in lots {
+    invariant every cell: Cell {
+      if region.has(cell) { any_has(runs, cell) == any_holds(lots[..at], cell) }
+    }
+
+    match lot.ground {
+      :held(outlines) => runs.extend(polygons.cells_near(outlines, region).runs)
+      :bought(ground) => runs.extend(ground.runs_beside(region.bounds))
+    }
+  }
+
+  Region.of(runs)
 }

@@ -221,10 +221,8 @@ fn extract_held(lots: [read Lot], license: Str, edit ground: Region) -> Region {
 
   claim cell_count(result.runs) + cell_count(ground.runs) == cell_count((old ground).runs)
 
-  var unheld = copy ground
-  _ = ownership.remove_held(lots.filter(lot => lot.image?.license == license), edit unheld)
-  var held = replace(edit ground, Region.empty())
-  ground = held.extract(unheld)
-  held.trim()
-  held
+  held = ownership.cells_near(lots.filter(lot => lot.image?.license == license), ground)
+  extracted = ground.extract(held)
+  ground.trim()  // What's left may be kept in the bill.
+  extracted
 }

@@ -15,7 +15,7 @@ MAX_RATIO = 5
 
 
 def cpu_seconds(night):
-    text = json.dumps(night)
+    text = json.dumps(night, default=float)
     before = resource.getrusage(resource.RUSAGE_CHILDREN)
     subprocess.run([os.environ["PROGRAM"]], input=text, stdout=subprocess.DEVNULL, text=True,
                    check=True)
@@ -76,6 +76,32 @@ def regular_customer():
     added = price("earlier night", busy_night(2000, 100), "--holdings")["new_holdings"]
     night = night_of([STRIPED], fields("c"))
     return [{**night, "holdings": [{**holding, "customer": holder} for holding in added]}
+            for holder in ["c", "other"]]
+
+
+def upgrades(night, first):
+    """The night with a wider license on every order but the first few."""
+    wider = [{**order, "license": "publish"} for order in night["orders"][first:]]
+    return {**night, "orders": night["orders"][:first] + wider}
+
+
+def upgraded_fields():
+    """Fields for publishing, when their buyer and when another has just bought the county."""
+    return [upgrades(night, 1) for night in fields_after_county()]
+
+
+def upgraded_county():
+    """A county for publishing, when its buyer and when another has just bought its fields."""
+    return [upgrades(night, 5000) for night in county_after_fields()]
+
+
+def unusable_images():
+    """Fields for publishing, over detailed images of other scenes that are held for internal use."""
+    image = {"date": "2020-01-01", "resolution_m": 1, "license": "internal"}
+    held = [{"polygons": [blob(25_000, 25_000, 40_000, 2000)], "image": {**image, "scene": f"{at}"}}
+            for at in range(50)]
+    night = upgrades(night_of([STRIPED], fields("c")), 0)
+    return [{**night, "holdings": [{**holding, "customer": holder} for holding in held]}
             for holder in ["c", "other"]]
 
 
@@ -170,6 +196,9 @@ CASES = [
     county_after_fields,
     fields_after_county,
     regular_customer,
+    upgraded_fields,
+    upgraded_county,
+    unusable_images,
     one_long_holding,
     detailed_footprints,
     filled_fields,

@@ -14,7 +14,7 @@ rng = random.Random(1)
 
 
 def price(name, night, *options):
-    text = json.dumps(night)
+    text = json.dumps(night, default=float)  # New holdings have Decimal resolutions.
     start = time.monotonic()
     command = [os.environ["PROGRAM"], *options]
     done = subprocess.run(command, input=text, stdout=subprocess.PIPE, text=True, check=True)
@@ -95,7 +95,21 @@ def main():
     night["holdings"] += price("first night", night, "--holdings")["new_holdings"]
     assert all(bill["total"] == 0 for bill in price("next night", night)["bills"])
 
-    [bill] = price("vast order", vast_night(1_000_000))["bills"]
+    # Narrower imagery is upgraded alike from the same night's bills and from their holdings.
+    night = {**busy_night(2000, 200), "holdings": []}
+    narrower = [{**order, "id": f"first {order['id']}", "license": "internal"}
+                for order in night["orders"]]
+    added = price("narrower night", {**night, "orders": narrower}, "--holdings")["new_holdings"]
+    upgraded = price("upgrades", {**night, "holdings": added})["bills"]
+    together = price("both in one night", {**night, "orders": narrower + night["orders"]})["bills"]
+    assert upgraded == together[len(narrower):]
+    assert {charge.get("upgraded_from") for bill in upgraded for charge in bill["charges"]} == {
+        "internal"}
+
+    night = vast_night(1_000_000)
+    night["orders"].append({**night["orders"][0], "id": "wider", "license": "publish"})
+    bill, wider = price("vast order and its upgrade", night)["bills"]
+    assert (wider["cells"], 4 * wider["total"]) == (bill["cells"], bill["total"])
     assert (bill["cells"]["ordered"], bill["cells"]["unfilled"]) == (2 * 10**15, 10**6)
     assert (bill["patches"], bill["total"]) == (1, 50 * 10 + (1_999_999_999 - 50) * 8)
 

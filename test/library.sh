@@ -28,7 +28,7 @@ fn main() {
       area_tiers: [pricing.AreaTier { from_km2: 0, per_km2: 10 }],
       resolution: [pricing.ResolutionBand { from_m: 0, multiplier: 2 }],
       freshness: [pricing.FreshnessBand { from_days: 0, multiplier: 1 }],
-      licenses: Map.of_pairs([("internal", pricing.Multiplier(1))]),
+      licenses: Map.of_pairs([("internal", pricing.Multiplier(1)), ("publish", pricing.Multiplier(1.5))]),
       patch_minimum: 25,
     },
     scenes: [pricing.Scene { id: "s", date, resolution_m: 1, footprint: square(3), clouds: [] }],
@@ -43,7 +43,14 @@ fn main() {
   night.holdings += pricing.new_holdings(bills)
   Console.print("then {night.price()[0].total}")
 
+  night.orders[0].license = "publish"
+  upgrade = night.price()[0].charges[0]
+  Console.print("from {upgrade.upgraded_from else "nothing"} for {upgrade.amount}")
+
   night.orders[0].license = "resale"
+  _ = night.price() catch pricing.Problem(problem) { Console.print(problem.text()) }
+
+  night.holdings[0].image = pricing.Image { scene: "s", date, resolution_m: 1, license: "trial" }
   _ = night.price() catch pricing.Problem(problem) { Console.print(problem.text()) }
 }
 END
@@ -52,5 +59,7 @@ stet run src/main.stet > printed
 diff - printed <<'END'
 8 for 160.00, 7 unfilled
 then 0.00
+from internal for 80.00
 order "o": the license "resale" has no price
+customer "acme": the held license "trial" has no price
 END
