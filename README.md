@@ -1,8 +1,8 @@
 # Satellite imagery order pricing
 
 A library that prices a night's imagery orders by ground area, and a small command that drives it.
-It takes out the ground that a customer already owns, gives each other cell to the newest
-acceptable scene that shows it clear, and returns the charges by scene.
+It takes out the cells where a customer already holds imagery that serves the order, gives each
+other cell to the newest acceptable scene that shows it clear, and returns the charges by scene.
 
     stet build src/price-orders/main.stet -o tmp/main
     tmp/main examples/night.json              # prints examples/bills.json
@@ -10,7 +10,7 @@ acceptable scene that shows it clear, and returns the charges by scene.
 
 With no file, it reads standard input. It exits with 1 for a mistake in the night, 2 for a wrong
 option or a file that can't be read, 3 if output was lost, and 141 if its reader went away. It saves
-nothing, so add `new_holdings` to the next night's `holdings`.
+nothing, so add `new_holdings` to the next night's `holdings`. There's one for each charge.
 
 To call it from Stet, run `stet add DIR firm/imagery_pricing` with this folder, import that name,
 build a `Night` and call `night.price()`. Each `Bill` also has the cells behind every charge, and the
@@ -27,7 +27,7 @@ has a whole caller.
 | `date` | The night's date, from which a scene's age is counted |
 | `prices` | `cell_size_m` (whole meters), `area_tiers`, the `resolution` and `freshness` bands, `licenses` and `patch_minimum`. Tiers and bands start from 0, and each runs up to the next |
 | `scenes` | Each has an `id`, `date`, `resolution_m`, a `footprint` polygon and a list of `clouds` |
-| `holdings` | Each has a `customer`, and the `polygons` that they already own |
+| `holdings` | Each has a `customer`, and the `polygons` that they hold. It may have an `image`, with all of `scene` (an id), `date`, `resolution_m` and `license` |
 | `orders` | Each has an `id`, `customer`, `license` and `polygons`, and may limit its scenes by `earliest`, `latest` and `max_resolution_m` |
 | `max_order_rows` | Optional. The most rows that one order's polygons may span, added together. It's 20 million unless it's given |
 
@@ -52,18 +52,46 @@ The example bills 82 km², so its base price is 50 × 10.00 + 32 × 8.00 = 756.0
 supplies 50 km², for 756.00 × 50/82 × 2 × 1.5 = 1,382.93. The October scene supplies 31 km² of the
 same patch for 285.80, and a patch of 1 km² whose 9.22 is topped up to 25.00.
 
+## Holdings and upgrades
+
+A cell is already owned if a holding that serves the order covers it, even where there's a newer
+scene. A holding with no image serves every order of its customer. One with an image serves an order
+that would accept a scene of that date and resolution tonight, and whose license isn't wider. A
+license is wider than another if its multiplier is larger on tonight's price list.
+
+**A license must stay on the price list while anyone holds it.** A night is refused if an image's
+license has no price, or it has the id of one of tonight's scenes with another date or resolution.
+
+A billed cell that the customer holds in that very scene is an upgrade. Its license multiplier is
+the order's, less that of the widest license that they hold for it. Upgrades are billed cells like
+any others, but get their own charges, with the held license in `upgraded_from`.
+
+In [examples/upgrade.json](examples/upgrade.json), a customer holds 3 km² of the January scene for
+internal use (1), and orders those and 2 km² more to publish (2). At 10.00 a km², the new cells cost
+2 × 10.00 × 2, and the upgrade 3 × 10.00 × (2 − 1):
+
+    {"scene": "january", "cells": 2, "imagery": 40.00, "top_up": 0.00, "amount": 40.00},
+    {"scene": "january", "upgraded_from": "internal",
+     "cells": 3, "imagery": 30.00, "top_up": 0.00, "amount": 30.00}
+
 [NOTES.md](NOTES.md) has the finer rules.
 
 ## What's proved
 
 For every night that `Night.price` returns bills for, from the polygons' corners on:
 
-- No cell is in two charges of a bill, or in two bills for the same customer.
-- A cell is billed exactly if it was ordered, the customer doesn't own it, and an acceptable scene
-  shows it clear. It's billed for the newest such scene, then the sharpest, then the first by id. A
-  scene is acceptable exactly if it's within the order's limits and isn't dated after the night.
-- A bill has one charge for each scene that supplies a cell, and no others, with the preferred scene
-  first.
+- No cell is in two charges of a bill.
+- A cell is billed exactly if it was ordered, no holding serves the order there, and an acceptable
+  scene shows it clear. It's billed for the newest such scene, then the sharpest, then the first by
+  id. A scene is acceptable exactly if it's within the order's limits and isn't dated after the
+  night. Here and below, the customer's earlier charges that night count as holdings.
+- A billed cell is an upgrade exactly if the customer holds it in that scene. It's upgraded from the
+  widest license that they hold for it, and of equally wide ones, the first by name.
+- Nobody is billed again for a cell of a scene that they hold, unless the license is wider than any
+  they hold for it. An order that's repeated in the same night bills nothing.
+- A bill has one charge for each scene's full-price cells, one for each scene and license that's
+  upgraded from, and no others. The preferred scene is first. Within a scene, the full price is
+  first, and then the upgrades by license name.
 - Billed, already owned and unfilled cells add up to the order's cell count.
 - Two billed cells of an order are in the same patch exactly if they're in one polygon, or in two
   that a chain of touching polygons joins. So cloud and owned ground never split a patch.
@@ -71,35 +99,37 @@ For every night that `Night.price` returns bills for, from the polygons' corners
   number of polygons.
 - The total is exactly the sum, over those patches, of the price or the minimum, whichever is more.
   The price is the one above, from the night's own tiers, bands and date and the order's license,
-  with each scene's cells in a patch rounded once.
-- Each charge's imagery is its scene's part of those prices. The charges add up to the total, and
+  less the held one for an upgrade, with each charge's cells in a patch rounded once.
+- Each charge's imagery is its own part of those prices. The charges add up to the total, and
   none is negative.
 - Nobody pays more than the list's dearest price for each billed cell, plus a minimum for each patch
-  and half a cent for each scene in each patch. An order with no billed cells costs nothing.
+  and half a cent for each charge in each patch. An order with no billed cells costs nothing.
 
-Across nights, `new_holdings` covers just the billed cells, each for its customer, whatever they
-cost. A later night whose holdings include those never bills them to that customer again. Passing
-them on is up to the caller.
+Across nights, `new_holdings` has a holding for each charge, in order, whatever it cost. That covers
+just the charge's cells, for its customer, with the scene's id, date and resolution and the order's
+license. A later night whose holdings include those never bills that customer for the same cell of
+the same scene, except as an upgrade to a wider license. Passing them on is up to the caller.
 
-A night with a repeated scene or order id, a license with no price, or an order whose count of rows
-is over `max_order_rows` is refused, and the mistake that's named is really there. Counting the rows
-is only tested. The only other refusal is of an order as too large. That only happens
-if its area in m² doesn't fit in 63 bits, or its total wouldn't with every ordered cell at the
-dearest price, rounded up, and a patch of its own. The dearest price is the highest tier rate times
-the largest multipliers, with each of those taken as at least 0.01 or 0.0001.
+A night is refused if it has a repeated scene or order id, an order or an image whose license has no
+price, an image that differs from tonight's scene of that id, or an order whose count of rows is
+over `max_order_rows`. The mistake that's named is really there. Counting the rows is only tested.
+The only other refusal is of an order as too large. That only happens if its area in m² doesn't fit
+in 63 bits, or its total wouldn't with every ordered cell at the dearest price, rounded up, and a
+patch of its own. The dearest price is the highest tier rate times the largest multipliers, with
+each of those taken as at least 0.01 or 0.0001.
 
-A patch's top-up is split among its scenes by their numbers of billed cells, to within a cent.
+A patch's top-up is split among its charges by their numbers of billed cells, to within a cent.
 
 More area never has a lower base price. The records that the command turns into JSON have each
-bill's own names, counts and amounts, and holdings of just the billed cells.
+bill's own names, counts and amounts, and those new holdings.
 
 The proofs cover calls that return or refuse. They don't rule out a panic, or running out of memory.
 
 ## What's only tested
 
-- Who gets a top-up's spare cents, and that each share reaches its own scene's charge. These are
-  compared with a slow cell-by-cell model, as whole bills are, on random nights with random dates
-  and price lists.
+- Who gets a top-up's spare cents, and that each share reaches its own charge. These are compared
+  with a slow cell-by-cell model, as whole bills are, on random nights with random dates, price
+  lists and held images.
 - That the claims' idea of a polygon's inside is the usual one. The claims count the edges to a
   cell's left, and the model finds the inside another way, by angles.
 - Reading and writing JSON, and that the command prints the bills of the night that it read. Its
@@ -117,8 +147,9 @@ holdings that cross those rows, but not with its area. `max_order_rows` limits o
 | Night | Takes |
 |-|-|
 | 2,000 orders of about 600,000 cells each, over 5,000 scenes | 1 s |
-| One order 100,000 cells square, over the same scenes | 15 to 20 s and 1 GB |
-| One order that spans 20 million rows | 15 s and 3.2 GB |
+| One order 100,000 cells square, over the same scenes | 15 to 35 s and 1 GB |
+| One order that spans 20 million rows | 15 to 25 s and 3.3 GB |
+| The same, with half of it an upgrade, and `--holdings` | 40 s and 3.8 GB |
 | 80,000 small orders from one customer | 15 s |
 
 Two costs grow faster than the input. Each order is compared with the bounds of every scene and of

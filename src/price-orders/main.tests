@@ -34,6 +34,18 @@ test "the example costs nothing once its new holdings are added" with scenarios 
   })
 }
 
+const upgrade_example: Str = embed "../../examples/upgrade.json"
+
+test "the upgrade example has the charges that README.md shows" with scenarios {
+  with_tool(() => {
+    printed = json.parse(run_command("--holdings", input: upgrade_example).stdout)
+    expect printed.at("bills").item(0).at("charges").json()
+      == `[{"scene":"january","cells":2,"imagery":40.00,"top_up":0.00,"amount":40.00},`
+        + `{"scene":"january","upgraded_from":"internal",`
+        + `"cells":3,"imagery":30.00,"top_up":0.00,"amount":30.00}]`
+  })
+}
+
 data Listed { new_holdings: List<Holding> }
 Listed is json.Json
 
