@@ -30,9 +30,9 @@ None.
   they cost when the image was bought.
 - A cell is already owned exactly if a holding that serves the order covers it, even if there's a
   newer scene, or none.
-- A billed cell is an upgrade if the customer holds it in the scene that it's billed for, by id. It's
-  upgraded from the widest license that they hold for that cell and scene, and of equally wide ones,
-  the one whose name sorts first. Holding another scene earns nothing off.
+- A billed cell is an upgrade if the customer holds it in the scene that it's billed for, by id.
+  It's upgraded from the widest license that they hold for that cell and scene, and of equally wide
+  ones, the one whose name sorts first. Holding another scene earns nothing off.
 - Upgraded cells are billed cells, for the counts, tiers, patches and minimums.
 - A scene's full-price charge comes first, and then its upgrades by license name.
 - Orders are priced in the order listed, and a customer's later orders count the earlier charges as

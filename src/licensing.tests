@@ -113,7 +113,7 @@ test "only the scene that a cell is billed for earns anything off" {
   expect summaries(Night { ..night, scenes: [] }) == ["0 billed, 0 owned, 4 unfilled: total 0.00"]
 }
 
-test "upgraded cells count for the tiers and the minimum, and a spare cent goes to the earlier charge" {
+test "upgrades count for the tiers and the minimum, and a spare cent goes to the earlier charge" {
   var night = night_of([held(january(), "internal", strip(0, 2))], [order("publish", strip(0, 4))])
   night.prices.area_tiers = [
     prices.AreaTier { from_km2: 0, per_km2: 10 },

@@ -48,6 +48,8 @@ pub fn Order.allows(self, date: time.Date, resolution_m: Resolution, today: time
 }
 
 pub fn Order.accepts(self, scene: Scene, today: time.Date) -> Bool {
+  claim result == not @rules_out(scene.date, scene.resolution_m, today)
+
   @allows(scene.date, scene.resolution_m, today)
 }
 

@@ -96,7 +96,7 @@ def upgraded_county():
 
 
 def unusable_images():
-    """Fields for publishing, over detailed images of other scenes that are held for internal use."""
+    """Fields for publishing, over detailed images of other scenes, held for internal use."""
     image = {"date": "2020-01-01", "resolution_m": 1, "license": "internal"}
     held = [{"polygons": [blob(25_000, 25_000, 40_000, 2000)], "image": {**image, "scene": f"{at}"}}
             for at in range(50)]
