@@ -2,7 +2,12 @@
 
 ## Open questions about the spec
 
-None.
+1. Should a refresh order be sold a scene that the customer already holds? The refresh ticket keeps
+   a cell owned only for an image dated *after* the cell's scene, so by its words, every refresh
+   would sell the newest scene again. That would break rules 1 and 3, so the cell stays already
+   owned, unless the order's license is wider.
+2. Should a refresh order be sold another scene from the same day as a held image? Today it is, as
+   the ticket says, even if the held image is sharper.
 
 ## Rules that must always hold
 
@@ -12,14 +17,17 @@ None.
    difference.
 2. A cell is only billed for the newest acceptable scene that shows it clear. If there's none, it
    isn't billed.
-3. Nobody is billed for a cell that they didn't order, or where a holding serves their order. So an
-   order that's repeated in the same night bills nothing.
+3. Nobody is billed for a cell that they didn't order, or where a holding serves their order, except
+   that a refresh order may replace a held image with another scene that's no older. An order that's
+   repeated in the same night bills nothing, even a refresh order.
 4. Billed, already owned and unfilled cells add up exactly to the order's cell count.
 5. Each patch with a billed cell costs its price or the minimum, whichever is more, and any other
    costs nothing.
 6. The charges add up to the order's total, to the cent, and none is negative.
 7. Cloud and owned ground never split a patch, and a bill never has more patches than its order has
    polygons.
+8. After a refresh order, wherever an acceptable scene shows an ordered cell clear, the customer
+   holds imagery that serves the order and is at least as new, or has a holding with no image.
 
 ## Other rules
 
@@ -28,8 +36,13 @@ None.
   isn't wider. Its scene needn't be among tonight's.
 - One license is wider than another if its multiplier is larger on tonight's price list, whatever
   they cost when the image was bought.
-- A cell is already owned exactly if a holding that serves the order covers it, even if there's a
-  newer scene, or none.
+- Without `refresh`, a cell is already owned exactly if a holding that serves the order covers it,
+  even if there's a newer scene, or none.
+- With `refresh`, that holding must also have no image, or an image that's dated after the cell's
+  scene or is of that very scene, by id. If the cell has no scene, any holding that serves will do.
+  The cell's scene is its newest acceptable clear one, and an older one is never sold in its place.
+- `refresh` is `true` or `false`, and `false` if it's left out. Anything else, even `null`, refuses
+  the whole night.
 - A billed cell is an upgrade if the customer holds it in the scene that it's billed for, by id.
   It's upgraded from the widest license that they hold for that cell and scene, and of equally wide
   ones, the one whose name sorts first. Holding another scene earns nothing off.
