@@ -12,6 +12,7 @@ import ./patches { Patch }
 import ./polygons { Polygon, any_covers }
 import ./prices { Multiplier, Price, PriceList, Rate }
 import ./scenes { Catalog, Resolution, Scene }
+import ./supplies { Supply }
 import ./upgrades
 
 pub data CellCounts { ordered: Int, billed: Int, already_owned: Int, unfilled: Int }
@@ -301,8 +302,9 @@ pub fn price_order(
   (ground, layout) = layouts.lay_out(order.polygons)
   var wanted = ground
   ordered = wanted.count()
-  (already_owned, others) = ledger.remove_owned(order, edit wanted, price_list, today)
-  deliveries = upgrades.divide(order.fill(edit wanted, catalog, today), others, price_list)
+  Supply { deliveries: by_scene, already_owned, upgradable } =
+    supplies.supply(order, edit wanted, ledger, catalog, price_list, today)
+  deliveries = upgrades.divide(by_scene, upgradable, price_list)
   prove every delivery in deliveries {
     catalog.scenes.has(delivery.scene) and not delivery.ground.is_empty() and every cell: Cell {
       if delivery.ground.has(cell) { order.is_best(cell, delivery.scene, catalog.scenes, today) }
@@ -352,7 +354,7 @@ pub fn price_order(
 
   proof costs_by_ground(bill, order.polygons, deliveries, found, rates, price_list.patch_minimum)
   proof charges_follow_scenes(bill, deliveries, order, catalog.scenes, today)
-  proof charges_follow_holdings(bill, deliveries, others, ledger, price_list)
+  proof charges_follow_holdings(bill, deliveries, upgradable, ledger, price_list)
   prove bill.has_rates(rates, price_list, license, catalog.scenes, today)
   bill
 }

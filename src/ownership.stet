@@ -112,35 +112,8 @@ pub fn Ledger.add(edit self, customer: Str, image: Image?, ground: Region) {
     .push(Lot { image, ground: :bought(ground), bounds: ground.bounds })
 }
 
-// Removes the cells where a holding serves the order from `wanted`. Returns how many there were,
-// and the customer's lots over the rest, which the order may upgrade.
-pub fn Ledger.remove_owned(
-  self,
-  order: Order,
-  edit wanted: Region,
-  price_list: PriceList,
-  today: time.Date,
-) -> (Int, List<read Lot>) {
-  from self
-  claim every cell: Cell {
-    wanted.has(cell) == ((old wanted).has(cell) and not @serves(order, cell, price_list, today))
-  }
-
-  claim result.0 >= 0 and result.0 + cell_count(wanted.runs) == cell_count((old wanted).runs)
-  claim every image: Image?, cell: Cell {
-    if wanted.has(cell) {
-      any_holds_image(result.1, image, cell) == @holds(order.customer, image, cell)
-    }
-  }
-
-  lots = @lots_near(order.customer, wanted)
-  serving = lots.filter(lot => images.serves(lot.image, order, price_list, today))
-  others = lots.filter(lot => not images.serves(lot.image, order, price_list, today))
-  (remove_held(serving, edit wanted), others)
-}
-
 // Returns the customer's lots, as far as they matter to `region`.
-fn Ledger.lots_near(self, customer: Str, region: Region) -> List<read Lot> {
+pub fn Ledger.lots_near(self, customer: Str, region: Region) -> List<read Lot> {
   from self
   claim every image: Image?, cell: Cell {
     if region.has(cell) {
@@ -165,7 +138,7 @@ fn Ledger.lots_near(self, customer: Str, region: Region) -> List<read Lot> {
 }
 
 // Removes the cells of these lots from `wanted`, and returns how many there were.
-fn remove_held(lots: [read Lot], edit wanted: Region) -> Int {
+pub fn remove_held(lots: [read Lot], edit wanted: Region) -> Int {
   claim every cell: Cell {
     wanted.has(cell) == ((old wanted).has(cell) and not any_holds(lots, cell))
   }

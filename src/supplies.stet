@@ -1,0 +1,61 @@
+// Decides which cells of an order are already owned, and which scene supplies each of the others.
+import time
+import ./grid { Cell, Region, cell_count }
+import ./images { Image }
+import ./orders { Delivery, Order, delivered_count, is_delivered }
+import ./ownership { Ledger, Lot }
+import ./prices { PriceList }
+import ./scenes { Catalog }
+
+// `upgradable` has the customer's lots over the order that don't serve it.
+pub data Supply { deliveries: List<Delivery>, already_owned: Int, upgradable: List<read Lot> }
+
+// Takes the owned and the delivered cells out of `wanted`, which leaves the unfilled ones.
+internal fn supply(
+  order: Order,
+  edit wanted: Region,
+  ledger: Ledger,
+  catalog: Catalog,
+  price_list: PriceList,
+  today: time.Date,
+) -> Supply {
+  from ledger, catalog, order
+  claim every delivery in result.deliveries {
+    catalog.scenes.has(delivery.scene)
+      and delivery.upgraded_from is none
+      and not delivery.ground.is_empty()
+      and every cell: Cell {
+        if delivery.ground.has(cell) { order.is_best(cell, delivery.scene, catalog.scenes, today) }
+      }
+  }
+
+  claim every cell: Cell {
+    is_wanted = (old wanted).has(cell) and not ledger.serves(order, cell, price_list, today)
+    has_scene = any scene in catalog.scenes { order.can_fill(cell, scene, today) }
+    is_delivered(result.deliveries, cell) == (is_wanted and has_scene)
+      and wanted.has(cell) == (is_wanted and not has_scene)
+  }
+
+  claim orders.are_apart(result.deliveries)
+  claim every j in 0..result.deliveries.size {
+    every i in 0..j {
+      result.deliveries[i].scene.may_precede(result.deliveries[j].scene)
+    }
+  }
+
+  claim result.already_owned >= 0
+  claim result.already_owned + delivered_count(result.deliveries) + cell_count(wanted.runs)
+    == cell_count((old wanted).runs)
+  claim every image: Image?, cell: Cell {
+    if is_delivered(result.deliveries, cell) {
+      ownership.any_holds_image(result.upgradable, image, cell)
+        == ledger.holds(order.customer, image, cell)
+    }
+  }
+
+  lots = ledger.lots_near(order.customer, wanted)
+  serving = lots.filter(lot => images.serves(lot.image, order, price_list, today))
+  upgradable = lots.filter(lot => not images.serves(lot.image, order, price_list, today))
+  already_owned = ownership.remove_held(serving, edit wanted)
+  Supply { deliveries: order.fill(edit wanted, catalog, today), already_owned, upgradable }
+}
