@@ -272,7 +272,7 @@ pub fn price_order(
   claim if succeeds { result.uses_best_scenes(order, catalog.scenes, today) }
   claim if succeeds {
     every cell: Cell {
-      is_owned = ledger.serves(order, cell, price_list, today)
+      is_owned = ledger.owns(order, cell, catalog.scenes, price_list, today)
       result.settles(cell, order, is_owned, catalog.scenes, today)
     }
   }

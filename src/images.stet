@@ -1,5 +1,6 @@
 // The imagery that a customer holds a license for.
 import time
+import ./grid { Cell }
 import ./orders { Order }
 import ./prices { PriceList }
 import ./scenes { Resolution, Scene }
@@ -32,4 +33,33 @@ internal fn serves(held: Image?, order: Order, price_list: PriceList, today: tim
   image = held else return true
   order.allows(image.date, image.resolution_m, today)
     and price_list.licenses[order.license] <= price_list.licenses[image.license]
+}
+
+// A refresh order would be sold the scene in place of this holding. It never goes backward, and
+// never sells the very scene that's held. A holding with no image has no date to go by.
+pub spec fn would_replace(scene: Scene, held: Image?) -> Bool {
+  held is some(image) and not (image.date > scene.date) and image.scene != scene.id
+}
+
+internal fn replaces(scene: Scene, held: Image?) -> Bool {
+  claim result == would_replace(scene, held)
+
+  image = held else return false
+  image.date <= scene.date and image.scene != scene.id
+}
+
+// A holding over this cell makes it already owned. It has to serve the order, and if that's a
+// refresh order, the cell's best scene mustn't replace it.
+pub spec fn would_own(
+  held: Image?,
+  cell: Cell,
+  order: Order,
+  scenes: [Scene],
+  price_list: PriceList,
+  today: time.Date,
+) -> Bool {
+  would_serve(held, order, price_list, today)
+    and not (order.refresh and any scene in scenes {
+      order.is_best(cell, scene, scenes, today) and would_replace(scene, held)
+    })
 }

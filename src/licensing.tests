@@ -196,3 +196,114 @@ test "images of a scene that isn't among tonight's needn't agree" {
   holdings = [1, 2].map(at => held(clear_scene("June", day(2016, 6, at)), "internal", strip(0, 1)))
   expect night_of(holdings, []).price().is_empty()
 }
+
+fn refresh(license: Str, ground: Polygon) -> Order {
+  Order { ..order(license, ground), refresh: true }
+}
+
+fn old_scene() -> Scene { clear_scene("old", day(2016, 6, 1)) }
+
+test "a refresh order is sold the newest scene on held ground, and then holds it" {
+  holdings = [held(june(), "internal", strip(0, 3))]
+  night = night_of(holdings, [refresh("internal", strip(0, 4))])
+  expect summaries(night) == ["4 billed, 0 owned, 0 unfilled: 4 january 40.00, total 40.00"]
+  expect nights.new_holdings(night.price()) == [held(january(), "internal", strip(0, 4))]
+  expect summaries(night_of(holdings, [order("internal", strip(0, 4))]))
+    == ["1 billed, 3 owned, 0 unfilled: 1 january 10.00, total 10.00"]
+}
+
+test "a refresh order gets the newest scene that's clear and within its limits" {
+  wish = refresh("internal", strip(0, 4))
+  var night = night_of([held(old_scene(), "internal", strip(0, 4))], [wish])
+  night.scenes = [june(), Scene { ..january(), clouds: [strip(0, 1)] }]
+  expect summaries(night)
+    == ["4 billed, 0 owned, 0 unfilled: 3 january 30.00, 1 june 10.00, total 40.00"]
+  expect summaries(Night { ..night, orders: [Order { ..wish, latest: day(2026, 7, 1) }] })
+    == ["4 billed, 0 owned, 0 unfilled: 4 june 40.00, total 40.00"]
+}
+
+test "where a refresh order has no scene, a cell is owned if a holding serves, or else unfilled" {
+  var night =
+    night_of([held(old_scene(), "internal", strip(0, 3))], [refresh("internal", strip(0, 4))])
+  for edit scene in night.scenes { scene.clouds = [strip(2, 4)] }
+  expect summaries(night) == ["2 billed, 1 owned, 1 unfilled: 2 january 20.00, total 20.00"]
+
+  night.orders[0].license = "publish"
+  expect summaries(night) == ["2 billed, 0 owned, 2 unfilled: 2 january 40.00, total 40.00"]
+}
+
+test "a refresh order replaces neither ground nor a newer image that serves it" {
+  holdings = [
+    held(clear_scene("newer", day(2027, 1, 5)), "internal", strip(0, 2)),
+    Holding { customer: "acme", polygons: [strip(2, 3)] },
+  ]
+
+  expect summaries(night_of(holdings, [refresh("internal", strip(0, 4))]))
+    == ["1 billed, 3 owned, 0 unfilled: 1 january 10.00, total 10.00"]
+  expect summaries(night_of(holdings, [refresh("publish", strip(0, 4))]))
+    == ["3 billed, 1 owned, 0 unfilled: 3 january 60.00, total 60.00"]
+}
+
+test "a refresh order upgrades the newest scene, even where an older one is held as widely" {
+  holdings = [held(june(), "publish", strip(0, 4)), held(january(), "internal", strip(0, 1))]
+  expect summaries(night_of(holdings, [refresh("publish", strip(0, 4))])) == [
+    "4 billed, 0 owned, 0 unfilled: 3 january 60.00, 1 january from internal 10.00, total 70.00",
+  ]
+}
+
+test "a refresh order replaces what was bought earlier that night, and serves later orders" {
+  plain = order("internal", strip(0, 4))
+  orders = [
+    Order { ..plain, latest: day(2026, 7, 1) },
+    refresh("internal", strip(0, 4)),
+    Order { ..plain, earliest: day(2027, 1, 1) },
+  ]
+
+  expect summaries(night_of([], orders)) == [
+    "4 billed, 0 owned, 0 unfilled: 4 june 40.00, total 40.00",
+    "4 billed, 0 owned, 0 unfilled: 4 january 40.00, total 40.00",
+    "0 billed, 4 owned, 0 unfilled: total 0.00",
+  ]
+}
+
+test "a refresh order pays a minimum for each patch" {
+  wish = Order { ..refresh("internal", strip(0, 1)), polygons: [strip(0, 1), strip(3, 6)] }
+  var night = night_of([held(june(), "internal", strip(0, 6))], [wish])
+  night.prices.patch_minimum = 25
+  bill = night.price()[0]
+  expect bill.charges.map(charge => "{charge.scene} {charge.cost.imagery} + {charge.cost.top_up}")
+    == ["january 40.00 + 15.00"]
+  expect bill.patches == 2 and bill.total == 55
+}
+
+test "a refresh order isn't sold a scene that's held, or an older one in its place" {
+  holding = held(january(), each("partner", "agency", "publish"), strip(0, 3))
+  var night = night_of([holding], List.filled(2, refresh("partner", strip(0, 4))))
+  night.prices.patch_minimum = 25
+  expect summaries(night) == [
+    "1 billed, 3 owned, 0 unfilled: 1 january 25.00, total 25.00",
+    "0 billed, 4 owned, 0 unfilled: total 0.00",
+  ]
+}
+
+test "another scene's image stops a refresh only if it's from a later day, and serves the order" {
+  (day_of_month, billed) = each((3, 4), (4, 4), (5, 0), (6, 0), (7, 4))
+  other = Scene {
+    ..clear_scene("other", day(2027, 1, day_of_month)),
+    resolution_m: each(0.5, 1, 2),
+  }
+
+  night = night_of([held(other, "internal", strip(0, 4))], [refresh("internal", strip(0, 4))])
+  expect night.price()[0].cells.billed == billed
+}
+
+test "whether a held image is up to date goes by each cell's own scene" {
+  holdings = [
+    held(old_scene(), "internal", strip(0, 4)),
+    held(each(june(), clear_scene("october", day(2026, 10, 1))), "internal", strip(0, 4)),
+  ]
+
+  var night = night_of(holdings, [refresh("internal", strip(0, 4))])
+  night.scenes = [june(), Scene { ..january(), clouds: [strip(0, 1)] }]
+  expect summaries(night) == ["3 billed, 1 owned, 0 unfilled: 3 january 30.00, total 30.00"]
+}

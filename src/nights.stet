@@ -68,7 +68,7 @@ spec fn Night.holds(self, earlier: [Bill], customer: Str, image: Image?, cell: C
 spec fn Night.is_owned(self, cell: Cell, order: Order, earlier: [Bill]) -> Bool {
   any image: Image? {
     @holds(earlier, order.customer, image, cell)
-      and images.would_serve(image, order, @prices, @date)
+      and images.would_own(image, cell, order, @scenes, @prices, @date)
   }
 }
 
@@ -200,8 +200,8 @@ pub fn Night.price(self) -> List<Bill> fails Problem {
     }
   }
 
-  // Nobody pays for a cell that they didn't order, that no scene shows, or where a holding serves
-  // their order.
+  // Nobody pays for a cell that they didn't order, that no scene shows, or that they already
+  // own.
   claim if succeeds {
     every i in 0..result.size {
       every cell: Cell {

@@ -5,6 +5,7 @@ import ./polygons { Polygon }
 import ./scenes { Catalog, Resolution, Scene }
 
 // An order is for the cells that any of its polygons covers. A limit that's none allows any scene.
+// A `refresh` order wants each cell's newest scene, even where an older image would serve it.
 pub data Order {
   id: Text,
   customer: Text,
@@ -13,6 +14,7 @@ pub data Order {
   earliest: time.Date? = none,
   latest: time.Date? = none,
   max_resolution_m: Resolution? = none,
+  refresh: Bool = false,
 } where is_date_range(earliest, latest), "earliest is after latest"
 
 fn is_date_range(earliest: time.Date?, latest: time.Date?) -> Bool {

@@ -5,6 +5,7 @@ import ./images { Image }
 import ./orders { Order }
 import ./polygons { Polygon, any_covers }
 import ./prices { PriceList }
+import ./scenes { Scene }
 
 // What was licensed before tonight. With no image, it's the ground itself.
 pub data Holding { customer: Text, polygons: List<Polygon>, image: Image? = none }
@@ -26,7 +27,7 @@ spec fn Ground.has(self, cell: Cell) -> Bool {
 }
 
 // A batch of a holding's polygons, or the cells of one of tonight's charges.
-pub type Lot { pub readonly image: Image?, ground: Ground, bounds: Bounds }
+pub type Lot { pub readonly image: Image?, ground: Ground, pub readonly bounds: Bounds }
   claim every cell: Cell {
     if @has(cell) { @bounds.has(cell) }
   }
@@ -50,15 +51,17 @@ pub spec fn Ledger.holds(self, customer: Str, image: Image?, cell: Cell) -> Bool
   @accounts.get(customer) is some(lots) and any lot in lots { lot.image == image and lot.has(cell) }
 }
 
-pub spec fn Ledger.serves(
+pub spec fn Ledger.owns(
   self,
   order: Order,
   cell: Cell,
+  scenes: [Scene],
   price_list: PriceList,
   today: time.Date,
 ) -> Bool {
   any image: Image? {
-    @holds(order.customer, image, cell) and images.would_serve(image, order, price_list, today)
+    @holds(order.customer, image, cell)
+      and images.would_own(image, cell, order, scenes, price_list, today)
   }
 }
 

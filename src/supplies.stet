@@ -30,7 +30,8 @@ internal fn supply(
   }
 
   claim every cell: Cell {
-    is_wanted = (old wanted).has(cell) and not ledger.serves(order, cell, price_list, today)
+    is_wanted =
+      (old wanted).has(cell) and not ledger.owns(order, cell, catalog.scenes, price_list, today)
     has_scene = any scene in catalog.scenes { order.can_fill(cell, scene, today) }
     is_delivered(result.deliveries, cell) == (is_wanted and has_scene)
       and wanted.has(cell) == (is_wanted and not has_scene)
@@ -46,16 +47,43 @@ internal fn supply(
   claim result.already_owned >= 0
   claim result.already_owned + delivered_count(result.deliveries) + cell_count(wanted.runs)
     == cell_count((old wanted).runs)
-  claim every image: Image?, cell: Cell {
-    if is_delivered(result.deliveries, cell) {
-      ownership.any_holds_image(result.upgradable, image, cell)
-        == ledger.holds(order.customer, image, cell)
+  claim every delivery in result.deliveries {
+    every image: Image, cell: Cell {
+      if delivery.ground.has(cell) and image.scene == delivery.scene.id {
+        ownership.any_holds_image(result.upgradable, image, cell)
+          == ledger.holds(order.customer, image, cell)
+      }
     }
   }
 
   lots = ledger.lots_near(order.customer, wanted)
   serving = lots.filter(lot => images.serves(lot.image, order, price_list, today))
   upgradable = lots.filter(lot => not images.serves(lot.image, order, price_list, today))
+  if order.refresh {
+    // What's owned depends on each cell's scene, so the scenes are chosen first.
+    (deliveries, up_to_date) = remove_up_to_date(order.fill(edit wanted, catalog, today), serving)
+    already_owned = up_to_date + ownership.remove_held(serving, edit wanted)
+    return Supply { deliveries, already_owned, upgradable }
+  }
+
   already_owned = ownership.remove_held(serving, edit wanted)
   Supply { deliveries: order.fill(edit wanted, catalog, today), already_owned, upgradable }
+}
+
+// Takes the cells of the lots that its scene doesn't replace out of each delivery. Returns the
+// deliveries that have cells left, and how many cells were taken out.
+fn remove_up_to_date(take deliveries: List<Delivery>, lots: [read Lot]) -> (List<Delivery>, Int) {
+  var kept = List<Delivery>(), removed = 0
+  for delivery in take deliveries {
+    var ground = take delivery.ground
+    current = lots.filter(
+      lot => ground.meets(lot.bounds) and not images.replaces(delivery.scene, lot.image)
+    )
+
+    removed += ownership.remove_held(current, edit ground)
+    ground.trim()  // What's left is kept in the bill.
+    if not ground.is_empty() { kept.push(Delivery { scene: delivery.scene, ground }) }
+  }
+
+  (kept, removed)
 }

@@ -46,6 +46,25 @@ test "the upgrade example has the charges that README.md shows" with scenarios {
   })
 }
 
+test "refresh is true or false, and any other value refuses the night" with scenarios {
+  // The customer holds 3 of the 5 cells, in an image that's older than tonight's scene.
+  night = upgrade_example
+    .replace(`"scene": "january", "date": "2027-01-04"`, `"scene": "june", "date": "2026-06-01"`)
+    .replace(`"license": "publish",`, `"license": "internal", FIELD`)
+  with_tool(() => {
+    for (field, billed) in [("", 2), (`"refresh": false,`, 2), (`"refresh": true,`, 5)] {
+      printed = json.parse(run_command("", input: night.replace("FIELD", field)).stdout)
+      expect printed.at("bills").item(0).at("cells").at("billed").int() == billed
+    }
+
+    for value in [`"yes"`, "1", "0", `"true"`, "null", "[]"] {
+      reason = if value == "null" { "is null" } else { "must be true or false" }
+      expect run_command("", input: night.replace("FIELD", `"refresh": ` + value + ","))
+        == CommandResult { exit_code: 1, stderr: "price-orders: \"orders[0].refresh\": {reason}\n" }
+    }
+  })
+}
+
 data Listed { new_holdings: List<Holding> }
 Listed is json.Json
 

@@ -65,9 +65,11 @@ proof fn charges_follow_holdings(
 ) {
   require match_up(bill.charges, deliveries)
   require every delivery in deliveries { upgrades.is_upgraded_rightly(delivery, lots, price_list) }
-  require every image: Image?, cell: Cell {
-    if orders.is_delivered(deliveries, cell) {
-      ownership.any_holds_image(lots, image, cell) == ledger.holds(bill.customer, image, cell)
+  require every delivery in deliveries {
+    every image: Image, cell: Cell {
+      if delivery.ground.has(cell) and image.scene == delivery.scene.id {
+        ownership.any_holds_image(lots, image, cell) == ledger.holds(bill.customer, image, cell)
+      }
     }
   }
 
