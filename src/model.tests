@@ -55,6 +55,12 @@ fn is_served(order: Order, held: Image?, night: Night) -> Bool {
   is_acceptable(order, image.date, image.resolution_m, night.date) and not is_wider
 }
 
+// Says whether a holding that serves a refresh order still leaves the cell already owned.
+fn stops_refresh(held: Image?, scene: Scene) -> Bool {
+  image = held else return true
+  image.date > scene.date or image.scene == scene.id
+}
+
 fn days_before(date: time.Date, days: Int) -> time.Date {
   date.plus_days(-days) else panic("that's a date")
 }
@@ -138,9 +144,15 @@ fn model_order(
       )
       .map(holding => copy holding.image)
     if bought.get((order.customer, cell)) is some(tonight) { held.extend(tonight) }
-    if held.any(image => is_served(order, image, night)) {
+    best = best_scene(order, scenes, night.date, cell)
+    var serving = held.filter(image => is_served(order, image, night))
+    if order.refresh and best is some(at) {
+      serving.retain(image => stops_refresh(image, scenes[at]))
+    }
+
+    if not serving.is_empty() {
       owned += 1
-    } else if best_scene(order, scenes, night.date, cell) is some(at) {
+    } else if best is some(at) {
       upgraded_from = widest_held(held, scenes[at], night)
       for edit line in lines {
         if line.scene == scenes[at].id and line.upgraded_from == upgraded_from {
@@ -355,6 +367,50 @@ test "nights with held images match the model too" (seed: u64) {
   expect library(night) == model(night)
 }
 
+// A night on which most orders are refresh orders, over held images of many scenes and dates.
+pub fn refresh_night(seed: u64) -> Night {
+  var night = licensed_night(seed), rng = random.new(seed ^ 0x5555)
+  if rng.below(2) == 0 { night.scenes = random_night(seed).scenes }
+  for _ in 0..rng.below(6) {
+    night.holdings.push(Holding {
+      customer: "acme",
+      polygons: random_polygons(edit rng, 1),
+      image: random_image(edit rng, night),
+    })
+  }
+
+  for edit order in night.orders { order.refresh = rng.below(4) > 0 }
+  night
+}
+
+test "nights with refresh orders match the model too" (seed: u64) {
+  night = refresh_night(seed)
+  expect library(night) == model(night)
+}
+
+test "after a refresh order, what's held is as new as any acceptable clear scene" (seed: u64) {
+  night = refresh_night(seed)
+  var holdings = copy night.holdings
+  for at, bill in night.price() {
+    holdings += bill.new_holdings()
+    order = night.orders[at]
+    if not order.refresh { continue }
+    serving = holdings.filter(
+      holding => holding.customer == order.customer and is_served(order, holding.image, night)
+    )
+
+    for cell in samples.small_grid().filter(cell => is_inside_any(order.polygons, cell)) {
+      for scene in night.scenes {
+        if best_scene(order, [scene], night.date, cell) is none { continue }
+        expect serving.any(
+          holding => is_inside_any(holding.polygons, cell)
+            and (holding.image?.date else scene.date) >= scene.date
+        )
+      }
+    }
+  }
+}
+
 test "no bill has more patches than it would under a clear sky, with nothing owned" (seed: u64) {
   night = each(random_night(seed), scattered_night(seed))
   for at, bill in night.price() {
@@ -376,13 +432,13 @@ test "the order in which scenes are listed changes nothing" (seed: u64) {
 }
 
 test "with its new holdings, a night that's priced again bills nothing" (seed: u64) {
-  night = each(random_night(seed), licensed_night(seed))
+  night = each(random_night(seed), licensed_night(seed), refresh_night(seed))
   holdings = night.holdings + night.price().flat_map(bill => bill.new_holdings())
   expect Night { ..night, holdings }.price().all(bill => bill.cells.billed == 0 and bill.total == 0)
 }
 
 test "an order that's repeated in the same night bills nothing" (seed: u64) {
-  night = licensed_night(seed)
+  night = each(licensed_night(seed), refresh_night(seed))
   again = night.orders.reversed().map(order => Order { ..order, id: "{order.id} again" })
   priced = Night { ..night, orders: night.orders + again }.price()
   expect priced[again.size..].all(bill => bill.cells.billed == 0 and bill.total == 0)
@@ -391,7 +447,7 @@ test "an order that's repeated in the same night bills nothing" (seed: u64) {
 test "the multipliers paid for a cell of a scene add up to that of the last license bought" (
   seed: u64,
 ) {
-  night = Night { ..licensed_night(seed), holdings: [] }
+  night = Night { ..each(licensed_night(seed), refresh_night(seed)), holdings: [] }
   var paid = Map<(Text, Text, Cell), Int>()
   for bill in night.price() {
     whole = multiplier_of(night, bill.license)
@@ -407,14 +463,14 @@ test "the multipliers paid for a cell of a scene add up to that of the last lice
 }
 
 test "a night that's split in two is billed as a whole one, given the new holdings" (seed: u64) {
-  night = each(random_night(seed), licensed_night(seed))
+  night = each(random_night(seed), licensed_night(seed), refresh_night(seed))
   first = Night { ..night, orders: night.orders[..2] }
   holdings = night.holdings + nights.new_holdings(first.price())
   expect library(Night { ..night, holdings, orders: night.orders[2..] }) == model(night)[2..]
 }
 
 test "a bill's regions have the bounds of their own cells, and not the order's" (seed: u64) {
-  for bill in each(random_night(seed), licensed_night(seed)).price() {
+  for bill in each(random_night(seed), licensed_night(seed), refresh_night(seed)).price() {
     for region in bill.charges.map(charge => copy charge.ground) + [bill.unfilled] {
       expect region.bounds == grid.Region.of(region.runs).bounds
     }
@@ -440,6 +496,21 @@ test "the drawn nights have upgrades from several licenses, which share top-ups"
   expect outcomes.any(
     outcome => outcome.lines.count(line => line.upgraded_from is not none and line.top_up > 0) >= 2
   )
+}
+
+test "the drawn nights have refresh orders that replace some held images and keep others" {
+  expect List.filled_by(200, seed => refresh_night(u64(seed))).count(night => {
+    wish = night.orders[0]
+    images = night.holdings.filter(holding => holding.image is not none)
+    [plain, fresh] = [false, true].map(
+      refresh => Night {
+        ..night,
+        holdings: images,
+        orders: [Order { ..wish, refresh }],
+      }.price()[0].cells
+    ) else panic("there are two")
+    0 < fresh.already_owned < plain.already_owned
+  }) >= 10
 }
 
 test "the drawn nights have bills of many patches" {

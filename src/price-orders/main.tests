@@ -102,7 +102,7 @@ fn bill_json(id: Str, customer: Str, outcome: model.Outcome) -> Text {
 
 test "the command prints the model's bills, and a holding for each charge" (seed: u64)
     with scenarios {
-  night = each(model.random_night(seed), model.licensed_night(seed))
+  night = each(model.random_night(seed), model.licensed_night(seed), model.refresh_night(seed))
   outcomes = model.model(night)
   entries = List.filled_by(
     outcomes.size,
