@@ -62,7 +62,7 @@ internal fn supply(
   if order.refresh {
     // What's owned depends on each cell's scene, so the scenes are chosen first.
     (deliveries, up_to_date) = remove_up_to_date(order.fill(edit wanted, catalog, today), serving)
-    already_owned = up_to_date + ownership.remove_held(serving, edit wanted)
+    already_owned = up_to_date + remove_together(serving, edit wanted)
     return Supply { deliveries, already_owned, upgradable }
   }
 
@@ -76,14 +76,18 @@ fn remove_up_to_date(take deliveries: List<Delivery>, lots: [read Lot]) -> (List
   var kept = List<Delivery>(), removed = 0
   for delivery in take deliveries {
     var ground = take delivery.ground
-    current = lots.filter(
-      lot => ground.meets(lot.bounds) and not images.replaces(delivery.scene, lot.image)
-    )
-
-    removed += ownership.remove_held(current, edit ground)
+    current = lots.filter(lot => not images.replaces(delivery.scene, lot.image))
+    removed += remove_together(current, edit ground)
     ground.trim()  // What's left is kept in the bill.
     if not ground.is_empty() { kept.push(Delivery { scene: delivery.scene, ground }) }
   }
 
   (kept, removed)
+}
+
+// Removes the cells of these lots from `ground`, and returns how many there were. Clouds can leave
+// it in so many runs that it would be slow to shift them for each lot, as `remove_held` does.
+fn remove_together(lots: [read Lot], edit ground: Region) -> Int {
+  held = ownership.cells_near(lots.filter(lot => ground.meets(lot.bounds)), ground)
+  ground.extract(held).count()
 }

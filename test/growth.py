@@ -105,6 +105,30 @@ def unusable_images():
             for holder in ["c", "other"]]
 
 
+def refreshes(night, first):
+    """The night with `refresh` on every order but the first few."""
+    later = [{**order, "refresh": True} for order in night["orders"][first:]]
+    return {**night, "orders": night["orders"][:first] + later}
+
+
+def refreshed_fields():
+    """A refresh of fields, when their buyer and when another has just bought the county."""
+    return [refreshes(night, 1) for night in fields_after_county()]
+
+
+def refreshed_county():
+    """A refresh of a county, when its buyer and when another has just bought its fields."""
+    return [refreshes(night, 5000) for night in county_after_fields()]
+
+
+def refreshed_country():
+    """A refresh of a country, when its buyer and when another has just bought it."""
+    whole = box(0, 0, 100_000, 100_000)
+    scenes = busy_night(300, 0)["scenes"]
+    return [refreshes(night_of(scenes, [(buyer, whole), ("c", whole)]), 1)
+            for buyer in ["c", "other"]]
+
+
 def one_long_holding():
     """Fields, when one holding of 100,000 distant polygons is their buyer's and another's."""
     steps = [box(-at - 9, at, -at, at + 1) for at in range(100_000)]
@@ -199,6 +223,9 @@ CASES = [
     upgraded_fields,
     upgraded_county,
     unusable_images,
+    refreshed_fields,
+    refreshed_county,
+    refreshed_country,
     one_long_holding,
     detailed_footprints,
     filled_fields,

@@ -43,6 +43,13 @@ fn main() {
   night.holdings += pricing.new_holdings(bills)
   Console.print("then {night.price()[0].total}")
 
+  var later = copy night
+  later.date = time.Date { year: 2027, month: 1, day: 7 }
+  later.scenes.push(pricing.Scene { ..night.scenes[0], id: "t", date: later.date, footprint: square(2) })
+  later.orders[0].refresh = true
+  refreshed = later.price()[0]
+  Console.print("refreshed {refreshed.cells.billed} for {refreshed.total}")
+
   night.orders[0].license = "publish"
   upgrade = night.price()[0].charges[0]
   Console.print("from {upgrade.upgraded_from else "nothing"} for {upgrade.amount}")
@@ -59,6 +66,7 @@ stet run src/main.stet > printed
 diff - printed <<'END'
 8 for 160.00, 7 unfilled
 then 0.00
+refreshed 3 for 60.00
 from internal for 80.00
 order "o": the license "resale" has no price
 customer "acme": the held license "trial" has no price
