@@ -100,6 +100,19 @@ pub spec fn Bill.only_upgrades(self, held: Image, cell: Cell, price_list: PriceL
   }
 }
 
+// If the bill has this cell, it's for a refresh order, and in another scene than the held image's,
+// which is no older.
+pub spec fn Bill.only_refreshes(self, held: Image?, cell: Cell, order: Order) -> Bool {
+  every charge in @charges {
+    if charge.ground.has(cell) {
+      order.refresh
+        and held is some(image)
+        and charge.date >= image.date
+        and charge.scene != image.scene
+    }
+  }
+}
+
 pub spec fn Bill.has_no_cell_twice(self) -> Bool {
   every j in 0..@charges.size {
     every i in 0..j { grid.are_apart(@charges[i].ground, @charges[j].ground) }

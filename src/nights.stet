@@ -72,6 +72,40 @@ spec fn Night.is_owned(self, cell: Cell, order: Order, earlier: [Bill]) -> Bool 
   }
 }
 
+spec fn Night.spares_served_cells(self, bill: Bill, order: Order, earlier: [Bill]) -> Bool {
+  opaque
+
+  every held: Image?, cell: Cell {
+    if @holds(earlier, order.customer, held, cell)
+        and images.would_serve(held, order, @prices, @date) {
+      bill.only_refreshes(held, cell, order)
+    }
+  }
+}
+
+// Wherever an acceptable scene shows an ordered cell clear, the customer has one as new.
+spec fn Night.is_up_to_date(self, order: Order, priced: [Bill]) -> Bool {
+  opaque
+
+  every cell: Cell {
+    every scene in @scenes {
+      if any_covers(order.polygons, cell) and order.can_fill(cell, scene, @date) {
+        @holds_as_new(scene, cell, order, priced)
+      }
+    }
+  }
+}
+
+// The customer has the cell in imagery that serves the order and is at least as new as the scene,
+// or with no image.
+spec fn Night.holds_as_new(self, scene: Scene, cell: Cell, order: Order, priced: [Bill]) -> Bool {
+  any held: Image? {
+    @holds(priced, order.customer, held, cell)
+      and images.would_serve(held, order, @prices, @date)
+      and (held is none or (held is some(image) and image.date >= scene.date))
+  }
+}
+
 // The bill is right for the order, given the bills that came before it.
 spec fn Night.agrees_with(self, bill: Bill, order: Order, earlier: [Bill]) -> Bool {
   bill.order == order.id
@@ -214,6 +248,19 @@ pub fn Night.price(self) -> List<Bill> fails Problem {
     }
   }
 
+  // Where a holding serves an order, nobody pays unless they asked for a refresh. Even then, they
+  // never pay on ground that's held with no image, for an older scene, or for the one they hold.
+  claim if succeeds {
+    every i in 0..result.size { @spares_served_cells(result[i], @orders[i], result[..i]) }
+  }
+
+  // A refresh order leaves its customer up to date.
+  claim if succeeds {
+    every i in 0..result.size {
+      if @orders[i].refresh { @is_up_to_date(@orders[i], result[..i + 1]) }
+    }
+  }
+
   if first_repeat(@scenes.map(scene => copy scene.id)) is some(id) {
     fail Problem.repeated_scene(id)
   }
@@ -244,6 +291,8 @@ pub fn Night.price(self) -> List<Bill> fails Problem {
       fail Problem.too_large(order.id)
     }
 
+    proof settles_in_any_order(self, bill, order, priced, ledger, catalog.scenes)
+
     // Stating this of the new bill alone keeps the proof quick.
     prove @agrees_with(bill, order, priced)
     proof bills.follows_in_any_order(
@@ -270,6 +319,16 @@ pub fn Night.price(self) -> List<Bill> fails Problem {
     }
   } by {
     repeat_bills_nothing(self, priced, i, j)
+  }
+
+  prove every i in 0..priced.size { @spares_served_cells(priced[i], @orders[i], priced[..i]) } by {
+    served_cells_are_only_refreshed(self, priced[i], @orders[i], priced[..i])
+  }
+
+  prove every i in 0..priced.size {
+    if @orders[i].refresh { @is_up_to_date(@orders[i], priced[..i + 1]) }
+  } by {
+    refresh_brings_up_to_date(self, priced, i)
   }
 
   priced

@@ -94,6 +94,7 @@ internal fn Order.fill(
     catalog.scenes.has(delivery.scene)
       and @accepts(delivery.scene, today)
       and not delivery.ground.is_empty()
+      and delivery.upgraded_from is none
   }
 
   claim every delivery in result {

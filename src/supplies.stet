@@ -37,13 +37,7 @@ internal fn supply(
       and wanted.has(cell) == (is_wanted and not has_scene)
   }
 
-  claim orders.are_apart(result.deliveries)
-  claim every j in 0..result.deliveries.size {
-    every i in 0..j {
-      result.deliveries[i].scene.may_precede(result.deliveries[j].scene)
-    }
-  }
-
+  claim orders.are_apart(result.deliveries), are_ranked(result.deliveries)
   claim result.already_owned >= 0
   claim result.already_owned + delivered_count(result.deliveries) + cell_count(wanted.runs)
     == cell_count((old wanted).runs)
@@ -70,11 +64,52 @@ internal fn supply(
   Supply { deliveries: order.fill(edit wanted, catalog, today), already_owned, upgradable }
 }
 
+// There's one delivery for each scene, and the preferred scene is first.
+spec fn are_ranked(deliveries: [Delivery]) -> Bool {
+  every j in 0..deliveries.size {
+    every i in 0..j { deliveries[i].scene.may_precede(deliveries[j].scene) }
+  }
+}
+
+// The delivery has the cell, and its scene replaces every lot there.
+spec fn is_left(cell: Cell, delivery: Delivery, lots: [read Lot]) -> Bool {
+  delivery.ground.has(cell) and every lot in lots {
+    if lot.has(cell) { images.would_replace(delivery.scene, lot.image) }
+  }
+}
+
+spec fn is_rest_of(part: Delivery, whole: Delivery, lots: [read Lot]) -> Bool {
+  identical(part.scene, whole.scene)
+    and not part.ground.is_empty()
+    and every cell: Cell { part.ground.has(cell) == is_left(cell, whole, lots) }
+}
+
 // Takes the cells of the lots that its scene doesn't replace out of each delivery. Returns the
 // deliveries that have cells left, and how many cells were taken out.
 fn remove_up_to_date(take deliveries: List<Delivery>, lots: [read Lot]) -> (List<Delivery>, Int) {
+  proved require orders.are_apart(deliveries), are_ranked(deliveries)
+  claim every part in result.0 {
+    part.upgraded_from is none and any whole in old deliveries { is_rest_of(part, whole, lots) }
+  }
+
+  claim every cell: Cell {
+    is_delivered(result.0, cell) == any whole in old deliveries { is_left(cell, whole, lots) }
+  }
+
+  claim orders.are_apart(result.0), are_ranked(result.0)
+  claim result.1 >= 0 and result.1 + delivered_count(result.0) == delivered_count(old deliveries)
+
   var kept = List<Delivery>(), removed = 0
-  for delivery in take deliveries {
+  for at, delivery in take deliveries {
+    invariant every part in kept {
+      part.upgraded_from is none
+        and any whole in (old deliveries)[..at] { is_rest_of(part, whole, lots) }
+    }
+
+    invariant every cell: Cell {
+      is_delivered(kept, cell) == any whole in (old deliveries)[..at] { is_left(cell, whole, lots) }
+    }
+
     var ground = take delivery.ground
     current = lots.filter(lot => not images.replaces(delivery.scene, lot.image))
     removed += remove_together(current, edit ground)
@@ -88,6 +123,12 @@ fn remove_up_to_date(take deliveries: List<Delivery>, lots: [read Lot]) -> (List
 // Removes the cells of these lots from `ground`, and returns how many there were. Clouds can leave
 // it in so many runs that it would be slow to shift them for each lot, as `remove_held` does.
 fn remove_together(lots: [read Lot], edit ground: Region) -> Int {
+  claim every cell: Cell {
+    ground.has(cell) == ((old ground).has(cell) and not ownership.any_holds(lots, cell))
+  }
+
+  claim result >= 0 and result + cell_count(ground.runs) == cell_count((old ground).runs)
+
   held = ownership.cells_near(lots.filter(lot => ground.meets(lot.bounds)), ground)
   ground.extract(held).count()
 }

@@ -16,11 +16,7 @@ proof fn held_cells_are_only_upgraded(night: Night, priced: [Bill], at: Int) {
     }
   }
 
-  prove every image: Image, cell: Cell {
-    if night.holds(priced[..at], priced[at].customer, image, cell) {
-      every scene in night.scenes { not image.contradicts(scene) }
-    }
-  }
+  held_images_agree(night, priced, at)
 }
 
 // Any cell that the repeat could be billed for was billed to the first order, whose image serves
@@ -40,5 +36,132 @@ proof fn repeat_bills_nothing(night: Night, priced: [Bill], first: Int, again: I
     sold = priced[first].charges.first_where(each => each.ground.has(cell)) else return
     image = priced[first].image_of(sold)
     prove night.holds(priced[..again], night.orders[again].customer, image, cell)
+  }
+}
+
+// What's owned doesn't depend on the order in which the scenes are listed.
+proof fn settles_in_any_order(
+  night: Night,
+  bill: Bill,
+  order: Order,
+  earlier: [Bill],
+  ledger: Ledger,
+  ranked: [Scene],
+) {
+  require is_permutation(ranked, night.scenes)
+  require every image: Image?, cell: Cell {
+    ledger.holds(order.customer, image, cell) == night.holds(earlier, order.customer, image, cell)
+  }
+
+  require every cell: Cell {
+    is_owned = ledger.owns(order, cell, ranked, night.prices, night.date)
+    bill.settles(cell, order, is_owned, ranked, night.date)
+  }
+
+  claim every cell: Cell {
+    bill.settles(cell, order, night.is_owned(cell, order, earlier), night.scenes, night.date)
+  }
+
+  prove every cell: Cell {
+    ledger.owns(order, cell, ranked, night.prices, night.date)
+      == night.is_owned(cell, order, earlier)
+  } by {
+    owns_in_any_order(night, order, cell, ranked)
+  }
+}
+
+proof fn owns_in_any_order(night: Night, order: Order, cell: Cell, ranked: [Scene]) {
+  require is_permutation(ranked, night.scenes)
+  claim every held: Image? {
+    images.would_own(held, cell, order, ranked, night.prices, night.date)
+      == images.would_own(held, cell, order, night.scenes, night.prices, night.date)
+  }
+
+  prove every scene: Scene {
+    order.is_best(cell, scene, ranked, night.date)
+      == order.is_best(cell, scene, night.scenes, night.date)
+  }
+}
+
+// A billed cell isn't owned, so its best scene replaces every holding that serves the order there.
+proof fn served_cells_are_only_refreshed(night: Night, bill: Bill, order: Order, earlier: [Bill]) {
+  require night.agrees_with(bill, order, earlier)
+  claim night.spares_served_cells(bill, order, earlier)
+
+  prove every held: Image?, cell: Cell {
+    if night.holds(earlier, order.customer, held, cell)
+        and images.would_serve(held, order, night.prices, night.date) {
+      bill.only_refreshes(held, cell, order)
+    }
+  } by {
+    if bill.bills(cell) {
+      prove not night.is_owned(cell, order, earlier)
+      prove if night.holds(earlier, order.customer, held, cell) {
+        not images.would_own(held, cell, order, night.scenes, night.prices, night.date)
+      }
+    }
+  }
+}
+
+proof fn refresh_brings_up_to_date(night: Night, priced: [Bill], at: Int) {
+  require night.has_no_mistake(), night.agrees_with_all(priced), 0 <= at < priced.size
+  claim if night.orders[at].refresh { night.is_up_to_date(night.orders[at], priced[..at + 1]) }
+
+  order = night.orders[at]
+  prove every cell: Cell {
+    every scene in night.scenes {
+      if order.refresh
+          and any_covers(order.polygons, cell)
+          and order.can_fill(cell, scene, night.date) {
+        night.holds_as_new(scene, cell, order, priced[..at + 1])
+      }
+    }
+  } by {
+    if order.refresh
+        and any_covers(order.polygons, cell)
+        and order.can_fill(cell, scene, night.date) {
+      refreshed_cell_is_as_new(night, priced, at, cell, scene)
+    }
+  }
+}
+
+// The cell is either billed for its best scene, or held in an image that this doesn't replace.
+proof fn refreshed_cell_is_as_new(night: Night, priced: [Bill], at: Int, cell: Cell, scene: Scene) {
+  require night.has_no_mistake(), night.agrees_with_all(priced), 0 <= at < priced.size
+  require night.orders[at].refresh, any_covers(night.orders[at].polygons, cell)
+  require night.scenes.has(scene), night.orders[at].can_fill(cell, scene, night.date)
+  claim night.holds_as_new(scene, cell, night.orders[at], priced[..at + 1])
+
+  order = night.orders[at]
+  prove night.agrees_with(priced[at], order, priced[..at])
+  if priced[at].charges.first_where(each => each.ground.has(cell)) is some(sold) {
+    image = priced[at].image_of(sold)
+    prove night.holds(priced[..at + 1], order.customer, image, cell)
+    prove images.would_serve(image, order, night.prices, night.date) and image.date >= scene.date
+  } else {
+    prove night.is_owned(cell, order, priced[..at])
+    best_scene_exists(order, cell, night.scenes, night.date)
+    held_images_agree(night, priced, at)
+    prove night.holds_as_new(scene, cell, order, priced[..at])
+  }
+}
+
+proof fn best_scene_exists(order: Order, cell: Cell, scenes: [Scene], today: time.Date) {
+  claim if any scene in scenes { order.can_fill(cell, scene, today) } {
+    any best in scenes { order.is_best(cell, best, scenes, today) }
+  }
+
+  if scenes.size > 0 {
+    best_scene_exists(order, cell, scenes[..scenes.size - 1], today)
+  }
+}
+
+// A held image of one of tonight's scenes has that scene's date and resolution.
+proof fn held_images_agree(night: Night, priced: [Bill], at: Int) {
+  require night.has_no_mistake(), night.agrees_with_all(priced), 0 <= at < priced.size
+  claim every image: Image, cell: Cell {
+    if night.holds(priced[..at], priced[at].customer, image, cell) {
+      every scene in night.scenes { not image.contradicts(scene) }
+    }
   }
 }
