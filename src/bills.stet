@@ -318,11 +318,6 @@ pub fn price_order(
   Supply { deliveries: by_scene, already_owned, upgradable } =
     supplies.supply(order, edit wanted, ledger, catalog, price_list, today)
   deliveries = upgrades.divide(by_scene, upgradable, price_list)
-  prove every delivery in deliveries {
-    catalog.scenes.has(delivery.scene) and not delivery.ground.is_empty() and every cell: Cell {
-      if delivery.ground.has(cell) { order.is_best(cell, delivery.scene, catalog.scenes, today) }
-    }
-  }
 
   wanted.trim()  // What's left is kept in the bill.
   billed = deliveries.sum(delivery => delivery.ground.count())

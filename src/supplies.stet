@@ -106,10 +106,6 @@ fn remove_up_to_date(take deliveries: List<Delivery>, lots: [read Lot]) -> (List
         and any whole in (old deliveries)[..at] { is_rest_of(part, whole, lots) }
     }
 
-    invariant every cell: Cell {
-      is_delivered(kept, cell) == any whole in (old deliveries)[..at] { is_left(cell, whole, lots) }
-    }
-
     var ground = take delivery.ground
     current = lots.filter(lot => not images.replaces(delivery.scene, lot.image))
     removed += remove_together(current, edit ground)

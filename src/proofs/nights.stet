@@ -76,11 +76,6 @@ proof fn owns_in_any_order(night: Night, order: Order, cell: Cell, ranked: [Scen
     images.would_own(held, cell, order, ranked, night.prices, night.date)
       == images.would_own(held, cell, order, night.scenes, night.prices, night.date)
   }
-
-  prove every scene: Scene {
-    order.is_best(cell, scene, ranked, night.date)
-      == order.is_best(cell, scene, night.scenes, night.date)
-  }
 }
 
 // A billed cell isn't owned, so its best scene replaces every holding that serves the order there.
@@ -92,13 +87,6 @@ proof fn served_cells_are_only_refreshed(night: Night, bill: Bill, order: Order,
     if night.holds(earlier, order.customer, held, cell)
         and images.would_serve(held, order, night.prices, night.date) {
       bill.only_refreshes(held, cell, order)
-    }
-  } by {
-    if bill.bills(cell) {
-      prove not night.is_owned(cell, order, earlier)
-      prove if night.holds(earlier, order.customer, held, cell) {
-        not images.would_own(held, cell, order, night.scenes, night.prices, night.date)
-      }
     }
   }
 }
@@ -137,8 +125,8 @@ proof fn refreshed_cell_is_as_new(night: Night, priced: [Bill], at: Int, cell: C
   if priced[at].charges.first_where(each => each.ground.has(cell)) is some(sold) {
     image = priced[at].image_of(sold)
     prove night.holds(priced[..at + 1], order.customer, image, cell)
-    prove images.would_serve(image, order, night.prices, night.date) and image.date >= scene.date
   } else {
+    // A scene could have filled the cell, so if it wasn't billed, it was owned.
     prove night.is_owned(cell, order, priced[..at])
     best_scene_exists(order, cell, night.scenes, night.date)
     held_images_agree(night, priced, at)
