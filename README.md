@@ -3,6 +3,7 @@
 A library that prices a night's imagery orders by ground area, and a small command that drives it.
 It takes out the cells where a customer already holds imagery that serves the order, gives each
 other cell to the newest acceptable scene that shows it clear, and returns the charges by scene.
+A refresh order gets that scene on held ground too.
 
     stet build src/price-orders/main.stet -o tmp/main
     tmp/main examples/night.json              # prints examples/bills.json
@@ -28,7 +29,7 @@ has a whole caller.
 | `prices` | `cell_size_m` (whole meters), `area_tiers`, the `resolution` and `freshness` bands, `licenses` and `patch_minimum`. Tiers and bands start from 0, and each runs up to the next |
 | `scenes` | Each has an `id`, `date`, `resolution_m`, a `footprint` polygon and a list of `clouds` |
 | `holdings` | Each has a `customer`, and the `polygons` that they hold. It may have an `image`, with all of `scene` (an id), `date`, `resolution_m` and `license` |
-| `orders` | Each has an `id`, `customer`, `license` and `polygons`, and may limit its scenes by `earliest`, `latest` and `max_resolution_m` |
+| `orders` | Each has an `id`, `customer`, `license` and `polygons`, and may limit its scenes by `earliest`, `latest` and `max_resolution_m`. It may have `refresh`, which is `true` or `false`, and `false` if it's left out |
 | `max_order_rows` | Optional. The most rows that one order's polygons may span, added together. It's 20 million unless it's given |
 
 A polygon is a list of `[x, y]` corners, in whole cells, up to a billion from 0. It covers the cells
@@ -55,9 +56,10 @@ same patch for 285.80, and a patch of 1 km² whose 9.22 is topped up to 25.00.
 ## Holdings and upgrades
 
 A cell is already owned if a holding that serves the order covers it, even where there's a newer
-scene. A holding with no image serves every order of its customer. One with an image serves an order
-that would accept a scene of that date and resolution tonight, and whose license isn't wider. A
-license is wider than another if its multiplier is larger on tonight's price list.
+scene, unless it's a [refresh order](#refresh-orders). A holding with no image serves every order of
+its customer. One with an image serves an order that would accept a scene of that date and
+resolution tonight, and whose license isn't wider. A license is wider than another if its multiplier
+is larger on tonight's price list.
 
 **A license must stay on the price list while anyone holds it.** A night is refused if an image's
 license has no price, or it has the id of one of tonight's scenes with another date or resolution.
@@ -74,17 +76,42 @@ internal use (1), and orders those and 2 km² more to publish (2). At 10.00 a km
     {"scene": "january", "upgraded_from": "internal",
      "cells": 3, "imagery": 30.00, "top_up": 0.00, "amount": 30.00}
 
+## Refresh orders
+
+An order with `"refresh": true`, or `refresh: true` in Stet, brings a site up to date. It gets each
+cell's newest acceptable clear scene, even where a holding serves the order. That's priced like any
+other imagery, and gives new holdings as usual.
+
+A cell is still already owned if a holding serves the order there, and any of these is so:
+
+- The holding has no image, so there's no date to go by.
+- Its image is dated after the cell's scene. A refresh never goes backward.
+- Its image is of that very scene. Nobody pays for the same imagery twice.
+- The cell has no acceptable clear scene.
+
+So if a customer holds June's imagery on 3 km², and orders those and 1 km² more at 10.00 a km², a
+plain order costs 10.00. A refresh order gets all 4 km² of January's scene for 40.00, and a second
+one costs nothing until there's another scene. One from the same day as the held image is sold, if
+it's the cell's preferred scene.
+
 [NOTES.md](NOTES.md) has the finer rules.
 
 ## What's proved
 
-For every night that `Night.price` returns bills for, from the polygons' corners on:
+For every night that `Night.price` returns bills for, with or without refresh orders, from the
+polygons' corners on:
 
 - No cell is in two charges of a bill.
-- A cell is billed exactly if it was ordered, no holding serves the order there, and an acceptable
-  scene shows it clear. It's billed for the newest such scene, then the sharpest, then the first by
-  id. A scene is acceptable exactly if it's within the order's limits and isn't dated after the
-  night. Here and below, the customer's earlier charges that night count as holdings.
+- A cell is billed exactly if it was ordered, isn't already owned, and an acceptable scene shows it
+  clear. It's billed for the newest such scene, then the sharpest, then the first by id. A scene is
+  acceptable exactly if it's within the order's limits and isn't dated after the night.
+- A cell is already owned exactly if a holding serves the order there, and for a refresh order, one
+  of the four cases above applies. Here and below, the customer's earlier charges that night count
+  as holdings.
+- Where a holding serves an order, only a refresh order is billed. It's never billed where that
+  holding has no image, nor for the held scene or an older one.
+- After a refresh order, wherever an acceptable scene shows an ordered cell clear, the customer holds
+  imagery that serves the order and is at least as new, or has a holding with no image.
 - A billed cell is an upgrade exactly if the customer holds it in that scene. It's upgraded from the
   widest license that they hold for it, and of equally wide ones, the first by name.
 - Nobody is billed again for a cell of a scene that they hold, unless the license is wider than any
@@ -129,7 +156,7 @@ The proofs cover calls that return or refuse. They don't rule out a panic, or ru
 
 - Who gets a top-up's spare cents, and that each share reaches its own charge. These are compared
   with a slow cell-by-cell model, as whole bills are, on random nights with random dates, price
-  lists and held images.
+  lists, held images and refresh orders.
 - That the claims' idea of a polygon's inside is the usual one. The claims count the edges to a
   cell's left, and the model finds the inside another way, by angles.
 - Reading and writing JSON, and that the command prints the bills of the night that it read. Its
@@ -150,8 +177,11 @@ holdings that cross those rows, but not with its area. `max_order_rows` limits o
 | One order 100,000 cells square, over the same scenes | 15 to 35 s and 1 GB |
 | One order that spans 20 million rows | 15 to 25 s and 3.3 GB |
 | The same, with half of it an upgrade, and `--holdings` | 40 s and 3.8 GB |
+| The same rows as a refresh order, with half of each up to date, and `--holdings` | 25 s and 3.3 GB |
 | 80,000 small orders from one customer | 15 s |
 
-Two costs grow faster than the input. Each order is compared with the bounds of every scene and of
+Three costs grow faster than the input. Each order is compared with the bounds of every scene and of
 its customer's holdings and earlier charges, and each scene that's taken out of an order shifts the
-rest of that order in memory. [test/growth.py](test/growth.py) times such nights.
+rest of that order in memory. A refresh order also compares each of its scenes with the holdings
+over the order. It has to find every cell's scene, so it takes at least as long as an order for new
+ground, even if it bills nothing. [test/growth.py](test/growth.py) times such nights.
