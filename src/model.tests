@@ -498,19 +498,17 @@ test "the drawn nights have upgrades from several licenses, which share top-ups"
   )
 }
 
+// Returns how many cells of the night's first order are already owned by way of an image.
+fn owned_in_images(night: Night, refresh: Bool) -> Int {
+  holdings = night.holdings.filter(holding => holding.image is not none)
+  orders = [Order { ..night.orders[0], refresh }]
+  Night { ..night, holdings, orders }.price()[0].cells.already_owned
+}
+
 test "the drawn nights have refresh orders that replace some held images and keep others" {
-  expect List.filled_by(200, seed => refresh_night(u64(seed))).count(night => {
-    wish = night.orders[0]
-    images = night.holdings.filter(holding => holding.image is not none)
-    [plain, fresh] = [false, true].map(
-      refresh => Night {
-        ..night,
-        holdings: images,
-        orders: [Order { ..wish, refresh }],
-      }.price()[0].cells
-    ) else panic("there are two")
-    0 < fresh.already_owned < plain.already_owned
-  }) >= 10
+  drawn = List.filled_by(200, seed => refresh_night(u64(seed)))
+  expect drawn.count(night => 0 < owned_in_images(night, true) < owned_in_images(night, false))
+    >= 10
 }
 
 test "the drawn nights have bills of many patches" {
