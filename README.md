@@ -105,13 +105,13 @@ polygons' corners on:
 - A cell is billed exactly if it was ordered, isn't already owned, and an acceptable scene shows it
   clear. It's billed for the newest such scene, then the sharpest, then the first by id. A scene is
   acceptable exactly if it's within the order's limits and isn't dated after the night.
-- A cell is already owned exactly if a holding serves the order there, and for a refresh order, one
-  of the four cases above applies. Here and below, the customer's earlier charges that night count
-  as holdings.
+- An ordered cell is already owned exactly if a holding serves the order there, and for a refresh
+  order, one of the four cases above applies. Here and below, the customer's earlier charges that
+  night count as holdings.
 - Where a holding serves an order, only a refresh order is billed. It's never billed where that
   holding has no image, nor for the held scene or an older one.
-- After a refresh order, wherever an acceptable scene shows an ordered cell clear, the customer holds
-  imagery that serves the order and is at least as new, or has a holding with no image.
+- After a refresh order, wherever an acceptable scene shows an ordered cell clear, the customer
+  holds imagery that serves the order and is at least as new, or has a holding with no image.
 - A billed cell is an upgrade exactly if the customer holds it in that scene. It's upgraded from the
   widest license that they hold for it, and of equally wide ones, the first by name.
 - Nobody is billed again for a cell of a scene that they hold, unless the license is wider than any
