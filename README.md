@@ -98,59 +98,80 @@ it's the cell's preferred scene.
 
 ## What's proved
 
-For every night that `Night.price` returns bills for, with or without refresh orders, from the
-polygons' corners on:
+These hold for every night that `Night.price` returns bills for, with or without refresh orders. A
+customer's earlier charges that night count as holdings. The proofs don't rule out a panic, running
+out of memory or a slow night.
+
+**Which cells are billed**
 
 - No cell is in two charges of a bill.
 - A cell is billed exactly if it was ordered, isn't already owned, and an acceptable scene shows it
   clear. It's billed for the newest such scene, then the sharpest, then the first by id. A scene is
   acceptable exactly if it's within the order's limits and isn't dated after the night.
-- An ordered cell is already owned exactly if a holding serves the order there, and for a refresh
-  order, one of the four cases above applies. Here and below, the customer's earlier charges that
-  night count as holdings.
+- An ordered cell is already owned exactly if a holding serves the order there. For a refresh order,
+  one of the [four cases above](#refresh-orders) must apply too.
+- Billed, already owned and unfilled cells add up to the order's cell count.
 - Where a holding serves an order, only a refresh order is billed. It's never billed where that
   holding has no image, nor for the held scene or an older one.
 - After a refresh order, wherever an acceptable scene shows an ordered cell clear, the customer
   holds imagery that serves the order and is at least as new, or has a holding with no image.
-- A billed cell is an upgrade exactly if the customer holds it in that scene. It's upgraded from the
-  widest license that they hold for it, and of equally wide ones, the first by name.
+
+**Paying only once**
+
 - Nobody is billed again for a cell of a scene that they hold, unless the license is wider than any
   they hold for it. An order that's repeated in the same night bills nothing.
-- A bill has one charge for each scene's full-price cells, one for each scene and license that's
-  upgraded from, and no others. The preferred scene is first. Within a scene, the full price is
-  first, and then the upgrades by license name.
-- Billed, already owned and unfilled cells add up to the order's cell count.
+- A billed cell is an upgrade exactly if the customer holds it in that scene. It's upgraded from the
+  widest license that they hold for it, and of equally wide ones, the first by name.
+- `new_holdings` has a holding for each charge, in order, whatever it cost. It covers just the
+  charge's cells, for its customer, with the scene's id, date and resolution and the bill's license.
+- A later night that's given those holdings never bills that customer for the same cell of the same
+  scene, except as an upgrade to a wider license. Passing them on is up to the caller.
+
+In these rules, a scene is known only by its id, so the same picture under a new id can be sold
+again. "Wider" goes by the price list of the night that's being priced, so changing a license's
+multiplier can turn owned cells into an upgrade.
+
+**Patches and amounts**
+
 - Two billed cells of an order are in the same patch exactly if they're in one polygon, or in two
   that a chain of touching polygons joins. So cloud and owned ground never split a patch.
 - A bill's `patches` counts the patches that have a billed cell, and is never more than the order's
   number of polygons.
 - The total is exactly the sum, over those patches, of the price or the minimum, whichever is more.
-  The price is the one above, from the night's own tiers, bands and date and the order's license,
-  less the held one for an upgrade, with each charge's cells in a patch rounded once.
-- Each charge's imagery is its own part of those prices. The charges add up to the total, and
-  none is negative.
-- Nobody pays more than the list's dearest price for each billed cell, plus a minimum for each patch
-  and half a cent for each charge in each patch. An order with no billed cells costs nothing.
+  The price is [as described above](#how-an-order-is-priced), from that night's price list, and an
+  upgrade pays only the difference between the licenses. Each charge is rounded once in each patch.
+- A bill has one charge for each scene's full-price cells, one for each scene and license that's
+  upgraded from, and no others. Scenes are listed newest first, with ties settled as for cells.
+  Within a scene, the full price is first, and then the upgrades by license name.
+- A charge's `imagery` is the price of its own cells. The charges add up to the total, and none is
+  negative.
+- A patch's top-up is split into shares by each charge's number of billed cells, to within a cent.
+  That each charge's `top_up` is made of its own shares is only tested.
+- Nobody pays more than the dearest price for each billed cell, plus a minimum for each patch and
+  half a cent for each charge in each patch. An order with no billed cells costs nothing.
+- More area never has a lower base price.
 
-Across nights, `new_holdings` has a holding for each charge, in order, whatever it cost. That covers
-just the charge's cells, for its customer, with the scene's id, date and resolution and the order's
-license. A later night whose holdings include those never bills that customer for the same cell of
-the same scene, except as an upgrade to a wider license. Passing them on is up to the caller.
+The dearest price is the highest tier rate, times the largest resolution and freshness multipliers
+and that of the order's license. The rate counts as at least 0.01, and each multiplier as at least
+0.0001.
 
-A night is refused if it has a repeated scene or order id, an order or an image whose license has no
-price, an image that differs from tonight's scene of that id, or an order whose count of rows is
-over `max_order_rows`. The mistake that's named is really there. Counting the rows is only tested.
-The only other refusal is of an order as too large. That only happens if its area in m² doesn't fit
-in 63 bits, or its total wouldn't with every ordered cell at the dearest price, rounded up, and a
-patch of its own. The dearest price is the highest tier rate times the largest multipliers, with
-each of those taken as at least 0.01 or 0.0001.
+**Refusals**
 
-A patch's top-up is split among its charges by their numbers of billed cells, to within a cent.
+`Night.price` refuses a night that has any of these, and the mistake that it names is really there:
 
-More area never has a lower base price. The records that the command turns into JSON have each
-bill's own names, counts and amounts, and those new holdings.
+- A repeated scene or order id.
+- An order or an image whose license has no price.
+- An image whose date or resolution differs from tonight's scene of that id.
+- An order whose count of rows is over `max_order_rows`. Counting the rows is only tested.
 
-The proofs cover calls that return or refuse. They don't rule out a panic, or running out of memory.
+Its only other refusal is of an order as too large. That only happens if the order's area in m²
+doesn't fit in 63 bits, or its total in cents wouldn't if every ordered cell were a patch of its own
+at the dearest price, rounded up. The command also refuses badly formed input, before it's priced.
+
+**The command's report**
+
+Up to the point where it's written as JSON, the report has each bill's own names, counts and
+amounts, and with `--holdings`, the new holdings.
 
 ## What's only tested
 
