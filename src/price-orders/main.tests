@@ -65,6 +65,43 @@ test "refresh is true or false, and any other value refuses the night" with scen
   })
 }
 
+// A night on which acme orders the rectangle from (0, 0) to (width, height), at 10.00 a km2.
+fn sized_night(cell_size_m: Int, holdings: Str, width: Int, height: Int) -> Text {
+  var night = json.decode<Night>(upgrade_example) catch e { panic("the example is a night: {e}") }
+  night.prices.cell_size_m = cell_size_m
+  night.scenes[0].footprint = samples.box(0, 0, 100, 100)
+  night.holdings = []
+  night.orders = [samples.order("o", [samples.box(0, 0, width, height)])]
+  json.encode(night).replace(`"holdings":[]`, `"holdings":` + holdings)
+}
+
+// The first bill's cells and total.
+fn summary(night: Str) -> Text {
+  printed = json.parse(run_command("", input: night).stdout)
+  bill = printed.at("bills").item(0)
+  (billed, owned) =
+    (bill.at("cells").at("billed").int(), bill.at("cells").at("already_owned").int())
+  "{billed} billed, {owned} owned, {bill.at("total").json()}"
+}
+
+test "a new holding gives its cell size, and refuses a night with another" with scenarios {
+  with_tool(() => {
+    first = sized_night(1000, "[]", 4, 1)
+    expect summary(first) == "4 billed, 0 owned, 40.00"
+
+    printed = json.parse(run_command("--holdings", input: first).stdout)
+    added = printed.at("new_holdings")
+    expect summary(sized_night(1000, added.json(), 4, 1)) == "0 billed, 4 owned, 0.00"
+    expect run_command("", input: sized_night(100, added.json(), 40, 10)) == CommandResult {
+      exit_code: 1,
+      stderr: `price-orders: customer "acme": a holding is in 1000 m cells, `
+        + "but tonight's are 100 m\n",
+    }
+
+    expect added.item(0).at("cell_size_m").int() == 1000
+  })
+}
+
 data Listed { new_holdings: List<Holding> }
 Listed is json.Json
 
