@@ -401,6 +401,17 @@ pub proof fn no_cell_is_billed_again(earlier: [Bill], later: Night, image: Image
   }
 }
 
+// What was sold in cells of one size is never read in another, which would move it on the ground.
+pub proof fn sold_ground_never_moves(earlier: Night, later: Night) {
+  claim if earlier.price() returns priced {
+    if new_holdings(priced) returns added {
+      if added.any(holding => later.holdings.has(holding)) {
+        if later.price() returns _ { later.prices.cell_size_m == earlier.prices.cell_size_m }
+      }
+    }
+  }
+}
+
 fn record(edit ledger: Ledger, bill: Bill) {
   claim every customer: Text, image: Image?, cell: Cell {
     is_new = customer == bill.customer and bill.sells(image, cell)
