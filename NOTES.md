@@ -28,6 +28,8 @@
    polygons.
 8. After a refresh order, wherever an acceptable scene shows an ordered cell clear, the customer
    holds imagery that serves the order and is at least as new, or has a holding with no image.
+9. A holding that gives its cell size is never read in cells of another size, and every new holding
+   gives it.
 
 ## Other rules
 
@@ -74,6 +76,7 @@
   supplies to more than about 10^20 cents, at any step.
 - An image refuses the whole night too, if its license has no price, or it has the id of one of
   tonight's scenes with another date or resolution. That's so even if its customer has no order.
+- A holding's `cell_size_m` of `null` is the same as none, as it is for its `image`.
 - An order over `max_order_rows` refuses the whole night too. A row counts each time that one of its
   outlines climbs through it, so a U counts nearly twice its height.
 - There's no other limit on a night's size, so enough clouds, holdings or orders can use up the

@@ -28,7 +28,7 @@ has a whole caller.
 | `date` | The night's date, from which a scene's age is counted |
 | `prices` | `cell_size_m` (whole meters), `area_tiers`, the `resolution` and `freshness` bands, `licenses` and `patch_minimum`. Tiers and bands start from 0, and each runs up to the next |
 | `scenes` | Each has an `id`, `date`, `resolution_m`, a `footprint` polygon and a list of `clouds` |
-| `holdings` | Each has a `customer`, and the `polygons` that they hold. It may have an `image`, with all of `scene` (an id), `date`, `resolution_m` and `license` |
+| `holdings` | Each has a `customer`, and the `polygons` that they hold. It may have an `image`, with all of `scene` (an id), `date`, `resolution_m` and `license`. It may have `cell_size_m`, in whole meters |
 | `orders` | Each has an `id`, `customer`, `license` and `polygons`, and may limit its scenes by `earliest`, `latest` and `max_resolution_m`. It may have `refresh`, which is `true` or `false`, and `false` if it's left out |
 | `max_order_rows` | Optional. The most rows that one order's polygons may span, added together. It's 20 million unless it's given |
 
@@ -63,6 +63,12 @@ is larger on tonight's price list.
 
 **A license must stay on the price list while anyone holds it.** A night is refused if an image's
 license has no price, or it has the id of one of tonight's scenes with another date or resolution.
+
+**The cell size must stay the same while anyone has a holding.** Every new holding gives the
+`cell_size_m` of the night that sold it. A night is refused if a holding gives another size than its
+price list does, even if that customer has no order. Nothing is converted. A holding that gives no
+size is taken to be in tonight's cells, so a change of size still moves it, with no warning. Add the
+size to such holdings to protect them.
 
 A billed cell that the customer holds in that very scene is an upgrade. Its license multiplier is
 the order's, less that of the widest license that they hold for it. Upgrades are billed cells like
@@ -124,6 +130,7 @@ out of memory or a slow night.
   widest license that they hold for it, and of equally wide ones, the first by name.
 - `new_holdings` has a holding for each charge, in order, whatever it cost. It covers just the
   charge's cells, for its customer, with the scene's id, date and resolution and the bill's license.
+  It gives the cell size of the night that sold it, and no night with another size is priced with it.
 - A later night that's given those holdings never bills that customer for the same cell of the same
   scene, except as an upgrade to a wider license. Passing them on is up to the caller.
 
@@ -162,6 +169,7 @@ and that of the order's license. The rate counts as at least 0.01, and each mult
 - A repeated scene or order id.
 - An order or an image whose license has no price.
 - An image whose date or resolution differs from tonight's scene of that id.
+- A holding that gives another cell size than tonight's.
 - An order whose count of rows is over `max_order_rows`. Counting the rows is only tested.
 
 Its only other refusal is of an order as too large. That only happens if the order's area in m²

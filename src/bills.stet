@@ -10,7 +10,7 @@ import ./orders { Delivery, Order }
 import ./ownership { Holding, Ledger }
 import ./patches { Patch }
 import ./polygons { Polygon, any_covers }
-import ./prices { Multiplier, Price, PriceList, Rate }
+import ./prices { CellSize, Multiplier, Price, PriceList, Rate }
 import ./scenes { Catalog, Resolution, Scene }
 import ./supplies { Supply }
 import ./upgrades
@@ -35,6 +35,7 @@ pub data Bill {
   order: Text,
   customer: Text,
   license: Text,
+  cell_size_m: CellSize,
   cells: CellCounts,
   unfilled: Region,
   patches: Size,
@@ -61,12 +62,15 @@ pub fn Bill.new_holdings(self) -> List<Holding> {
     customer: @customer,
     polygons: polygons.rectangles_of(charge.ground),
     image: @image_of(charge),
+    cell_size_m: @cell_size_m,
   })
 }
 
-// The holding is of just the charge's cells, in its scene and under the bill's license.
+// The holding is of just the charge's cells, in its scene and under the bill's license. It says
+// what size they are.
 pub spec fn Bill.grants(self, charge: Charge, holding: Holding) -> Bool {
   holding.customer == @customer
+    and holding.cell_size_m == @cell_size_m
     and holding.image is some(image)
     and image.scene == charge.scene
     and image.date == charge.date
@@ -278,6 +282,7 @@ pub fn price_order(
     result.order == order.id
       and result.customer == order.customer
       and result.license == order.license
+      and result.cell_size_m == price_list.cell_size_m
   }
 
   claim if succeeds { result.has_no_cell_twice() }
@@ -353,6 +358,7 @@ pub fn price_order(
     order: order.id,
     customer: order.customer,
     license: order.license,
+    cell_size_m: price_list.cell_size_m,
     cells: CellCounts { ordered, billed, already_owned, unfilled: wanted.count() },
     unfilled: wanted,
     patches: found.size,

@@ -20,7 +20,12 @@ fn june() -> Scene { clear_scene("june", day(2026, 6, 1)) }
 fn january() -> Scene { clear_scene("january", day(2027, 1, 4)) }
 
 fn held(scene: Scene, license: Str, ground: Polygon) -> Holding {
-  Holding { customer: "acme", polygons: [ground], image: image_of(scene, license) }
+  Holding {
+    customer: "acme",
+    polygons: [ground],
+    image: image_of(scene, license),
+    cell_size_m: 1000,
+  }
 }
 
 fn order(license: Str, ground: Polygon) -> Order {
@@ -195,6 +200,21 @@ test "an image that differs from tonight's scene refuses the night, even if it c
 test "images of a scene that isn't among tonight's needn't agree" {
   holdings = [1, 2].map(at => held(clear_scene("June", day(2016, 6, at)), "internal", strip(0, 1)))
   expect night_of(holdings, []).price().is_empty()
+}
+
+test "a holding in cells of another size refuses the night, whatever else it has" {
+  size = each(1, 100, 999, 1001, Int.max_value())
+  holding = Holding {
+    customer: "zenith",
+    polygons: each([], [strip(0, 1)]),
+    image: each(none, image_of(june(), "internal"), image_of(old_scene(), "internal")),
+    cell_size_m: size,
+  }
+
+  holdings = [held(january(), "internal", strip(0, 1)), holding]
+  night = night_of(each(holdings, holdings.reversed()), each([], [order("internal", strip(0, 4))]))
+  expect night.price() fails problem
+    and problem == nights.Problem.mismatched_cell_size("zenith", size, 1000)
 }
 
 fn refresh(license: Str, ground: Polygon) -> Order {

@@ -10,7 +10,7 @@ import ./layouts
 import ./orders { Order }
 import ./ownership { Holding, Ledger, is_held }
 import ./polygons { any_covers }
-import ./prices { PriceList, TooLarge }
+import ./prices { CellSize, PriceList, TooLarge }
 import ./scenes { Catalog, Scene }
 
 // This is about from pole to pole in 1 m cells. An order takes memory for each row, so without a
@@ -36,6 +36,7 @@ pub type Problem =
   | unknown_license(order: Text, license: Text)
   | unknown_held_license(customer: Text, license: Text)
   | mismatched_image(customer: Text, scene: Text)
+  | mismatched_cell_size(customer: Text, held: CellSize, tonight: CellSize)
   | too_many_rows(order: Text)
   | too_large(order: Text)
 
@@ -50,6 +51,8 @@ pub Problem is Shown {
         "customer \"{customer}\": the held license \"{license}\" has no price"
       :mismatched_image(customer, scene) =>
         "customer \"{customer}\": the held scene \"{scene}\" has another date or resolution tonight"
+      :mismatched_cell_size(customer, held, tonight) =>
+        "customer \"{customer}\": a holding is in {held} m cells, but tonight's are {tonight} m"
       :too_many_rows(order) => "order \"{order}\": its polygons span more rows than max_order_rows"
       :too_large(order) => "order \"{order}\": its area or its price is too large to work out"
     }
@@ -111,6 +114,7 @@ spec fn Night.agrees_with(self, bill: Bill, order: Order, earlier: [Bill]) -> Bo
   bill.order == order.id
     and bill.customer == order.customer
     and bill.license == order.license
+    and bill.cell_size_m == @prices.cell_size_m
     and bill.has_no_cell_twice()
     and bill.ranks_charges(@scenes)
     and bill.uses_best_scenes(order, @scenes, @date)
@@ -142,7 +146,11 @@ spec fn Night.has_no_mistake(self) -> Bool {
     and @orders.all_distinct(order => order.id)
     and every order in @orders { @prices.licenses.has(order.license) }
     and every order in @orders { polygons.rows_climbed(order.polygons) <= @max_order_rows }
-    and every holding in @holdings { @allows(holding.image) }
+    and every holding in @holdings { @allows(holding.image) and @has_cells_of(holding) }
+}
+
+spec fn Night.has_cells_of(self, holding: Holding) -> Bool {
+  holding.cell_size_m is none or holding.cell_size_m == @prices.cell_size_m
 }
 
 spec fn Night.allows(self, held: Image?) -> Bool {
@@ -165,6 +173,9 @@ spec fn Night.has_problem(self, problem: Problem) -> Bool {
         and holding.image is some(image)
         and any scene in @scenes { scene.id == id and image.contradicts(scene) }
     }
+    :mismatched_cell_size(customer, held, tonight) => tonight == @prices.cell_size_m
+      and held != tonight
+      and any holding in @holdings { holding.customer == customer and holding.cell_size_m == held }
     :too_many_rows(id) => any order in @orders {
       order.id == id and polygons.rows_climbed(order.polygons) > @max_order_rows
     }
@@ -269,7 +280,7 @@ pub fn Night.price(self) -> List<Bill> fails Problem {
     fail Problem.repeated_order(id)
   }
 
-  @check_images()
+  @check_holdings()
   catalog = Catalog.of(@scenes)
   var ledger = Ledger.of(@holdings), priced = List<Bill>()
   for at, order in @orders {
@@ -334,10 +345,10 @@ pub fn Night.price(self) -> List<Bill> fails Problem {
   priced
 }
 
-fn Night.check_images(self) fails Problem {
+fn Night.check_holdings(self) fails Problem {
   proved require @scenes.all_distinct(scene => scene.id)
   claim if succeeds {
-    every holding in @holdings { @allows(holding.image) }
+    every holding in @holdings { @allows(holding.image) and @has_cells_of(holding) }
   }
 
   claim if fails problem { @has_problem(problem) }
@@ -351,6 +362,10 @@ fn Night.check_images(self) fails Problem {
   }
 
   for holding in @holdings {
+    if holding.cell_size_m is some(held) and held != @prices.cell_size_m {
+      fail Problem.mismatched_cell_size(holding.customer, held, @prices.cell_size_m)
+    }
+
     image = holding.image else continue
     if not @prices.licenses.has(image.license) {
       fail Problem.unknown_held_license(holding.customer, image.license)
@@ -367,6 +382,10 @@ fn Night.check_images(self) fails Problem {
 // that cost nothing is held too.
 pub fn new_holdings(priced: [Bill]) -> List<Holding> {
   claim are_granted(result, priced)
+  claim every holding in result {
+    any bill in priced { holding.cell_size_m == bill.cell_size_m }
+  }
+
   claim every customer: Text, image: Image?, cell: Cell {
     is_held(result, customer, image, cell) == is_billed(priced, customer, image, cell)
   }

@@ -86,7 +86,7 @@ test "ground that cost nothing is a new holding, and an order that got nothing a
 
   holdings = new_holdings(priced)
   image = Image { scene: "wide", date: samples.days_ago(30), resolution_m: 1, license: "internal" }
-  expect holdings == [Holding { customer: "acme", polygons: [ground], image }]
+  expect holdings == [Holding { customer: "acme", polygons: [ground], image, cell_size_m: 1000 }]
 
   later = Night { ..night_of([order("wider", [box(0, 0, 5, 4)])]), holdings }.price()
   expect later.map(bill => (bill.cells.billed, bill.cells.already_owned)) == [(4, 16)]

@@ -4,11 +4,17 @@ import ./grid { Bounds, Cell, Region, Run, any_has, cell_count }
 import ./images { Image }
 import ./orders { Order }
 import ./polygons { Polygon, any_covers }
-import ./prices { PriceList }
+import ./prices { CellSize, PriceList }
 import ./scenes { Scene }
 
-// What was licensed before tonight. With no image, it's the ground itself.
-pub data Holding { customer: Text, polygons: List<Polygon>, image: Image? = none }
+// What was licensed before tonight. With no image, it's the ground itself. With no cell size, its
+// polygons are taken to be in tonight's cells.
+pub data Holding {
+  customer: Text,
+  polygons: List<Polygon>,
+  image: Image? = none,
+  cell_size_m: CellSize? = none,
+}
 
 pub spec fn is_held(holdings: [Holding], customer: Str, image: Image?, cell: Cell) -> Bool {
   any holding in holdings {

@@ -50,6 +50,9 @@ fn main() {
   refreshed = later.price()[0]
   Console.print("refreshed {refreshed.cells.billed} for {refreshed.total}")
 
+  later.prices.cell_size_m = 100
+  _ = later.price() catch pricing.Problem(problem) { Console.print(problem.text()) }
+
   night.orders[0].license = "publish"
   upgrade = night.price()[0].charges[0]
   Console.print("from {upgrade.upgraded_from else "nothing"} for {upgrade.amount}")
@@ -67,6 +70,7 @@ diff - printed <<'END'
 8 for 160.00, 7 unfilled
 then 0.00
 refreshed 3 for 60.00
+customer "acme": a holding is in 1000 m cells, but tonight's are 100 m
 from internal for 80.00
 order "o": the license "resale" has no price
 customer "acme": the held license "trial" has no price

@@ -102,6 +102,32 @@ test "a new holding gives its cell size, and refuses a night with another" with 
   })
 }
 
+test "a holding with no cell size is taken to be in tonight's cells" with scenarios {
+  with_tool(() => {
+    printed = json.parse(run_command("--holdings", input: sized_night(1000, "[]", 4, 1)).stdout)
+    field = each("", `,"cell_size_m":null`)
+    added = printed.at("new_holdings").json().replace(`,"cell_size_m":1000`, field)
+    expect summary(sized_night(100, added, 40, 10)) == "396 billed, 4 owned, 39.60"
+  })
+}
+
+test "a holding's cell size is checked, even with no image and no orders" with scenarios {
+  (size, message) = each(
+    ("100", `customer "acme": a holding is in 100 m cells, but tonight's are 1000 m`),
+    ("0", `"holdings[0].cell_size_m": must be at least 1`),
+    ("1000.5", `"holdings[0].cell_size_m": must be a whole number`),
+  )
+
+  start = upgrade_example.find_bytes(`"holdings"`) else panic("the example has holdings")
+  night = upgrade_example[..start]
+    + `"orders": [], "holdings": [{"customer": "acme", "polygons": [], "cell_size_m": SIZE}]}`
+  with_tool(() => {
+    expect run_command("", input: night.replace("SIZE", "1000")).exit_code == 0
+    expect run_command("", input: night.replace("SIZE", size))
+      == CommandResult { exit_code: 1, stderr: "price-orders: {message}\n" }
+  })
+}
+
 data Listed { new_holdings: List<Holding> }
 Listed is json.Json
 
@@ -161,6 +187,7 @@ test "the command prints the model's bills, and a holding for each charge" (seed
         scene = night.scenes.first_where(each => each.id == line.scene)
           else panic("it's one of tonight's")
         expect holding.customer == order.customer
+        expect holding.cell_size_m == night.prices.cell_size_m
         expect holding.image == samples.image_of(scene, order.license)
         expect samples.small_grid().filter(cell => samples.is_inside_any(holding.polygons, cell))
           == line.cells
