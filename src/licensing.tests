@@ -6,7 +6,7 @@ import ./ownership { Holding }
 import ./polygons { Polygon }
 import ./prices { Multiplier, PriceList }
 import ./samples { box, image_of }
-import ./scenes { Scene }
+import ./scenes { Resolution, Scene }
 
 fn strip(left: Int, right: Int) -> Polygon { box(left, 0, right, 1) }
 
@@ -326,4 +326,17 @@ test "whether a held image is up to date goes by each cell's own scene" {
   var night = night_of(holdings, [refresh("internal", strip(0, 4))])
   night.scenes = [june(), Scene { ..january(), clouds: [strip(0, 1)] }]
   expect summaries(night) == ["3 billed, 1 owned, 0 unfilled: 3 january 30.00, total 30.00"]
+}
+
+// An image from the same day as january, whose scene isn't among tonight's.
+fn twin(resolution_m: Resolution) -> Scene { Scene { ..january(), id: "twin", resolution_m } }
+
+test "a refresh order isn't sold a coarser scene of the same day, but is one of a later day" {
+  var night =
+    night_of([held(twin(0.3), "internal", strip(0, 4))], [refresh("internal", strip(0, 4))])
+  night.scenes = [Scene { ..january(), resolution_m: 10 }]
+  expect summaries(night) == ["0 billed, 4 owned, 0 unfilled: total 0.00"]
+
+  night.holdings = [held(Scene { ..twin(0.3), date: day(2027, 1, 3) }, "internal", strip(0, 4))]
+  expect summaries(night) == ["4 billed, 0 owned, 0 unfilled: 4 january 40.00, total 40.00"]
 }
