@@ -105,13 +105,14 @@ pub spec fn Bill.only_upgrades(self, held: Image, cell: Cell, price_list: PriceL
 }
 
 // If the bill has this cell, it's for a refresh order, and in another scene than the held image's,
-// which is no older.
+// which is newer, or is sharper and from the same day.
 pub spec fn Bill.only_refreshes(self, held: Image?, cell: Cell, order: Order) -> Bool {
   every charge in @charges {
     if charge.ground.has(cell) {
       order.refresh
         and held is some(image)
         and charge.date >= image.date
+        and (charge.date > image.date or charge.resolution_m < image.resolution_m)
         and charge.scene != image.scene
     }
   }

@@ -58,6 +58,7 @@ fn is_served(order: Order, held: Image?, night: Night) -> Bool {
 // Says whether a holding that serves a refresh order still leaves the cell already owned.
 fn stops_refresh(held: Image?, scene: Scene) -> Bool {
   image = held else return true
+  if image.date == scene.date and image.resolution_m <= scene.resolution_m { return true }
   image.date > scene.date or image.scene == scene.id
 }
 
@@ -409,6 +410,28 @@ test "after a refresh order, what's held is as new as any acceptable clear scene
       }
     }
   }
+}
+
+// A refresh night whose held images are all from the day of one of its scenes, under other ids.
+// Each is as sharp as that scene, or a little more or less.
+fn twin_night(seed: u64) -> Night {
+  var night = refresh_night(seed), rng = random.new(seed ^ 0x3333)
+  for edit holding in night.holdings {
+    scene = rng.choice(night.scenes) else continue
+    holding.image = Image {
+      scene: "twin",
+      date: scene.date,
+      resolution_m: Meters.units(scene.resolution_m.units - 1 + rng.below(3)),
+      license: holding.image?.license else "internal",
+    }
+  }
+
+  night
+}
+
+test "nights with held images from their scenes' days match the model too" (seed: u64) {
+  night = twin_night(seed)
+  expect library(night) == model(night)
 }
 
 test "no bill has more patches than it would under a clear sky, with nothing owned" (seed: u64) {

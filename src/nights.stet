@@ -260,7 +260,8 @@ pub fn Night.price(self) -> List<Bill> fails Problem {
   }
 
   // Where a holding serves an order, nobody pays unless they asked for a refresh. Even then, they
-  // never pay on ground that's held with no image, for an older scene, or for the one they hold.
+  // never pay on ground that's held with no image, for an older scene, for one of the same day
+  // that's no sharper, or for the one they hold.
   claim if succeeds {
     every i in 0..result.size { @spares_served_cells(result[i], @orders[i], result[..i]) }
   }
