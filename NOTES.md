@@ -2,12 +2,7 @@
 
 ## Open questions about the spec
 
-1. Should a refresh order be sold a scene that the customer already holds? The refresh ticket keeps
-   a cell owned only for an image dated *after* the cell's scene, so by its words, every refresh
-   would sell the newest scene again. That would break rules 1 and 3, so the cell stays already
-   owned, unless the order's license is wider.
-2. Should a refresh order be sold another scene from the same day as a held image? Today it is, as
-   the ticket says, even if the held image is sharper.
+None.
 
 ## Rules that must always hold
 
@@ -18,8 +13,9 @@
 2. A cell is only billed for the newest acceptable scene that shows it clear. If there's none, it
    isn't billed.
 3. Nobody is billed for a cell that they didn't order, or where a holding serves their order, except
-   that a refresh order may replace a held image with another scene that's no older. An order that's
-   repeated in the same night bills nothing, even a refresh order.
+   that a refresh order may replace a held image with another scene that's newer, or is sharper and
+   from the same day. An order that's repeated in the same night bills nothing, even a refresh
+   order.
 4. Billed, already owned and unfilled cells add up exactly to the order's cell count.
 5. Each patch with a billed cell costs its price or the minimum, whichever is more, and any other
    costs nothing.
@@ -41,8 +37,9 @@
 - Without `refresh`, a cell is already owned exactly if a holding that serves the order covers it,
   even if there's a newer scene, or none.
 - With `refresh`, that holding must also have no image, or an image that's dated after the cell's
-  scene or is of that very scene, by id. If the cell has no scene, any holding that serves will do.
-  The cell's scene is its newest acceptable clear one, and an older one is never sold in its place.
+  scene, or is from the same day and at least as sharp. So the very scene that's held is only sold
+  as an upgrade. If the cell has no scene, any holding that serves will do. The cell's scene is its
+  newest acceptable clear one, and an older one is never sold in its place.
 - `refresh` is `true` or `false`, and `false` if it's left out. Anything else, even `null`, refuses
   the whole night.
 - A billed cell is an upgrade if the customer holds it in the scene that it's billed for, by id.

@@ -92,13 +92,14 @@ A cell is still already owned if a holding serves the order there, and any of th
 
 - The holding has no image, so there's no date to go by.
 - Its image is dated after the cell's scene. A refresh never goes backward.
-- Its image is of that very scene. Nobody pays for the same imagery twice.
+- Its image is from the same day as the cell's scene, and at least as sharp. That includes the very
+  scene that's held, so nobody pays for the same imagery twice.
 - The cell has no acceptable clear scene.
 
 So if a customer holds June's imagery on 3 km², and orders those and 1 km² more at 10.00 a km², a
 plain order costs 10.00. A refresh order gets all 4 km² of January's scene for 40.00, and a second
-one costs nothing until there's another scene. One from the same day as the held image is sold, if
-it's the cell's preferred scene.
+one costs nothing until there's a better scene. A sharper one of the same day is sold, and so is one
+of a later day, however coarse.
 
 [NOTES.md](NOTES.md) has the finer rules.
 
@@ -118,7 +119,8 @@ out of memory or a slow night.
   one of the [four cases above](#refresh-orders) must apply too.
 - Billed, already owned and unfilled cells add up to the order's cell count.
 - Where a holding serves an order, only a refresh order is billed. It's never billed where that
-  holding has no image, nor for the held scene or an older one.
+  holding has no image, nor for the held scene, an older one, or one of the same day that's no
+  sharper.
 - After a refresh order, wherever an acceptable scene shows an ordered cell clear, the customer
   holds imagery that serves the order and is at least as new, or has a holding with no image.
 
@@ -130,13 +132,13 @@ out of memory or a slow night.
   widest license that they hold for it, and of equally wide ones, the first by name.
 - `new_holdings` has a holding for each charge, in order, whatever it cost. It covers just the
   charge's cells, for its customer, with the scene's id, date and resolution and the bill's license.
-  It gives the cell size of the night that sold it, and no night with another size is priced with it.
+  It gives the cell size of the night that sold it, and a night with another size refuses it.
 - A later night that's given those holdings never bills that customer for the same cell of the same
   scene, except as an upgrade to a wider license. Passing them on is up to the caller.
 
-In these rules, a scene is known only by its id, so the same picture under a new id can be sold
-again. "Wider" goes by the price list of the night that's being priced, so changing a license's
-multiplier can turn owned cells into an upgrade.
+In these rules, a scene is known only by its id, so the same picture under a new id is sold at full
+price to an order for a wider license, and not as an upgrade. "Wider" goes by the price list of the
+night that's being priced, so changing a license's multiplier can turn owned cells into an upgrade.
 
 **Patches and amounts**
 

@@ -35,17 +35,26 @@ internal fn serves(held: Image?, order: Order, price_list: PriceList, today: tim
     and price_list.licenses[order.license] <= price_list.licenses[image.license]
 }
 
-// A refresh order would be sold the scene in place of this holding. It never goes backward, and
-// never sells the very scene that's held. A holding with no image has no date to go by.
+// A refresh order would be sold the scene in place of this holding. It never goes backward, never
+// sells a picture of the same day that's no sharper, and never sells the very scene that's held. A
+// holding with no image has no date to go by.
 pub spec fn would_replace(scene: Scene, held: Image?) -> Bool {
-  held is some(image) and not (image.date > scene.date) and image.scene != scene.id
+  held is some(image)
+    and not (image.date > scene.date)
+    and not (image.date == scene.date and image.resolution_m <= scene.resolution_m)
+    and image.scene != scene.id
 }
 
 internal fn replaces(scene: Scene, held: Image?) -> Bool {
   claim result == would_replace(scene, held)
 
   image = held else return false
-  image.date <= scene.date and image.scene != scene.id
+  if image.scene == scene.id { return false }
+  if image.date == scene.date {
+    scene.resolution_m < image.resolution_m
+  } else {
+    image.date < scene.date
+  }
 }
 
 // A holding over this cell makes it already owned. It has to serve the order, and if that's a

@@ -306,13 +306,11 @@ test "a refresh order isn't sold a scene that's held, or an older one in its pla
   ]
 }
 
-test "another scene's image stops a refresh only if it's from a later day, and serves the order" {
-  (day_of_month, billed) = each((3, 4), (4, 4), (5, 0), (6, 0), (7, 4))
-  other = Scene {
-    ..clear_scene("other", day(2027, 1, day_of_month)),
-    resolution_m: each(0.5, 1, 2),
-  }
-
+test "another scene's image stops a refresh if it serves, and is newer or as new and as sharp" {
+  resolution_m: Resolution = each(0.5, 1, 2)
+  on_the_day = if resolution_m == 2 { 4 } else { 0 }
+  (day_of_month, billed) = each((3, 4), (4, on_the_day), (5, 0), (6, 0), (7, 4))
+  other = Scene { ..clear_scene("other", day(2027, 1, day_of_month)), resolution_m }
   night = night_of([held(other, "internal", strip(0, 4))], [refresh("internal", strip(0, 4))])
   expect night.price()[0].cells.billed == billed
 }
@@ -339,4 +337,32 @@ test "a refresh order isn't sold a coarser scene of the same day, but is one of 
 
   night.holdings = [held(Scene { ..twin(0.3), date: day(2027, 1, 3) }, "internal", strip(0, 4))]
   expect summaries(night) == ["4 billed, 0 owned, 0 unfilled: 4 january 40.00, total 40.00"]
+}
+
+test "any twin that's at least as sharp stops a refresh, to the millimeter" {
+  twins: List<Holding> = [
+    held(twin(0.999), "internal", strip(0, 1)),
+    held(twin(1), "internal", strip(1, 2)),
+    held(twin(1.001), "internal", strip(2, 3)),
+  ]
+
+  coarse = held(twin(10), "internal", strip(0, 4))
+  holdings = each(twins, twins + [coarse], (twins + [coarse]).reversed())
+  night = Night { ..night_of(holdings, [refresh("internal", strip(0, 4))]), scenes: [january()] }
+  expect summaries(night) == ["2 billed, 2 owned, 0 unfilled: 2 january 20.00, total 20.00"]
+}
+
+test "a sharper twin only stops a refresh that it serves, and then stops an upgrade too" {
+  var night =
+    night_of([held(twin(0.3), "internal", strip(0, 4))], [refresh("publish", strip(0, 4))])
+  night.scenes = [january()]
+  expect summaries(night) == ["4 billed, 0 owned, 0 unfilled: 4 january 80.00, total 80.00"]
+
+  night.holdings = [
+    held(twin(0.3), "publish", strip(0, 1)),
+    held(january(), "internal", strip(0, 3)),
+  ]
+  expect summaries(night) == [
+    "3 billed, 1 owned, 0 unfilled: 1 january 20.00, 2 january from internal 20.00, total 40.00",
+  ]
 }
