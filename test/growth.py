@@ -239,15 +239,20 @@ CASES = [
 ]
 
 
-def passes(case):
-    hard, easy = case()
+def passes(name, hard, easy):
     for _ in range(3):  # Other work on the machine can slow one run.
         seconds, usual = cpu_seconds(hard), cpu_seconds(easy)
-        print(f"{case.__name__}: {seconds:.2f} s, which is {seconds / usual:.1f} times as long")
+        print(f"{name}: {seconds:.2f} s, which is {seconds / usual:.1f} times as long")
         if seconds <= MAX_RATIO * usual:
             return True
     return False
 
 
-if slow := [case.__name__ for case in CASES if not passes(case)]:
-    sys.exit(f"too slow: {', '.join(slow)}")
+def check(cases):
+    """Each case is a name, a night that could be slow, and one to compare it with."""
+    if slow := [name for name, hard, easy in cases if not passes(name, hard, easy)]:
+        sys.exit(f"too slow: {', '.join(slow)}")
+
+
+if __name__ == "__main__":
+    check((case.__name__, *case()) for case in CASES)
