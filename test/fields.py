@@ -4,6 +4,7 @@
 The named nights are those in REVIEWS.md, with fewer orders.
 """
 import math
+import random
 
 from growth import check
 from large import EXAMPLE, box, price
@@ -61,8 +62,48 @@ def next_night():
     return later, together
 
 
+# Each has the size of an area, and the largest sizes that a polygon in it may have.
+SPREADS = {
+    "specks": ((100_000, 100_000), [(20, 20)]),
+    "wide strips": ((100_000, 100_000), [(20_000, 1)]),
+    "tall strips": ((100_000, 100_000), [(1, 20_000)]),
+    "specks and both strips": ((100_000, 100_000), [(20, 20), (20_000, 1), (1, 20_000)]),
+    "a row of specks": ((10_000_000, 40), [(20, 20)]),
+    "a column of specks": ((40, 10_000_000), [(20, 20)]),
+}
+
+LISTINGS = {"by row": lambda polygon: polygon[0][1], "by column": lambda polygon: polygon[0][0],
+            "in no order": lambda _: 0}
+
+
+def drawn_ground():
+    """Yields a name, 40,000 polygons, and 4,000 fields that each meet few of them."""
+    rng = random.Random(1)
+
+    def drawn(area, largest):
+        x, y = map(rng.randrange, area)
+        return box(x, y, x + rng.randint(1, largest[0]), y + rng.randint(1, largest[1]))
+
+    for spread, (area, sizes) in SPREADS.items():
+        polygons = [drawn(area, rng.choice(sizes)) for _ in range(40_000)]
+        fields = [square(*map(rng.randrange, area), 30) for _ in range(4000)]
+        for listing, key in LISTINGS.items():
+            yield f"{spread} {listing}", sorted(polygons, key=key), fields
+
+
+CLEAR = scene_of([], side=20_000_000)
+
+
+def over_holding(polygons, fields):
+    """The fields, when the polygons are their buyer's and another's."""
+    return [night_of([CLEAR], orders_for(fields), [{"customer": holder, "polygons": polygons}])
+            for holder in ["c", "other"]]
+
+
 def cases():
     yield "next", *next_night()
+    for name, polygons, fields in drawn_ground():
+        yield f"held {name}", *over_holding(polygons, fields)
 
 
 check(cases())
