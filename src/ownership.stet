@@ -2,6 +2,7 @@
 import time
 import ./grid { Bounds, Cell, Region, Run, any_has, cell_count }
 import ./images { Image }
+import ./indexes { PolygonIndex }
 import ./orders { Order }
 import ./polygons { Polygon, any_covers }
 import ./prices { CellSize, PriceList }
@@ -23,16 +24,16 @@ pub spec fn is_held(holdings: [Holding], customer: Str, image: Image?, cell: Cel
 }
 
 // Holdings stay as polygons, since tonight's orders will touch few of them.
-type Ground = held(List<Polygon>) | bought(Region)
+type Ground = held(PolygonIndex) | bought(Region)
 
 spec fn Ground.has(self, cell: Cell) -> Bool {
   match self {
-    :held(outlines) => any_covers(outlines, cell)
+    :held(index) => index.has(cell)
     :bought(region) => region.has(cell)
   }
 }
 
-// A batch of a holding's polygons, or the cells of one of tonight's charges.
+// A holding's polygons, or the cells of one of tonight's charges.
 pub type Lot { pub readonly image: Image?, ground: Ground, pub readonly bounds: Bounds }
   claim every cell: Cell {
     if @has(cell) { @bounds.has(cell) }
@@ -47,9 +48,6 @@ pub spec fn any_holds(lots: [read Lot], cell: Cell) -> Bool {
 pub spec fn any_holds_image(lots: [read Lot], image: Image?, cell: Cell) -> Bool {
   any lot in lots { lot.image == image and lot.has(cell) }
 }
-
-// Polygons that are listed together usually lie together, so an order can skip a batch at a time.
-const batch_size = 256
 
 pub type Ledger { accounts: Map<Text, List<Lot>> }
 
@@ -82,32 +80,12 @@ pub fn Ledger.of(holdings: [Holding]) -> Ledger {
       ledger.holds(customer, image, cell) == is_held(holdings[..at], customer, image, cell)
     }
 
-    ledger.accounts.get_or_insert(holding.customer, []).append(lots_of(holding))
+    index = PolygonIndex.of(holding.polygons)
+    ledger.accounts.get_or_insert(holding.customer, [])
+      .push(Lot { image: holding.image, bounds: index.bounds, ground: :held(index) })
   }
 
   ledger
-}
-
-fn lots_of(holding: Holding) -> List<Lot> {
-  claim every lot in result { lot.image == holding.image }
-  claim every cell: Cell {
-    result.any(lot => lot.has(cell)) == any_covers(holding.polygons, cell)
-  }
-
-  var lots = List<Lot>(), first: Size = 0
-  while first < holding.polygons.size {
-    end = min(first + batch_size, holding.polygons.size)
-    batch = holding.polygons[first..end]
-    lots.push(Lot {
-      image: holding.image,
-      ground: :held(batch),
-      bounds: polygons.bounds_of_all(batch),
-    })
-
-    first = end
-  }
-
-  lots
 }
 
 // Records that the customer now holds this ground.
@@ -163,7 +141,7 @@ pub fn remove_held(lots: [read Lot], edit wanted: Region) -> Int {
     }
 
     match lot.ground {
-      :held(outlines) => runs.extend(polygons.cells_near(outlines, wanted).runs)
+      :held(index) => index.add_cells_near(wanted, edit runs)
       :bought(region) => removed += wanted.extract(region).count()
     }
   }
@@ -184,7 +162,7 @@ pub fn cells_near(lots: [read Lot], region: Region) -> Region {
     }
 
     match lot.ground {
-      :held(outlines) => runs.extend(polygons.cells_near(outlines, region).runs)
+      :held(index) => index.add_cells_near(region, edit runs)
       :bought(ground) => runs.extend(ground.runs_beside(region.bounds))
     }
   }

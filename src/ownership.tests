@@ -28,10 +28,10 @@ test "ground that's added is owned from then on" {
 }
 
 test "every polygon of a long holding counts" {
-  count = each(0, 1, batch_size - 1, batch_size, batch_size + 1, 3 * batch_size + 7)
+  count = each(0, 1, 255, 256, 257, 775)
   steps = List.filled_by(count, at => box(at, at, at + 1, at + 1))
   ledger = Ledger.of([Holding { customer: "acme", polygons: steps }])
-  from = each(0, batch_size - 1, batch_size)
+  from = each(0, 255, 256)
   var wanted = polygons.cells_of([box(from, from, 1000, 1000)])
   expect remove_held(ledger.lots_near("acme", wanted), edit wanted) == max(count - from, 0)
 }
