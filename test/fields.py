@@ -62,6 +62,17 @@ def next_night():
     return later, together
 
 
+def masks_night():
+    """Fields under ten detailed cloud masks, each from its own customer, and as one order."""
+    scenes = [scene_of([ring(*spot(at * at, 10_999), 10 + at % 70, 40)
+                        for at in range(day * 10_000, (day + 1) * 10_000)], day, 11_000)
+              for day in range(10, 20)]
+    sites = [square(*spot(at, 10_970), 30) for at in range(10_000)]
+    apart = night_of(scenes, [{**order, "customer": order["id"]} for order in orders_for(sites)])
+    assert {bill["total"] for bill in price("masks", apart)["bills"]} == {25}
+    return apart, night_of(scenes, [{**REGION, "polygons": sites}])
+
+
 # Each has the size of an area, and the largest sizes that a polygon in it may have.
 SPREADS = {
     "specks": ((100_000, 100_000), [(20, 20)]),
@@ -102,6 +113,7 @@ def over_holding(polygons, fields):
 
 def cases():
     yield "next", *next_night()
+    yield "masks", *masks_night()
     for name, polygons, fields in drawn_ground():
         yield f"held {name}", *over_holding(polygons, fields)
 
