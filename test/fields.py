@@ -111,11 +111,19 @@ def over_holding(polygons, fields):
             for holder in ["c", "other"]]
 
 
+def under_clouds(polygons, fields):
+    """The fields, when the polygons are the newest scene's clouds and an unacceptable one's."""
+    cloudy = scene_of(polygons, day=11, side=20_000_000)
+    return [night_of([{**cloudy, "date": date}, CLEAR], orders_for(fields))
+            for date in [cloudy["date"], "2099-01-01"]]
+
+
 def cases():
     yield "next", *next_night()
     yield "masks", *masks_night()
     for name, polygons, fields in drawn_ground():
         yield f"held {name}", *over_holding(polygons, fields)
+        yield f"cloudy {name}", *under_clouds(polygons, fields)
 
 
 check(cases())
