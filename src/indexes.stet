@@ -91,10 +91,18 @@ fn sort_along_longer_side(edit entries: [Entry]) {
   }
 
   if (whole.right - whole.left) * heights > (whole.top - whole.bottom) * widths {
-    entries.sort_by_int(entry => entry.bounds.left + entry.bounds.right)
+    entries.sort_by_int(entry => sort_key(entry.bounds, entry.bounds.left + entry.bounds.right))
   } else {
-    entries.sort_by_int(entry => entry.bounds.bottom + entry.bounds.top)
+    entries.sort_by_int(entry => sort_key(entry.bounds, entry.bounds.bottom + entry.bounds.top))
   }
+}
+
+// Wide strips come first and tall ones last, since a group with both would have mostly empty
+// bounds.
+fn sort_key(bounds: Bounds, doubled_center: Int) -> Int {
+  (width, height) = (bounds.right - bounds.left, bounds.top - bounds.bottom)
+  shape = if width > 8 * height { -1 } else if height > 8 * width { 1 } else { 0 }
+  shape * 4 * grid.max_coordinate + doubled_center
 }
 
 // Adds the cells that the polygons cover, as far as they matter to `region`.
