@@ -138,7 +138,7 @@ internal fn Order.fill(
     }
 
     if not wanted.meets(catalog.bounds[at]) or not @accepts(scene, today) { continue }
-    ground = scene.extract_clear(edit wanted)
+    ground = catalog.extract_clear(at, edit wanted)
     if ground.is_empty() { continue }
     prove ground.has(Cell { x: ground.runs[0].left, y: ground.runs[0].y })
     deliveries.push(Delivery { scene, ground })

@@ -1,6 +1,7 @@
 // The imagery that's available, and which of two scenes is preferred.
 import time
-import ./grid { Bounds, Cell, Region, cell_count }
+import ./grid { Bounds, Cell, Region, Run, cell_count }
+import ./indexes { PolygonIndex }
 import ./polygons { Polygon, any_covers, covers }
 
 pub type Meters = Decimal(3)
@@ -19,23 +20,6 @@ pub data Scene {
 
 pub spec fn Scene.is_clear_at(self, cell: Cell) -> Bool {
   covers(@footprint, cell) and not any_covers(@clouds, cell)
-}
-
-// Removes the cells that the scene shows clear from `wanted`, and returns them.
-internal fn Scene.extract_clear(self, edit wanted: Region) -> Region {
-  claim every cell: Cell {
-    result.has(cell) == ((old wanted).has(cell) and @is_clear_at(cell))
-  }
-
-  claim every cell: Cell {
-    wanted.has(cell) == ((old wanted).has(cell) and not @is_clear_at(cell))
-  }
-
-  claim cell_count(result.runs) + cell_count(wanted.runs) == cell_count((old wanted).runs)
-
-  var clear = polygons.cells_near([@footprint], wanted)
-  _ = clear.extract(polygons.cells_near(@clouds, wanted))
-  wanted.extract(clear)
 }
 
 // The newer scene wins, and then the sharper. The id settles a tie, so that a price doesn't depend
@@ -57,11 +41,19 @@ pub spec fn Scene.may_precede(self, other: Scene) -> Bool {
 }
 
 // Scenes with the most preferred first, and the bounds of each, so that an order can skip most.
-pub type Catalog { pub readonly scenes: List<Scene>, pub readonly bounds: List<Bounds> }
+// `masks` has each scene's clouds.
+pub type Catalog {
+  pub readonly scenes: List<Scene>,
+  pub readonly bounds: List<Bounds>,
+  masks: List<PolygonIndex>,
+}
   claim @bounds.size == @scenes.size and every at in 0..@scenes.size {
     every cell: Cell {
       if @scenes[at].is_clear_at(cell) { @bounds[at].has(cell) }
     }
+  }
+  claim @masks.size == @scenes.size and every at in 0..@scenes.size {
+    every cell: Cell { @masks[at].has(cell) == any_covers(@scenes[at].clouds, cell) }
   }
   claim every j in 0..@scenes.size {
     every i in 0..j { not @scenes[j].is_preferred_to(@scenes[i]) }
@@ -71,5 +63,28 @@ pub fn Catalog.of(take scenes: List<Scene>) -> Catalog {
   claim is_permutation(result.scenes, old scenes)
 
   scenes.sort_with((a, b) => a.is_preferred_to(b))
-  Catalog { bounds: scenes.map(scene => polygons.bounds_of(scene.footprint)), scenes }
+  Catalog {
+    bounds: scenes.map(scene => polygons.bounds_of(scene.footprint)),
+    masks: scenes.map(scene => PolygonIndex.of(scene.clouds)),
+    scenes,
+  }
+}
+
+// Removes the cells that the scene at this position shows clear from `wanted`, and returns them.
+internal fn Catalog.extract_clear(self, at: Size, edit wanted: Region) -> Region {
+  proved require at < @scenes.size
+  claim every cell: Cell {
+    result.has(cell) == ((old wanted).has(cell) and @scenes[at].is_clear_at(cell))
+  }
+
+  claim every cell: Cell {
+    wanted.has(cell) == ((old wanted).has(cell) and not @scenes[at].is_clear_at(cell))
+  }
+
+  claim cell_count(result.runs) + cell_count(wanted.runs) == cell_count((old wanted).runs)
+
+  var clear = polygons.cells_near([@scenes[at].footprint], wanted), cloudy = List<Run>()
+  @masks[at].add_cells_near(wanted, edit cloudy)
+  _ = clear.extract(Region.of(cloudy))
+  wanted.extract(clear)
 }
