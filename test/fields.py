@@ -73,6 +73,17 @@ def masks_night():
     return apart, night_of(scenes, [{**REGION, "polygons": sites}])
 
 
+def region_night():
+    """A customer's fields and then the region around them, without `refresh` and with it."""
+    fields = orders_for(square(*spot(at), 100) for at in range(20_000))
+    plain, refreshed = [night_of([scene_of([])], fields + [{**REGION, "refresh": refresh}])
+                        for refresh in [False, True]]
+    bills = price("region", plain)["bills"]
+    assert [bill["total"] for bill in bills] == [25] * 20_000 + [9_800_000]
+    assert bills == price("refreshed region", refreshed)["bills"]
+    return plain, refreshed
+
+
 # Each has the size of an area, and the largest sizes that a polygon in it may have.
 SPREADS = {
     "specks": ((100_000, 100_000), [(20, 20)]),
@@ -121,6 +132,7 @@ def under_clouds(polygons, fields):
 def cases():
     yield "next", *next_night()
     yield "masks", *masks_night()
+    yield "region", *region_night()
     for name, polygons, fields in drawn_ground():
         yield f"held {name}", *over_holding(polygons, fields)
         yield f"cloudy {name}", *under_clouds(polygons, fields)
