@@ -138,4 +138,5 @@ def cases():
         yield f"cloudy {name}", *under_clouds(polygons, fields)
 
 
-check(cases())
+if __name__ == "__main__":
+    check(cases())
