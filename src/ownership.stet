@@ -124,6 +124,9 @@ pub fn Ledger.lots_near(self, customer: Str, region: Region) -> List<read Lot> {
   near
 }
 
+// Shifting this many runs takes about as long as gathering and sorting one.
+const shifts_per_gathered_run = 8
+
 // Removes the cells of these lots from `wanted`, and returns how many there were.
 pub fn remove_held(lots: [read Lot], edit wanted: Region) -> Int {
   claim every cell: Cell {
@@ -132,7 +135,8 @@ pub fn remove_held(lots: [read Lot], edit wanted: Region) -> Int {
 
   claim result >= 0 and result + cell_count(wanted.runs) == cell_count((old wanted).runs)
 
-  // The polygons' cells are taken out together, since each removal shifts the rest of the region.
+  // The cells are gathered and taken out together, since each removal shifts the rest of the
+  // region. Only a charge that's large enough to be worth a shift is taken out by itself.
   var removed = 0, runs = List<Run>()
   for at, lot in lots {
     invariant every cell: Cell {
@@ -140,9 +144,17 @@ pub fn remove_held(lots: [read Lot], edit wanted: Region) -> Int {
         == ((old wanted).has(cell) and not any_holds(lots[..at], cell))
     }
 
+    if not wanted.meets(lot.bounds) { continue }
     match lot.ground {
       :held(index) => index.add_cells_near(wanted, edit runs)
-      :bought(region) => removed += wanted.extract(region).count()
+      :bought(region) => {
+        beside = region.runs_beside(wanted.bounds)
+        if beside.size * shifts_per_gathered_run < wanted.runs.size {
+          runs.extend(beside)
+        } else {
+          removed += wanted.extract(region).count()
+        }
+      }
     }
   }
 

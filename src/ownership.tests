@@ -1,3 +1,4 @@
+import random
 import ./samples { box }
 
 // Returns how many cells of a 10 by 10 square the customer owns, and how many are left.
@@ -34,4 +35,18 @@ test "every polygon of a long holding counts" {
   from = each(0, 255, 256)
   var wanted = polygons.cells_of([box(from, from, 1000, 1000)])
   expect remove_held(ledger.lots_near("acme", wanted), edit wanted) == max(count - from, 0)
+}
+
+test "small and large charges come out of a tall order alike, in any sequence" (seed: u64) {
+  var rng = random.new(seed), ledger = Ledger.of([])
+  bought = List.filled_by(rng.below(30), _ => {
+    (x, y) = (rng.below(12) - 2, rng.below(110) - 10)
+    box(x, y, x + 1 + rng.below(3), y + 1 + rng.below([3, 30, 100][rng.below(3)]))
+  })
+
+  for polygon in bought { ledger.add("acme", none, polygons.cells_of([polygon])) }
+  var wanted = polygons.cells_of([box(0, 0, 10, 100)]), expected = copy wanted
+  owned = expected.extract(polygons.cells_of(bought)).count()
+  expect remove_held(ledger.lots_near("acme", wanted), edit wanted) == owned
+  expect samples.cells_of(wanted.runs) == samples.cells_of(expected.runs)
 }

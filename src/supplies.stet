@@ -56,7 +56,7 @@ internal fn supply(
   if order.refresh {
     // What's owned depends on each cell's scene, so the scenes are chosen first.
     (deliveries, up_to_date) = remove_up_to_date(order.fill(edit wanted, catalog, today), serving)
-    already_owned = up_to_date + remove_together(serving, edit wanted)
+    already_owned = up_to_date + ownership.remove_held(serving, edit wanted)
     return Supply { deliveries, already_owned, upgradable }
   }
 
@@ -108,23 +108,10 @@ fn remove_up_to_date(take deliveries: List<Delivery>, lots: [read Lot]) -> (List
 
     var ground = take delivery.ground
     current = lots.filter(lot => not images.replaces(delivery.scene, lot.image))
-    removed += remove_together(current, edit ground)
+    removed += ownership.remove_held(current, edit ground)
     ground.trim()  // What's left is kept in the bill.
     if not ground.is_empty() { kept.push(Delivery { scene: delivery.scene, ground }) }
   }
 
   (kept, removed)
-}
-
-// Removes the cells of these lots from `ground`, and returns how many there were. Clouds can leave
-// it in so many runs that it would be slow to shift them for each lot, as `remove_held` does.
-fn remove_together(lots: [read Lot], edit ground: Region) -> Int {
-  claim every cell: Cell {
-    ground.has(cell) == ((old ground).has(cell) and not ownership.any_holds(lots, cell))
-  }
-
-  claim result >= 0 and result + cell_count(ground.runs) == cell_count((old ground).runs)
-
-  held = ownership.cells_near(lots.filter(lot => ground.meets(lot.bounds)), ground)
-  ground.extract(held).count()
 }
