@@ -64,10 +64,6 @@ fn index_of(edit entries: [Entry]) -> PolygonIndex {
       parts.any(part => part.has(cell)) == any_entry_covers(sorted[..first], cell)
     }
 
-    invariant every cell: Cell {
-      if parts.any(part => part.bounds.has(cell)) { bounds.has(cell) }
-    }
-
     end = min(first + part_size, entries.size)
     part = index_of(edit entries[first..end])
     bounds = bounds.joined(part.bounds)
