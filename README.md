@@ -200,7 +200,9 @@ read. Overflow is checked at run time too.
 ## Size
 
 Time and memory grow with the rows that an order spans, and with the edges of footprints, clouds and
-holdings that cross those rows, but not with its area. `max_order_rows` limits only the first.
+holdings that cross those rows, but not with its area. `max_order_rows` limits only the first. Each
+scene's clouds and each holding's polygons are indexed once a night, so an order skips those that
+are far from it, however they're listed.
 
 | Night | Takes |
 |-|-|
@@ -210,9 +212,23 @@ holdings that cross those rows, but not with its area. `max_order_rows` limits o
 | The same, with half of it an upgrade, and `--holdings` | 40 s and 3.8 GB |
 | The same rows as a refresh order, with half of each up to date, and `--holdings` | 25 s and 3.3 GB |
 | 80,000 small orders from one customer | 15 s |
+| 40,000 small orders over their customer's holding of 800,000 rectangles | 4 s |
+| 40,000 small orders under ten scenes of 10,000 clouds each | 1.5 s |
+| 60,000 small orders from one customer, and then the region around them | 7 s and 1 GB |
 
-Three costs grow faster than the input. Each order is compared with the bounds of every scene and of
+Several costs grow faster than the input. Each order is compared with the bounds of every scene and of
 its customer's holdings and earlier charges, and each scene that's taken out of an order shifts the
 rest of that order in memory. A refresh order also compares each of its scenes with the holdings
 over the order. It has to find every cell's scene, so it takes at least as long as an order for new
-ground, even if it bills nothing. [test/growth.py](test/growth.py) times such nights.
+ground, even if it bills nothing. [test/growth.py](test/growth.py),
+[test/fields.py](test/fields.py) and [test/regions.py](test/regions.py) time such nights.
+
+Two more can make a night take minutes. [REVIEWS.md](REVIEWS.md) has a script that writes each.
+
+- **Orders for distant sites.** An order works through its customer's earlier charges that night on
+  all the rows between its sites, and its own charge then counts as near any later order between
+  them. The night "pairs" has a cloudy region and then 20,000 upgrades of two sites each. It takes
+  90 s, and 4 s with one site to an order.
+- **One very detailed polygon.** An order goes through every corner of each holding's polygon,
+  footprint or cloud whose bounds it meets. The night "border" has 40,000 small orders over one held
+  polygon of 200,000 corners, and takes 80 s. The same ground in many small polygons is quick.
