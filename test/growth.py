@@ -73,8 +73,9 @@ def fields_after_county():
 
 def regular_customer():
     """Fields, when an earlier night's new holdings are their buyer's and another's."""
-    added = price("earlier night", busy_night(2000, 100), "--holdings")["new_holdings"]
-    night = night_of([STRIPED], fields("c"))
+    earlier = busy_night(2000, 100)
+    added = price("earlier night", earlier, "--holdings")["new_holdings"]
+    night = {**night_of([STRIPED], fields("c")), "prices": earlier["prices"]}
     return [{**night, "holdings": [{**holding, "customer": holder} for holding in added]}
             for holder in ["c", "other"]]
 
