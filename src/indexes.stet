@@ -22,8 +22,8 @@ pub spec fn PolygonIndex.has(self, cell: Cell) -> Bool {
   }
 }
 
-// An order that meets a leaf visits all of its corners, so a detailed polygon gets a leaf to
-// itself.
+// An order that meets a leaf visits all of its corners, so a leaf is limited by those. A polygon
+// that has more gets a leaf to itself.
 const max_leaf_corners = 512
 const max_parts = 16
 

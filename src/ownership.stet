@@ -124,7 +124,8 @@ pub fn Ledger.lots_near(self, customer: Str, region: Region) -> List<read Lot> {
   near
 }
 
-// Shifting this many runs takes about as long as gathering and sorting one.
+// Shifting a run is much cheaper than gathering and sorting it. This ratio is rough, and only
+// affects speed.
 const shifts_per_gathered_run = 8
 
 // Removes the cells of these lots from `wanted`, and returns how many there were.
