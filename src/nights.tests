@@ -1,18 +1,17 @@
 import tasks
 import ./polygons { Polygon }
-import ./samples { box, order, price_list, scene, shape, today }
-
-fn night_of(orders: [Order]) -> Night {
-  scenes = [scene("wide", 30, box(0, 0, 100, 100))]
-  Night { date: today(), prices: price_list(), scenes, holdings: [], orders }
-}
+import ./sample_nights { held, held_ground, january, night_of, plain, strip, summaries }
+import ./samples { box, order, scene, shape }
 
 test "a customer's overlapping orders pay for shared ground once, and another's pays too" {
-  priced = night_of([
-    order("first", [box(0, 0, 4, 4)]),
-    order("rival", [box(0, 0, 4, 4)], customer: "zenith"),
-    order("second", [box(2, 0, 6, 4)]),
-  ]).price()
+  priced = night_of(
+    [],
+    [
+      order("first", [box(0, 0, 4, 4)]),
+      order("rival", [box(0, 0, 4, 4)], customer: "zenith"),
+      order("second", [box(2, 0, 6, 4)]),
+    ],
+  ).price()
 
   expect priced.map(bill => (bill.cells.billed, bill.cells.already_owned))
     == [(16, 0), (16, 0), (8, 8)]
@@ -21,88 +20,76 @@ test "a customer's overlapping orders pay for shared ground once, and another's 
 
 test "ground that one order left unfilled can be billed to the next" {
   picky = Order { ..order("picky", [box(0, 0, 4, 4)]), max_resolution_m: 0.3 }
-  priced = night_of([picky, order("easy", [box(0, 0, 4, 4)])]).price()
+  priced = night_of([], [picky, order("easy", [box(0, 0, 4, 4)])]).price()
   expect priced.map(bill => bill.cells.billed) == [0, 16]
 }
 
 test "an order's license sets its multiplier" {
-  published = Order { ..order("o", [box(0, 0, 4, 4)]), license: "publish" }
-  expect night_of([published]).price()[0].total == 200
+  shared = Order { ..order("o", [box(0, 0, 4, 4)]), license: "partner" }
+  expect night_of([], [shared]).price()[0].total == 240
 }
 
-test "a night with no orders has no bills" { expect night_of([]).price().is_empty() }
+test "a night with no orders has no bills" { expect night_of([], []).price().is_empty() }
 
 test "a night with a mistake is refused" {
   small = order("o", [box(0, 0, 1, 1)])
-  night = night_of([small])
-  expect night_of([small, small]).price() fails :repeated_order("o")
-  expect Night { ..night, scenes: night.scenes + night.scenes }.price() fails :repeated_scene(
-    "wide"
-  )
-  expect night_of([Order { ..small, license: "resale" }]).price() fails :unknown_license(
+  expect night_of([], [small, small]).price() fails :repeated_order("o")
+  expect night_of([], [small], [january(), january()]).price() fails :repeated_scene("january")
+  expect night_of([], [Order { ..small, license: "resale" }]).price() fails :unknown_license(
     "o",
     "resale",
   )
 
-  vast = PriceList { ..price_list(), cell_size_m: 4_000_000_000 }
-  expect Night { ..night, prices: vast }.price() fails :too_large("o")
+  expect night_of([], [small], cell_size_m: 4_000_000_000).price() fails :too_large("o")
 }
 
 test "an id that's repeated is refused, wherever the two are" {
   ids = each(["a", "a", "b", "c"], ["b", "a", "c", "a"], ["a", "b", "c", "a"], ["b", "c", "a", "a"])
   ground = box(0, 0, 1, 1)
-  expect night_of(ids.map(id => order(id, [ground]))).price() fails :repeated_order("a")
+  expect night_of([], ids.map(id => order(id, [ground]))).price() fails :repeated_order("a")
 
   scenes = ids.map(id => scene(id, 0, ground))
-  expect Night { ..night_of([]), scenes }.price() fails :repeated_scene("a")
+  expect night_of([], [], scenes).price() fails :repeated_scene("a")
 }
 
 test "ids, customers and licenses that differ in case are different" {
   ground = box(0, 0, 4, 4)
   night = Night {
-    ..night_of([order("a", [ground]), order("A", [ground], customer: "Acme")]),
+    ..night_of([], [order("a", [ground]), order("A", [ground], customer: "Acme")]),
     scenes: [scene("a", 30, ground), scene("A", 30, ground)],
   }
 
   expect night.price().map(bill => (copy bill.charges[0].scene, bill.cells.billed))
     == [("A", 16), ("A", 16)]
-  expect night_of([Order { ..order("a", []), license: "Internal" }]).price() fails :unknown_license(
-    "a",
-    "Internal",
-  )
+  expect night_of([], [Order { ..order("a", []), license: "Internal" }])
+    .price() fails :unknown_license("a", "Internal")
 }
 
 test "ground that cost nothing is a new holding, and an order that got nothing adds none" {
   ground = box(0, 0, 4, 4)
-  free = PriceList {
-    ..price_list(),
-    licenses: Map.of_pairs([("internal", prices.Multiplier(0))]),
-    patch_minimum: 0,
-  }
-
-  priced =
-    Night { ..night_of([order("gift", [ground]), order("again", [ground])]), prices: free }.price()
+  var free = night_of([], [order("gift", [ground]), order("again", [ground])])
+  free.prices.licenses["internal"] = 0
+  priced = free.price()
   expect priced.map(bill => (bill.cells.billed, bill.total.units)) == [(16, 0), (0, 0)]
 
   holdings = new_holdings(priced)
-  image = Image { scene: "wide", date: samples.days_ago(30), resolution_m: 1, license: "internal" }
-  expect holdings == [Holding { customer: "acme", polygons: [ground], image, cell_size_m: 1000 }]
+  expect holdings == [held(january(), "internal", ground)]
 
-  later = Night { ..night_of([order("wider", [box(0, 0, 5, 4)])]), holdings }.price()
+  later = night_of(holdings, [order("wider", [box(0, 0, 5, 4)])]).price()
   expect later.map(bill => (bill.cells.billed, bill.cells.already_owned)) == [(4, 16)]
 }
 
 test "a total is priced up to the last cent that fits, and refused beyond it" {
-  steep = PriceList { ..price_list(), patch_minimum: prices.Money.units(Int.max_value()) }
+  minimum = prices.Money.units(Int.max_value())
   one_patch = order("one", [box(0, 0, 1, 1)])
   two_patches = order("two", [box(0, 0, 1, 1), box(2, 0, 3, 1)])
-  expect Night { ..night_of([one_patch]), prices: steep }.price()[0].total == steep.patch_minimum
-  expect Night { ..night_of([two_patches]), prices: steep }.price() fails :too_large("two")
+  expect night_of([], [one_patch], minimum: minimum).price()[0].total == minimum
+  expect night_of([], [two_patches], minimum: minimum).price() fails :too_large("two")
 }
 
 // Prices an order in little memory, and returns the message if it's refused.
 fn refusal_of(outlines: [Polygon]) -> Text? {
-  night = night_of([order("o", outlines)])
+  night = night_of([], [order("o", outlines)])
   tasks.isolated(limits: tasks.Limits { cpu: :total(5s), memory: 1 << 26 }, () => {
     _ = night.price() catch problem { return some(problem.text()) }
     none
@@ -138,20 +125,16 @@ test "no way of spreading a billion rows over an order uses up the memory" (
 test "an order is priced up to the night's limit on rows, however far apart they are" {
   far = grid.max_coordinate
   apart = [box(-far, -far, far, 3 - far), box(0, 0, 1, 5), box(0, far - 2, 1, far)]
-  night = night_of([order("first", apart), order("second", apart, customer: "zenith")])
+  night = night_of([], [order("first", apart), order("second", apart, customer: "zenith")])
   expect Night { ..night, max_order_rows: 10 }.price().map(bill => bill.cells.billed) == [5, 5]
   expect Night { ..night, max_order_rows: 9 }.price() fails :too_many_rows("first")
 }
 
 // Prices 100 orders for a strip, in the memory that about four of them need, and counts the cells
 // that were left unfilled.
-fn unfilled_of_strips(held: [Polygon], available: [Scene]) -> Int {
-  night = Night {
-    ..night_of(List.filled_by(100, at => order("o{at}", [box(0, 0, 1, 4000)]))),
-    holdings: [Holding { customer: "acme", polygons: held }],
-    scenes: available,
-  }
-
+fn unfilled_of_strips(owned: [Polygon], available: [Scene]) -> Int {
+  orders = List.filled(100, plain("internal", box(0, 0, 1, 4000)))
+  night = night_of([held_ground(owned)], orders, available)
   tasks.isolated(
     limits: tasks.Limits { cpu: :total(30s), memory: 1 << 22 },
     () => night.price().sum(bill => bill.cells.unfilled),
@@ -179,88 +162,64 @@ test "a bill that leaves a few rows unfilled keeps memory for just those" (
   expect unfilled == 100 * (below + above)
 }
 
-// A night with one rate, no markup and a minimum of 25.00, whose one scene shows all but the
-// clouds.
-fn flat_night(wanted: [Polygon], clouds: [Polygon] = [], held: [Polygon] = []) -> Night {
-  Night {
-    date: today(),
-    prices: PriceList {
-      ..price_list(),
-      area_tiers: [prices.AreaTier { from_km2: 0, per_km2: 10 }],
-    },
-    scenes: [scene("wide", 30, box(0, 0, 2000, 2000), clouds)],
-    holdings: [Holding { customer: "acme", polygons: held }],
-    orders: [order("o", wanted)],
-  }
-}
-
-fn strip(left: Int, right: Int) -> Polygon { box(left, 0, right, 1) }
-
-// Each bill's cells, and then its patches and what it pays to each scene.
-fn summaries(night: Night) -> List<Text> {
-  night.price().map(bill => {
-    amounts = bill.charges.map(charge => "{charge.cost.imagery} + {charge.cost.top_up}").join(", ")
-    "{bill.cells.billed} billed, {bill.cells.already_owned} owned, {bill.cells.unfilled} unfilled; "
-      + "{bill.patches} for {amounts} = {bill.total}"
-  })
-}
-
 test "a cloud across an order doesn't split its patch" {
-  expect summaries(flat_night([strip(0, 5)], clouds: [strip(1, 4)]))
-    == ["2 billed, 0 owned, 3 unfilled; 1 for 20.00 + 5.00 = 25.00"]
+  night = night_of([], [order("o", [strip(0, 5)])], [january(clouds: [strip(1, 4)])], minimum: 25)
+  expect summaries(night)
+    == ["2 billed, 0 owned, 3 unfilled, 1 patch: 2 january 20.00 + 5.00, total 25.00"]
 }
 
 test "a sliver beside owned ground pays one minimum" {
-  var night = flat_night([shape([(0, 0), (1000, 0), (1000, 334)])], held: [
-    shape([(0, 0), (1000, 0), (1000, 333)]),
-  ])
-
-  night.prices.cell_size_m = 10
-  expect summaries(night) == ["500 billed, 166500 owned, 0 unfilled; 1 for 0.50 + 24.50 = 25.00"]
+  owned = held_ground([shape([(0, 0), (1000, 0), (1000, 333)])])
+  wider = order("o", [shape([(0, 0), (1000, 0), (1000, 334)])])
+  expect summaries(night_of([owned], [wider], minimum: 25, cell_size_m: 10))
+    == ["500 billed, 166500 owned, 0 unfilled, 1 patch: 500 january 0.50 + 24.50, total 25.00"]
 }
 
 test "a corridor so thin that its cells don't touch pays one minimum" {
-  var night = flat_night([shape([(0, 0), (1, 0), (1001, 300), (1000, 300)])])
-  night.prices.cell_size_m = 10
-  expect summaries(night) == ["300 billed, 0 owned, 0 unfilled; 1 for 0.30 + 24.70 = 25.00"]
+  corridor = order("o", [shape([(0, 0), (1, 0), (1001, 300), (1000, 300)])])
+  expect summaries(night_of([], [corridor], minimum: 25, cell_size_m: 10))
+    == ["300 billed, 0 owned, 0 unfilled, 1 patch: 300 january 0.30 + 24.70, total 25.00"]
 }
 
 test "a patch with no billed cell costs nothing, and isn't counted" {
-  night = flat_night(
-    [strip(0, 1), strip(2, 5), strip(6, 7), strip(8, 9)],
-    clouds: [strip(6, 7)],
-    held: [strip(8, 9)],
+  night = night_of(
+    [held_ground([strip(8, 9)])],
+    [order("o", [strip(0, 1), strip(2, 5), strip(6, 7), strip(8, 9)])],
+    [january(clouds: [strip(6, 7)])],
+    minimum: 25,
   )
 
-  expect summaries(night) == ["4 billed, 1 owned, 1 unfilled; 2 for 40.00 + 15.00 = 55.00"]
+  expect summaries(night)
+    == ["4 billed, 1 owned, 1 unfilled, 2 patches: 4 january 40.00 + 15.00, total 55.00"]
 }
 
 test "an owned polygon joins those at its corners, even if it's listed last" {
   middle = box(1, 1, 2, 2)
-  expect summaries(flat_night([box(0, 0, 1, 1), box(2, 2, 3, 3), middle], held: [middle]))
-    == ["2 billed, 1 owned, 0 unfilled; 1 for 20.00 + 5.00 = 25.00"]
+  diagonal = order("o", [box(0, 0, 1, 1), box(2, 2, 3, 3), middle])
+  expect summaries(night_of([held_ground([middle])], [diagonal], minimum: 25))
+    == ["2 billed, 1 owned, 0 unfilled, 1 patch: 2 january 20.00 + 5.00, total 25.00"]
 }
 
 test "scenes at the two ends of a patch share its top-up by their billed cells" {
-  var night = flat_night([strip(0, 5)])
+  ends = [scene("newer", 30, strip(0, 1)), scene("older", 60, strip(3, 5))]
+  var night = night_of([], [order("o", [strip(0, 5)])], ends, minimum: 25)
   night.prices.area_tiers = [prices.AreaTier { from_km2: 0, per_km2: 1 }]
-  night.scenes = [scene("newer", 30, strip(0, 1)), scene("older", 60, strip(3, 5))]
-  expect summaries(night)
-    == ["3 billed, 0 owned, 2 unfilled; 1 for 1.00 + 7.33, 2.00 + 14.67 = 25.00"]
+  expect summaries(night) == [
+    "3 billed, 0 owned, 2 unfilled, 1 patch: 1 newer 1.00 + 7.33, 2 older 2.00 + 14.67, "
+      + "total 25.00",
+  ]
 }
 
 test "a scene's cells on both sides of a cloud are rounded together" {
-  var night = flat_night([strip(0, 9)], clouds: [strip(4, 5)])
-  night.prices.cell_size_m = 10
-  night.prices.patch_minimum = 0
-  expect summaries(night) == ["8 billed, 0 owned, 1 unfilled; 1 for 0.01 + 0.00 = 0.01"]
+  cloudy = january(clouds: [strip(4, 5)])
+  expect summaries(night_of([], [order("o", [strip(0, 9)])], [cloudy], cell_size_m: 10))
+    == ["8 billed, 0 owned, 1 unfilled, 1 patch: 8 january 0.01, total 0.01"]
 }
 
 test "ground bought earlier tonight doesn't split a patch, or join one across orders" {
-  var night = flat_night([strip(1, 2)])
-  night.orders.push(order("second", [strip(0, 3)]))
-  expect summaries(night) == [
-    "1 billed, 0 owned, 0 unfilled; 1 for 10.00 + 15.00 = 25.00",
-    "2 billed, 1 owned, 0 unfilled; 1 for 20.00 + 5.00 = 25.00",
+  orders = [order("first", [strip(1, 2)]), order("second", [strip(0, 3)])]
+  expect summaries(night_of([], orders, minimum: 25)) == [
+    "1 billed, 0 owned, 0 unfilled, 1 patch: 1 january 10.00 + 15.00, total 25.00",
+    "2 billed, 1 owned, 0 unfilled, 1 patch: 2 january 20.00 + 5.00, total 25.00",
   ]
 }

@@ -3,7 +3,8 @@ import tasks
 import server/scenarios { CommandResult, run_command, start_command }
 import ../model
 import ../ownership { Holding }
-import ../samples
+import ../sample_nights { night_of, plain, strip }
+import ../samples { box }
 
 const example: Str = embed "../../examples/night.json"
 
@@ -65,34 +66,29 @@ test "refresh is true or false, and any other value refuses the night" with scen
   })
 }
 
-// A night on which acme orders the rectangle from (0, 0) to (width, height), at 10.00 a km2.
-fn sized_night(cell_size_m: Int, holdings: Str, width: Int, height: Int) -> Text {
-  var night = json.decode<Night>(upgrade_example) catch e { panic("the example is a night: {e}") }
-  night.prices.cell_size_m = cell_size_m
-  night.scenes[0].footprint = samples.box(0, 0, 100, 100)
-  night.holdings = []
-  night.orders = [samples.order("o", [samples.box(0, 0, width, height)])]
-  json.encode(night).replace(`"holdings":[]`, `"holdings":` + holdings)
+// The night as JSON, with holdings that are just as they were printed.
+fn with_holdings(night: Night, printed: Str) -> Text {
+  json.encode(night).replace(`"holdings":[]`, `"holdings":` + printed)
 }
 
-// The first bill's cells and total.
-fn summary(night: Str) -> Text {
+fn expect_first_bill(night: Str, billed: Int, owned: Int, total: Str) {
   printed = json.parse(run_command("", input: night).stdout)
   bill = printed.at("bills").item(0)
-  (billed, owned) =
-    (bill.at("cells").at("billed").int(), bill.at("cells").at("already_owned").int())
-  "{billed} billed, {owned} owned, {bill.at("total").json()}"
+  expect bill.at("cells").at("billed").int() == billed
+  expect bill.at("cells").at("already_owned").int() == owned
+  expect bill.at("total").json() == total
 }
 
 test "a new holding gives its cell size, and refuses a night with another" with scenarios {
+  first = night_of([], [plain("internal", strip(0, 4))])
+  finer = night_of([], [plain("internal", box(0, 0, 40, 10))], cell_size_m: 100)
   with_tool(() => {
-    first = sized_night(1000, "[]", 4, 1)
-    expect summary(first) == "4 billed, 0 owned, 40.00"
+    expect_first_bill(json.encode(first), billed: 4, owned: 0, total: "40.00")
 
-    printed = json.parse(run_command("--holdings", input: first).stdout)
+    printed = json.parse(run_command("--holdings", input: json.encode(first)).stdout)
     added = printed.at("new_holdings")
-    expect summary(sized_night(1000, added.json(), 4, 1)) == "0 billed, 4 owned, 0.00"
-    expect run_command("", input: sized_night(100, added.json(), 40, 10)) == CommandResult {
+    expect_first_bill(with_holdings(first, added.json()), billed: 0, owned: 4, total: "0.00")
+    expect run_command("", input: with_holdings(finer, added.json())) == CommandResult {
       exit_code: 1,
       stderr: `price-orders: customer "acme": a holding is in 1000 m cells, `
         + "but tonight's are 100 m\n",
@@ -103,11 +99,13 @@ test "a new holding gives its cell size, and refuses a night with another" with 
 }
 
 test "a holding with no cell size is taken to be in tonight's cells" with scenarios {
+  first = night_of([], [plain("internal", strip(0, 4))])
+  finer = night_of([], [plain("internal", box(0, 0, 40, 10))], cell_size_m: 100)
   with_tool(() => {
-    printed = json.parse(run_command("--holdings", input: sized_night(1000, "[]", 4, 1)).stdout)
+    printed = json.parse(run_command("--holdings", input: json.encode(first)).stdout)
     field = each("", `,"cell_size_m":null`)
     added = printed.at("new_holdings").json().replace(`,"cell_size_m":1000`, field)
-    expect summary(sized_night(100, added, 40, 10)) == "396 billed, 4 owned, 39.60"
+    expect_first_bill(with_holdings(finer, added), billed: 396, owned: 4, total: "39.60")
   })
 }
 
@@ -173,8 +171,8 @@ test "the command prints the model's bills, and a holding for each charge" (seed
   )
   expected = "[" + entries.join(",") + "]"
   with_tool(() => {
-    plain = run_command("", input: json.encode(night))
-    expect plain.stdout.words().list().join("") == `{"bills":` + expected + "}"
+    indented = run_command("", input: json.encode(night))
+    expect indented.stdout.words().list().join("") == `{"bills":` + expected + "}"
 
     printed = json.parse(run_command("--holdings", input: json.encode(night)).stdout)
     expect printed.at("bills").json() == expected
