@@ -81,7 +81,11 @@ pub fn is_inside_any(polygons: [Polygon], cell: Cell) -> Bool {
 // The night on which the tests' orders are priced.
 pub fn today() -> time.Date { time.Date { year: 2027, month: 1, day: 6 } }
 
-pub fn days_ago(days: Int) -> time.Date { today().plus_days(-days) else panic("that's a date") }
+pub fn days_before(date: time.Date, days: Int) -> time.Date {
+  date.plus_days(-days) else panic("that's a date")
+}
+
+pub fn days_ago(days: Int) -> time.Date { days_before(today(), days) }
 
 pub fn scene(
   id: Str,

@@ -3,6 +3,7 @@ import tasks
 import server/scenarios { CommandResult, run_command, start_command }
 import ../model
 import ../ownership { Holding }
+import ../random_nights { licensed_night, random_night, refresh_night }
 import ../sample_nights { night_of, plain, strip }
 import ../samples { box }
 
@@ -163,7 +164,7 @@ fn bill_json(id: Str, customer: Str, outcome: model.Outcome) -> Text {
 
 test "the command prints the model's bills, and a holding for each charge" (seed: u64)
     with scenarios {
-  night = each(model.random_night(seed), model.licensed_night(seed), model.refresh_night(seed))
+  night = each(random_night(seed), licensed_night(seed), refresh_night(seed))
   outcomes = model.model(night)
   entries = List.filled_by(
     outcomes.size,
