@@ -105,30 +105,6 @@ pub fn order(id: Str, polygons: [Polygon], customer: Str = "acme") -> Order {
   Order { id, customer, license: "internal", polygons }
 }
 
-// Groups cells that touch at a side or a corner, by a flood fill.
-pub fn flood_patches(cells: [Cell]) -> List<List<Cell>> {
-  var left = Set.of(cells), found = List<List<Cell>>()
-  for start in cells {
-    if not left.has(start) { continue }
-    _ = left.swap_remove(start)
-    var patch: List<Cell> = [start], next = 0
-    while next < patch.size {
-      from = patch[next]
-      for y in from.y - 1..=from.y + 1 {
-        for x in from.x - 1..=from.x + 1 {
-          if left.swap_remove(Cell { x, y }) { patch.push(Cell { x, y }) }
-        }
-      }
-
-      next += 1
-    }
-
-    found.push(patch)
-  }
-
-  found
-}
-
 // Returns the cells of each patch that small polygons form, by a flood fill. It goes from a cell to
 // those that touch it, and to the rest of any polygon that it's in.
 pub fn ordered_patches(polygons: [Polygon]) -> List<Set<Cell>> {
