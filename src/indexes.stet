@@ -24,8 +24,11 @@ pub spec fn PolygonIndex.has(self, cell: Cell) -> Bool {
 
 // An order that meets a leaf visits all of its corners, so a leaf is limited by those. A polygon
 // that has more gets a leaf to itself.
-const max_leaf_corners = 512
-const max_parts = 16
+internal const max_leaf_corners = 512
+
+// An order that meets a branch tests the bounds of all its parts. With fewer the tree is deeper,
+// and each level sorts the polygons again.
+internal const max_parts = 16
 
 data Entry { polygon: read Polygon, bounds: Bounds }
 

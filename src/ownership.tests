@@ -1,4 +1,5 @@
 import random
+import ./indexes { max_leaf_corners, max_parts }
 import ./samples { box }
 
 // Returns how many cells of a 10 by 10 square the customer owns, and how many are left.
@@ -28,12 +29,14 @@ test "ground that's added is owned from then on" {
   expect owned_and_left(ledger, "zenith") == (1, 99)
 }
 
-test "every polygon of a long holding counts" {
-  count = each(0, 1, 255, 256, 257, 775)
+test "every polygon of a holding counts, however many leaves and branches its index has" {
+  leaf = max_leaf_corners / 4  // This many boxes fill a leaf.
+  branch = max_parts * leaf
+  count = each(0, 1, leaf - 1, leaf, leaf + 1, 775, branch - 1, branch, branch + 1)
   steps = List.filled_by(count, at => box(at, at, at + 1, at + 1))
   ledger = Ledger.of([Holding { customer: "acme", polygons: steps }])
-  from = each(0, 255, 256)
-  var wanted = polygons.cells_of([box(from, from, 1000, 1000)])
+  from = each(0, leaf - 1, leaf)
+  var wanted = polygons.cells_of([box(from, from, 2 * branch, 2 * branch)])
   expect remove_held(ledger.lots_near("acme", wanted), edit wanted) == max(count - from, 0)
 }
 
