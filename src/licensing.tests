@@ -3,7 +3,8 @@ import ./nights { Night }
 import ./orders { Order }
 import ./prices
 import ./sample_nights {
-  clear_scene, day, held, held_ground, january, june, night_of, old_scene, plain, strip, summaries,
+  clear_scene, day, held, held_ground, january, june, night_of, old_scene, plain, refresh, strip,
+  summaries,
 }
 import ./scenes { Scene }
 
@@ -120,4 +121,21 @@ test "a new holding is upgraded on a later night, at that night's freshness" {
     "0 billed, 4 owned, 0 unfilled, 0 patches: total 0.00",
     "4 billed, 0 owned, 0 unfilled, 1 patch: 4 january 80.00, total 80.00",
   ]
+}
+
+test "a license that has become wider is an upgrade, and pays the minimum" {
+  holdings = [held(january(), "publish", strip(0, 4))]
+  var night = night_of(holdings, [plain("internal", strip(0, 4))], [january()], minimum: 25)
+  night.prices.licenses["internal"] = 2.0001
+  expect summaries(night)
+    == ["4 billed, 0 owned, 0 unfilled, 1 patch: 4 january from publish 0.00 + 25.00, total 25.00"]
+}
+
+test "a held picture under a new id isn't upgraded, or sold to a refresh order" {
+  holdings = [held(january(), "internal", strip(0, 4))]
+  renamed = Scene { ..january(), id: "january-2" }
+  expect summaries(night_of(holdings, [plain("publish", strip(0, 4))], [renamed]))
+    == ["4 billed, 0 owned, 0 unfilled, 1 patch: 4 january-2 80.00, total 80.00"]
+  expect summaries(night_of(holdings, [refresh("internal", strip(0, 4))], [renamed]))
+    == ["0 billed, 4 owned, 0 unfilled, 0 patches: total 0.00"]
 }

@@ -64,3 +64,13 @@ test "ground bought earlier tonight doesn't split a patch, or join one across or
     "2 billed, 1 owned, 0 unfilled, 1 patch: 2 january 20.00 + 5.00, total 25.00",
   ]
 }
+
+test "with no minimum, patches that each round to nothing are free, and are still held" {
+  apart = order("o", [strip(0, 4), strip(5, 9), strip(10, 14)])
+  night = night_of([], [apart], [january()], cell_size_m: 10)
+  expect summaries(night)
+    == ["12 billed, 0 owned, 0 unfilled, 3 patches: 12 january 0.00, total 0.00"]
+  expect night.price()[0].new_holdings().size == 1
+  expect summaries(night_of([], [order("o", [strip(0, 12)])], [january()], cell_size_m: 10))
+    == ["12 billed, 0 owned, 0 unfilled, 1 patch: 12 january 0.01, total 0.01"]
+}

@@ -1,7 +1,7 @@
 import tasks
 import ./polygons { Polygon }
-import ./sample_nights { held, held_ground, january, night_of, plain }
-import ./samples { box, order, scene }
+import ./sample_nights { held, held_ground, january, night_of, plain, strip, summaries }
+import ./samples { box, order, scene, shape }
 
 // Prices 100 orders for a strip, in the memory that about four of them need, and counts the cells
 // that were left unfilled.
@@ -88,4 +88,36 @@ test "a bill that leaves a few rows unfilled keeps memory for just those" (
   }
 
   expect unfilled == 100 * (below + above)
+}
+
+test "a customer's orders aren't added together for the tiers" {
+  var night = night_of([], [order("a", [strip(0, 2)]), order("b", [strip(2, 4)])], [january()])
+  night.prices.area_tiers = [
+    prices.AreaTier { from_km2: 0, per_km2: 10 },
+    prices.AreaTier { from_km2: 2, per_km2: 4 },
+  ]
+
+  expect night.price().map(bill => bill.total.units) == [20_00, 20_00]
+
+  night.orders = [order("whole", [strip(0, 4)])]
+  expect night.price()[0].total == 28
+}
+
+test "hundreds of clouds and held polygons all count, however they're listed" {
+  places = List.filled_by(300, at => 3 * at)
+  listed = each(places, places.reversed())
+  owned = held_ground(listed.map(x => strip(x + 1, x + 2)))
+  cloudy = january(clouds: listed.map(x => strip(x, x + 1)))
+  expect summaries(night_of([owned], [order("o", [strip(0, 900)])], [cloudy]))
+    == ["300 billed, 300 owned, 300 unfilled, 1 patch: 300 january 3000.00, total 3000.00"]
+}
+
+test "a hole in a holding or in a cloud is billed" {
+  outside: List<(Int, Int)> = [(0, 0), (5, 0), (5, 5), (0, 5), (0, 0)]
+  holed = shape(outside + [(1, 1), (1, 3), (3, 3), (3, 1), (1, 1)])
+  square = order("o", [box(0, 0, 5, 5)])
+  expect summaries(night_of([held_ground([holed])], [square], [january()]))
+    == ["4 billed, 21 owned, 0 unfilled, 1 patch: 4 january 40.00, total 40.00"]
+  expect summaries(night_of([], [square], [january(clouds: [holed])]))
+    == ["4 billed, 0 owned, 21 unfilled, 1 patch: 4 january 40.00, total 40.00"]
 }

@@ -6,7 +6,9 @@ import ./orders { Order }
 import ./ownership { Holding }
 import ./polygons { Polygon }
 import ./prices
-import ./sample_nights { clear_scene, day, held, january, june, night_of, old_scene, plain, strip }
+import ./sample_nights {
+  clear_scene, day, held, january, june, night_of, old_scene, plain, strip, summaries,
+}
 import ./samples { box, image_of, order, scene, shape }
 import ./scenes { Scene }
 
@@ -115,4 +117,52 @@ test "an order is priced up to the night's limit on rows, however far apart they
   night = night_of([], [order("first", apart), order("second", apart, customer: "zenith")])
   expect Night { ..night, max_order_rows: 10 }.price().map(bill => bill.cells.billed) == [5, 5]
   expect Night { ..night, max_order_rows: 9 }.price() fails :too_many_rows("first")
+}
+
+test "both arms of a U count toward the limit on rows" {
+  u = shape([(0, 0), (3, 0), (3, 4), (2, 4), (2, 1), (1, 1), (1, 4), (0, 4)])
+  night = night_of([], [order("u", [u])], [january()])
+  expect summaries(Night { ..night, max_order_rows: 7 })
+    == ["9 billed, 0 owned, 0 unfilled, 1 patch: 9 january 90.00, total 90.00"]
+  expect Night { ..night, max_order_rows: 6 }.price() fails :too_many_rows("u")
+}
+
+test "of several mistakes, the scenes' is named first, and the rows last" {
+  resale = Order { ..plain("resale", strip(0, 4)), id: "o" }
+  coarse = Scene { ..january(), resolution_m: 2 }
+  holding = Holding { ..held(coarse, "trial", strip(0, 4)), cell_size_m: 100 }
+  var night = Night {
+    ..night_of([holding], [resale, resale], [january(), january()]),
+    max_order_rows: 0,
+  }
+
+  expect night.price() fails :repeated_scene("january")
+
+  night.scenes = [january()]
+  expect night.price() fails :repeated_order("o")
+
+  night.orders = [resale]
+  expect night.price() fails :mismatched_cell_size("acme", 100, 1000)
+
+  night.holdings[0].cell_size_m = 1000
+  expect night.price() fails :unknown_held_license("acme", "trial")
+
+  night.holdings = [held(coarse, "internal", strip(0, 4))]
+  expect night.price() fails :mismatched_image("acme", "january")
+
+  night.holdings = [held(january(), "internal", strip(0, 4))]
+  expect night.price() fails :unknown_license("o", "resale")
+
+  night.orders[0].license = "internal"
+  expect night.price() fails :too_many_rows("o")
+}
+
+test "of two orders with mistakes, the one that's listed first is named" {
+  (vast, resale) = (plain("internal", strip(0, 1)), plain("resale", strip(0, 1)))
+  size = 4_000_000_000
+  expect night_of([], [vast, resale], cell_size_m: size).price() fails :too_large("o0")
+  expect night_of([], [resale, vast], cell_size_m: size).price() fails :unknown_license(
+    "o0",
+    "resale",
+  )
 }
