@@ -220,8 +220,8 @@ Several costs grow faster than the input. Each order is compared with the bounds
 its customer's holdings and earlier charges, and each scene that's taken out of an order shifts the
 rest of that order in memory. A refresh order also compares each of its scenes with the holdings
 over the order. It has to find every cell's scene, so it takes at least as long as an order for new
-ground, even if it bills nothing. [test/growth.py](test/growth.py),
-[test/fields.py](test/fields.py) and [test/regions.py](test/regions.py) time such nights.
+ground, even if it bills nothing. The `time_*.py` scripts in [test/](test/)
+time such nights.
 
 Two more can make a night take minutes. [REVIEWS.md](REVIEWS.md) has a script that writes each.
 

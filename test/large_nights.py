@@ -1,78 +1,7 @@
 #!/usr/bin/env python3
 """Prices a busy night and a vast order with the built program, $PROGRAM, and checks the bills."""
-import json
-import math
-import os
-import random
-import subprocess
-import time
-from decimal import Decimal
-from pathlib import Path
-
-EXAMPLE = json.loads((Path(__file__).parent.parent / "examples/night.json").read_text())
-rng = random.Random(1)
-
-
-def price(name, night, *options):
-    text = json.dumps(night, default=float)  # New holdings have Decimal resolutions.
-    start = time.monotonic()
-    command = [os.environ["PROGRAM"], *options]
-    done = subprocess.run(command, input=text, stdout=subprocess.PIPE, text=True, check=True)
-    print(f"{name}: {len(text) / 1e6:.1f} MB in {time.monotonic() - start:.1f} s")
-    report = json.loads(done.stdout, parse_float=Decimal)
-    assert len(report["bills"]) == len(night["orders"])
-    for bill in report["bills"]:
-        cells = bill["cells"]
-        assert cells["billed"] + cells["already_owned"] + cells["unfilled"] == cells["ordered"]
-        assert cells["billed"] == sum(charge["cells"] for charge in bill["charges"])
-        assert bill["total"] == sum(charge["amount"] for charge in bill["charges"])
-        assert bill["total"] >= 25 * bill["patches"]
-    return report
-
-
-def blob(x, y, radius, corners):
-    points = []
-    for at in range(corners):
-        angle, reach = math.tau * at / corners, radius * rng.uniform(0.8, 1)
-        points.append([round(x + reach * math.cos(angle)), round(y + reach * math.sin(angle))])
-    return points
-
-
-def box(left, bottom, right, top):
-    return [[left, bottom], [right, bottom], [right, top], [left, top]]
-
-
-def busy_night(scene_count, order_count):
-    """10 m cells over 1,000 km square, with scenes 35 km across and orders 10 km across."""
-
-    def spot():
-        return rng.randrange(100_000), rng.randrange(100_000)
-
-    def near(at):
-        return at + rng.randrange(-1500, 1500)
-
-    scenes = []
-    for at in range(scene_count):
-        x, y = spot()
-        scenes.append({
-            "id": f"s{at}",
-            "date": f"2026-{rng.randint(1, 12):02}-{rng.randint(1, 28):02}",
-            "resolution_m": rng.choice([0.3, 0.5, 1.5]),
-            "footprint": blob(x, y, 2500, 4),
-            "clouds": [blob(near(x), near(y), rng.randrange(20, 400), 12) for _ in range(10)],
-        })
-    customers = [f"c{at}" for at in range(20)]
-    holdings = [
-        {"customer": rng.choice(customers), "polygons": [blob(*spot(), 500, 8)]}
-        for _ in range(order_count)
-    ]
-    orders = [
-        {"id": f"o{at}", "customer": rng.choice(customers), "license": "publish",
-         "polygons": [blob(*spot(), 500, 24)]}
-        for at in range(order_count)
-    ]
-    prices = {**EXAMPLE["prices"], "cell_size_m": 10}
-    return {**EXAMPLE, "prices": prices, "scenes": scenes, "holdings": holdings, "orders": orders}
+from runner import price
+from samples import EXAMPLE, box, busy_night
 
 
 def vast_night(rows):
