@@ -6,6 +6,11 @@
 pub const max_coordinate = 1_000_000_000
 pub type Coordinate = Int where -max_coordinate <= it <= max_coordinate
 
+// A sort key packs two numbers into one, as `first * key_stride + second`. The second is a
+// coordinate or the sum of two, so no two of those differ by more than this, and it can't outweigh
+// the first.
+internal const key_stride = 4 * max_coordinate
+
 pub type Row = Coordinate where it < max_coordinate
 
 pub spec fn is_rising(rows: [Row]) -> Bool {
@@ -83,10 +88,10 @@ pub proof fn runs_touch_where_cells_do(a: Run, b: Run) {
 }
 
 // A key that sorts runs row by row, and from left to right.
-internal fn Run.position(self) -> Int { @y * (4 * max_coordinate) + @left }
+internal fn Run.position(self) -> Int { @y * key_stride + @left }
 
 // Where the cell comes in the same order.
-pub spec fn Cell.position(self) -> Int { @y * (4 * max_coordinate) + @x }
+pub spec fn Cell.position(self) -> Int { @y * key_stride + @x }
 
 // Says whether the whole run comes before column x of row y, reading row by row.
 internal fn Run.is_before(self, x: Int, y: Int) -> Bool { @y < y or (@y == y and @right <= x) }

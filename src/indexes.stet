@@ -96,12 +96,23 @@ fn sort_along_longer_side(edit entries: [Entry]) {
   }
 }
 
+// A polygon is a strip if it's over this many times as long as it's thick. That's rough, but high
+// enough that fields and clouds stay together however they're turned.
+const strip_ratio = 8
+
 // Wide strips come first and tall ones last, since a group with both would have mostly empty
 // bounds.
 fn sort_key(bounds: Bounds, doubled_center: Int) -> Int {
   (width, height) = (bounds.right - bounds.left, bounds.top - bounds.bottom)
-  shape = if width > 8 * height { -1 } else if height > 8 * width { 1 } else { 0 }
-  shape * 4 * grid.max_coordinate + doubled_center
+  shape = if width > strip_ratio * height {
+    -1
+  } else if height > strip_ratio * width {
+    1
+  } else {
+    0
+  }
+
+  shape * grid.key_stride + doubled_center
 }
 
 // Adds the cells that the polygons cover, as far as they matter to `region`.
