@@ -124,10 +124,6 @@ pub fn Ledger.lots_near(self, customer: Str, region: Region) -> List<read Lot> {
   near
 }
 
-// Shifting a run is much cheaper than gathering and sorting it. This ratio is rough, and only
-// affects speed.
-const shifts_per_gathered_run = 8
-
 // Removes the cells of these lots from `wanted`, and returns how many there were.
 pub fn remove_held(lots: [read Lot], edit wanted: Region) -> Int {
   claim every cell: Cell {
@@ -136,30 +132,46 @@ pub fn remove_held(lots: [read Lot], edit wanted: Region) -> Int {
 
   claim result >= 0 and result + cell_count(wanted.runs) == cell_count((old wanted).runs)
 
-  // The cells are gathered and taken out together, since each removal shifts the rest of the
-  // region. Only a charge that's large enough to be worth a shift is taken out by itself.
-  var removed = 0, runs = List<Run>()
+  // Each removal shifts the rest of the region, so most lots are gathered and taken out together.
+  (removed, others) = remove_large_charges(lots, edit wanted)
+  removed + wanted.extract(cells_near(others, wanted)).count()
+}
+
+// Shifting a run is much cheaper than gathering and sorting it. This ratio is rough, and only
+// affects speed.
+const shifts_per_gathered_run = 8
+
+fn is_worth_a_shift(ground: Region, wanted: Region) -> Bool {
+  ground.runs_beside(wanted.bounds).size * shifts_per_gathered_run >= wanted.runs.size
+}
+
+// Takes out those of tonight's charges that are quicker to remove by themselves than to gather.
+// Returns how many cells that removed, and the other lots that meet `wanted`.
+fn remove_large_charges(lots: [read Lot], edit wanted: Region) -> (Int, List<read Lot>) {
+  from lots
+  claim every cell: Cell {
+    (wanted.has(cell) and not any_holds(result.1, cell))
+      == ((old wanted).has(cell) and not any_holds(lots, cell))
+  }
+
+  claim result.0 >= 0 and result.0 + cell_count(wanted.runs) == cell_count((old wanted).runs)
+
+  var removed = 0, others = List<read Lot>()
   for at, lot in lots {
     invariant every cell: Cell {
-      (wanted.has(cell) and not any_has(runs, cell))
+      (wanted.has(cell) and not any_holds(others, cell))
         == ((old wanted).has(cell) and not any_holds(lots[..at], cell))
     }
 
     if not wanted.meets(lot.bounds) { continue }
-    match lot.ground {
-      :held(index) => index.add_cells_near(wanted, edit runs)
-      :bought(region) => {
-        beside = region.runs_beside(wanted.bounds)
-        if beside.size * shifts_per_gathered_run < wanted.runs.size {
-          runs.extend(beside)
-        } else {
-          removed += wanted.extract(region).count()
-        }
-      }
+    if lot.ground is :bought(ground) and is_worth_a_shift(ground, wanted) {
+      removed += wanted.extract(ground).count()
+    } else {
+      others.push(lot)
     }
   }
 
-  removed + wanted.extract(Region.of(runs)).count()
+  (removed, others)
 }
 
 // Returns the cells of these lots, as far as they matter to `region`.
