@@ -287,12 +287,12 @@ pub fn price_order(
   }
 
   claim if succeeds { result.has_no_cell_twice() }
-  claim if succeeds { result.ranks_charges(catalog.scenes) }
-  claim if succeeds { result.uses_best_scenes(order, catalog.scenes, today) }
+  claim if succeeds { result.ranks_charges(catalog.scenes()) }
+  claim if succeeds { result.uses_best_scenes(order, catalog.scenes(), today) }
   claim if succeeds {
     every cell: Cell {
-      is_owned = ledger.owns(order, cell, catalog.scenes, price_list, today)
-      result.settles(cell, order, is_owned, catalog.scenes, today)
+      is_owned = ledger.owns(order, cell, catalog.scenes(), price_list, today)
+      result.settles(cell, order, is_owned, catalog.scenes(), today)
     }
   }
 
@@ -309,7 +309,7 @@ pub fn price_order(
   }
 
   claim if succeeds {
-    result.follows(order.polygons, price_list, license, catalog.scenes, today)
+    result.follows(order.polygons, price_list, license, catalog.scenes(), today)
   }
 
   claim if succeeds { result.is_capped(price_list, license) }
@@ -368,9 +368,9 @@ pub fn price_order(
   }
 
   proof costs_by_ground(bill, order.polygons, deliveries, found, rates, price_list.patch_minimum)
-  proof charges_follow_scenes(bill, deliveries, order, catalog.scenes, today)
+  proof charges_follow_scenes(bill, deliveries, order, catalog.scenes(), today)
   proof charges_follow_holdings(bill, deliveries, upgradable, ledger, price_list)
-  prove bill.has_rates(rates, price_list, license, catalog.scenes, today)
+  prove bill.has_rates(rates, price_list, license, catalog.scenes(), today)
   bill
 }
 

@@ -303,12 +303,18 @@ pub fn Night.price(self) -> List<Bill> fails Problem {
       fail Problem.too_large(order.id)
     }
 
-    proof settles_in_any_order(self, bill, order, priced, ledger, catalog.scenes)
+    proof settles_in_any_order(self, bill, order, priced, ledger, catalog.scenes())
 
     // Stating this of the new bill alone keeps the proof quick.
     prove @agrees_with(bill, order, priced)
     proof bills.follows_in_any_order(
-      bill, order.polygons, @prices, license, catalog.scenes, @scenes, @date,
+      bill,
+      order.polygons,
+      @prices,
+      license,
+      catalog.scenes(),
+      @scenes,
+      @date,
     )
 
     record(edit ledger, bill)

@@ -91,7 +91,7 @@ internal fn Order.fill(
   today: time.Date,
 ) -> List<Delivery> {
   claim every delivery in result {
-    catalog.scenes.has(delivery.scene)
+    catalog.scenes().has(delivery.scene)
       and @accepts(delivery.scene, today)
       and not delivery.ground.is_empty()
       and delivery.upgraded_from is none
@@ -99,7 +99,7 @@ internal fn Order.fill(
 
   claim every delivery in result {
     every cell: Cell {
-      if delivery.ground.has(cell) { @is_best(cell, delivery.scene, catalog.scenes, today) }
+      if delivery.ground.has(cell) { @is_best(cell, delivery.scene, catalog.scenes(), today) }
     }
   }
 
@@ -110,7 +110,7 @@ internal fn Order.fill(
   claim every cell: Cell {
     wanted.has(cell)
       == ((old wanted).has(cell)
-        and not any scene in catalog.scenes { @can_fill(cell, scene, today) })
+        and not any scene in catalog.scenes() { @can_fill(cell, scene, today) })
   }
 
   claim are_apart(result)
@@ -121,15 +121,15 @@ internal fn Order.fill(
   claim delivered_count(result) + cell_count(wanted.runs) == cell_count((old wanted).runs)
 
   var deliveries = List<Delivery>()
-  for at, scene in catalog.scenes {
+  for at, entry in catalog.entries {
     invariant every cell: Cell {
       wanted.has(cell)
         == ((old wanted).has(cell)
-          and not any done in catalog.scenes[..at] { @can_fill(cell, done, today) })
+          and not any done in catalog.scenes()[..at] { @can_fill(cell, done, today) })
     }
 
     invariant every delivery in deliveries {
-      every later in catalog.scenes[at..] { not later.is_preferred_to(delivery.scene) }
+      every later in catalog.scenes()[at..] { not later.is_preferred_to(delivery.scene) }
     }
 
     // A scene that has supplied cells has none left to give, so it can't be used again.
@@ -137,11 +137,11 @@ internal fn Order.fill(
       every cell: Cell { not (wanted.has(cell) and delivery.scene.is_clear_at(cell)) }
     }
 
-    if not wanted.meets(catalog.bounds[at]) or not @accepts(scene, today) { continue }
-    ground = catalog.extract_clear(at, edit wanted)
+    if not wanted.meets(entry.bounds) or not @accepts(entry.scene.value, today) { continue }
+    ground = entry.extract_clear(edit wanted)
     if ground.is_empty() { continue }
     prove ground.has(Cell { x: ground.runs[0].left, y: ground.runs[0].y })
-    deliveries.push(Delivery { scene, ground })
+    deliveries.push(Delivery { scene: entry.scene.value, ground })
   }
 
   deliveries

@@ -40,51 +40,67 @@ pub spec fn Scene.may_precede(self, other: Scene) -> Bool {
   not identical(self, other) and not other.is_preferred_to(self)
 }
 
-// Scenes with the most preferred first, and the bounds of each, so that an order can skip most.
-// `masks` has each scene's clouds.
-pub type Catalog {
-  pub readonly scenes: List<Scene>,
-  pub readonly bounds: List<Bounds>,
-  masks: List<PolygonIndex>,
+// A scene, with its bounds so that most orders can skip it, and its clouds indexed. Every order
+// reads every scene's bounds, so the rest is boxed to keep those close together in memory.
+pub type IndexedScene {
+  pub readonly bounds: Bounds,
+  pub readonly scene: Box<Scene>,
+  mask: Box<PolygonIndex>,
 }
-  claim @bounds.size == @scenes.size and every at in 0..@scenes.size {
-    every cell: Cell {
-      if @scenes[at].is_clear_at(cell) { @bounds[at].has(cell) }
-    }
+  claim every cell: Cell {
+    if @scene.is_clear_at(cell) { @bounds.has(cell) }
   }
-  claim @masks.size == @scenes.size and every at in 0..@scenes.size {
-    every cell: Cell { @masks[at].has(cell) == any_covers(@scenes[at].clouds, cell) }
-  }
-  claim every j in 0..@scenes.size {
-    every i in 0..j { not @scenes[j].is_preferred_to(@scenes[i]) }
-  }
+  claim every cell: Cell { @mask.has(cell) == any_covers(@scene.clouds, cell) }
 
-pub fn Catalog.of(take scenes: List<Scene>) -> Catalog {
-  claim is_permutation(result.scenes, old scenes)
+fn IndexedScene.of(take scene: Scene) -> IndexedScene {
+  claim identical(result.scene.value, old scene)
 
-  scenes.sort_with((a, b) => a.is_preferred_to(b))
-  Catalog {
-    bounds: scenes.map(scene => polygons.bounds_of(scene.footprint)),
-    masks: scenes.map(scene => PolygonIndex.of(scene.clouds)),
-    scenes,
+  IndexedScene {
+    bounds: polygons.bounds_of(scene.footprint),
+    mask: Box.of(PolygonIndex.of(scene.clouds)),
+    scene: Box.of(scene),
   }
 }
 
-// Removes the cells that the scene at this position shows clear from `wanted`, and returns them.
-internal fn Catalog.extract_clear(self, at: Size, edit wanted: Region) -> Region {
-  proved require at < @scenes.size
+// Removes the cells that the scene shows clear from `wanted`, and returns them.
+internal fn IndexedScene.extract_clear(self, edit wanted: Region) -> Region {
   claim every cell: Cell {
-    result.has(cell) == ((old wanted).has(cell) and @scenes[at].is_clear_at(cell))
+    result.has(cell) == ((old wanted).has(cell) and @scene.is_clear_at(cell))
   }
 
   claim every cell: Cell {
-    wanted.has(cell) == ((old wanted).has(cell) and not @scenes[at].is_clear_at(cell))
+    wanted.has(cell) == ((old wanted).has(cell) and not @scene.is_clear_at(cell))
   }
 
   claim cell_count(result.runs) + cell_count(wanted.runs) == cell_count((old wanted).runs)
 
-  var clear = polygons.cells_near([@scenes[at].footprint], wanted), cloudy = List<Run>()
-  @masks[at].add_cells_near(wanted, edit cloudy)
+  var clear = polygons.cells_near([@scene.footprint], wanted), cloudy = List<Run>()
+  @mask.add_cells_near(wanted, edit cloudy)
   _ = clear.extract(Region.of(cloudy))
   wanted.extract(clear)
+}
+
+// A night's scenes, with the most preferred first.
+pub type Catalog { pub readonly entries: List<IndexedScene> }
+  claim every j in 0..@entries.size {
+    every i in 0..j {
+      not @entries[j].scene.is_preferred_to(@entries[i].scene.value)
+    }
+  }
+
+pub spec fn Catalog.scenes(self) -> [Scene] { @entries.map(entry => entry.scene.value) }
+
+pub fn Catalog.of(take scenes: List<Scene>) -> Catalog {
+  claim is_permutation(result.scenes(), old scenes)
+
+  scenes.sort_with((a, b) => a.is_preferred_to(b))
+  spec sorted = scenes
+  var entries = List<IndexedScene>()
+  for at, scene in take scenes {
+    invariant identical(entries.map(entry => entry.scene.value), sorted[..at])
+
+    entries.push(IndexedScene.of(scene))
+  }
+
+  Catalog { entries }
 }

@@ -3,13 +3,13 @@ import ./samples { box, scene }
 test "a scene is clear inside its footprint and outside its clouds" {
   cloudy = scene("s", 0, box(0, 0, 4, 4), [box(0, 0, 2, 2), box(1, 1, 3, 3), box(8, 0, 9, 1)])
   var wanted = polygons.cells_of([box(0, 0, 10, 4)])
-  expect Catalog.of([cloudy]).extract_clear(0, edit wanted).count() == 16 - 7
+  expect IndexedScene.of(cloudy).extract_clear(edit wanted).count() == 16 - 7
   expect wanted.count() == 40 - 9
 }
 
 test "a scene that only touches the edge has nothing to give" {
   var wanted = polygons.cells_of([box(4, 0, 8, 4)])
-  expect Catalog.of([scene("s", 0, box(0, 0, 4, 4))]).extract_clear(0, edit wanted).is_empty()
+  expect IndexedScene.of(scene("s", 0, box(0, 0, 4, 4))).extract_clear(edit wanted).is_empty()
   expect wanted.count() == 16
 }
 
@@ -23,5 +23,5 @@ test "the newest scene comes first, then the sharpest, then the first by id" {
     scene("new", 4, footprint, resolution_m: 10),
   ])
 
-  expect catalog.scenes.map(each => each.id) == ["new", "sharp", "a", "b", "old"]
+  expect catalog.entries.map(entry => entry.scene.id) == ["new", "sharp", "a", "b", "old"]
 }

@@ -21,18 +21,20 @@ internal fn supply(
 ) -> Supply {
   from ledger, catalog, order
   claim every delivery in result.deliveries {
-    catalog.scenes.has(delivery.scene)
+    catalog.scenes().has(delivery.scene)
       and delivery.upgraded_from is none
       and not delivery.ground.is_empty()
       and every cell: Cell {
-        if delivery.ground.has(cell) { order.is_best(cell, delivery.scene, catalog.scenes, today) }
+        if delivery.ground.has(cell) {
+          order.is_best(cell, delivery.scene, catalog.scenes(), today)
+        }
       }
   }
 
   claim every cell: Cell {
     is_wanted =
-      (old wanted).has(cell) and not ledger.owns(order, cell, catalog.scenes, price_list, today)
-    has_scene = any scene in catalog.scenes { order.can_fill(cell, scene, today) }
+      (old wanted).has(cell) and not ledger.owns(order, cell, catalog.scenes(), price_list, today)
+    has_scene = any scene in catalog.scenes() { order.can_fill(cell, scene, today) }
     is_delivered(result.deliveries, cell) == (is_wanted and has_scene)
       and wanted.has(cell) == (is_wanted and not has_scene)
   }
