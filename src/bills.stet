@@ -3,10 +3,11 @@ part proofs/bills
 
 import time
 import ./charges { Cost }
+import ./deliveries { Delivery, are_in_order, delivered_count, is_listed_before, runs_of }
 import ./grid { Cell, Region, cell_count }
 import ./images { Image }
 import ./layouts
-import ./orders { Delivery, Order }
+import ./orders { Order }
 import ./ownership { Holding, Ledger }
 import ./patches { Patch }
 import ./polygons { Polygon, any_covers }
@@ -143,7 +144,7 @@ pub spec fn Bill.ranks_charges(self, scenes: [Scene]) -> Bool {
 }
 
 spec fn Charge.may_precede(self, other: Charge, scenes: [Scene]) -> Bool {
-  (@scene == other.scene and upgrades.is_listed_before(@upgraded_from, other.upgraded_from))
+  (@scene == other.scene and is_listed_before(@upgraded_from, other.upgraded_from))
     or any first in scenes {
       any second in scenes {
         first.id == @scene and second.id == other.scene and first.may_precede(second)
@@ -328,7 +329,7 @@ pub fn price_order(
   wanted.trim()  // What's left is kept in the bill.
   billed = deliveries.sum(delivery => delivery.ground.count())
 
-  prove billed == orders.delivered_count(deliveries)
+  prove billed == delivered_count(deliveries)
   proof prices.more_cells_may_overflow(price_list, license, billed, ordered)
   found = patches.find(deliveries, layout)
   var rates = List<Rate>()
@@ -404,7 +405,7 @@ spec fn are_for(lines: [Charge], deliveries: [Delivery], costs: [Cost], total: P
   lines.size == deliveries.size
     and total.units == lines.sum(line => line.amount.units)
     and total.units == costs.sum(cost => cost.cents())
-    and lines.sum(line => cell_count(line.ground.runs)) == orders.delivered_count(deliveries)
+    and lines.sum(line => cell_count(line.ground.runs)) == delivered_count(deliveries)
     and every i in 0..lines.size {
       lines[i].is_for(deliveries[i].scene)
         and lines[i].upgraded_from == deliveries[i].upgraded_from

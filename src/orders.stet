@@ -1,5 +1,6 @@
 // What a customer asked for, and which scene fills each cell of it.
 import time
+import ./deliveries { Delivery, are_apart, are_ranked, delivered_count, is_delivered }
 import ./grid { Cell, Region, cell_count }
 import ./polygons { Polygon }
 import ./scenes { Catalog, Resolution, Scene }
@@ -72,17 +73,6 @@ pub spec fn Order.is_best(
   }
 }
 
-// The cells that one scene supplies to an order, at full price or as an upgrade from one license.
-pub data Delivery { scene: read Scene, ground: Region, upgraded_from: Text? = none }
-
-pub spec fn is_delivered(deliveries: [Delivery], cell: Cell) -> Bool {
-  any delivery in deliveries { delivery.ground.has(cell) }
-}
-
-pub spec fn delivered_count(deliveries: [Delivery]) -> Int {
-  deliveries.sum(delivery => cell_count(delivery.ground.runs))
-}
-
 // Moves each cell of `wanted` to the delivery of its best scene, and leaves those that have none.
 internal fn Order.fill(
   self,
@@ -113,11 +103,7 @@ internal fn Order.fill(
         and not any scene in catalog.scenes() { @can_fill(cell, scene, today) })
   }
 
-  claim are_apart(result)
-  claim every j in 0..result.size {
-    every i in 0..j { result[i].scene.may_precede(result[j].scene) }
-  }
-
+  claim are_apart(result), are_ranked(result)
   claim delivered_count(result) + cell_count(wanted.runs) == cell_count((old wanted).runs)
 
   var deliveries = List<Delivery>()
@@ -145,11 +131,4 @@ internal fn Order.fill(
   }
 
   deliveries
-}
-
-// No cell is in two of the deliveries.
-pub spec fn are_apart(deliveries: [Delivery]) -> Bool {
-  every j in 0..deliveries.size {
-    every i in 0..j { grid.are_apart(deliveries[i].ground, deliveries[j].ground) }
-  }
 }

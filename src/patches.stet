@@ -1,9 +1,9 @@
 // Groups an order's delivered cells by the patches that they were ordered in.
 part proofs/patches
 
+import ./deliveries { Delivery, delivered_count, runs_of }
 import ./grid { Cell, Run, cell_count }
 import ./layouts { Layout, share_a_patch }
-import ./orders { Delivery }
 import ./polygons { Polygon, any_covers }
 
 // The cells of one patch that come from one delivery. `delivery` is an index into the deliveries.
@@ -53,10 +53,6 @@ pub spec fn Patch.has_rising_pieces(self, last: Int) -> Bool {
   }
 }
 
-pub spec fn runs_of(deliveries: [Delivery]) -> [Run] {
-  deliveries.flat_map(delivery => delivery.ground.runs)
-}
-
 // The number of cells that the patches have from one delivery.
 pub spec fn cells_from(patches: [Patch], delivery: Int) -> Int {
   patches.sum(patch => patch.cells_from(delivery))
@@ -89,7 +85,7 @@ pub fn find(deliveries: [Delivery], layout: Layout) -> List<Patch> {
     cells_from(result, at) == cell_count(deliveries[at].ground.runs)
   }
 
-  claim result.sum(patch => patch.size()) == orders.delivered_count(deliveries)
+  claim result.sum(patch => patch.size()) == delivered_count(deliveries)
 
   runs = deliveries.flat_map(delivery => copy delivery.ground.runs)
   labels = runs.map(run => layout.patch_of(run))
@@ -98,7 +94,7 @@ pub fn find(deliveries: [Delivery], layout: Layout) -> List<Patch> {
   var first = 0
   for at, delivery in deliveries {
     invariant first == runs_of(deliveries[..at]).size
-    invariant patches.sum(patch => patch.size()) == orders.delivered_count(deliveries[..at])
+    invariant patches.sum(patch => patch.size()) == delivered_count(deliveries[..at])
     invariant patches.size == layout.polygon_count, follow(patches, runs, labels)
     invariant every patch in patches { patch.has_rising_pieces(at - 1) }
     invariant every i in 0..deliveries.size {

@@ -1,8 +1,9 @@
 // Decides which cells of an order are already owned, and which scene supplies each of the others.
 import time
+import ./deliveries { Delivery, are_apart, are_ranked, delivered_count, is_delivered }
 import ./grid { Cell, Region, cell_count }
 import ./images { Image }
-import ./orders { Delivery, Order, delivered_count, is_delivered }
+import ./orders { Order }
 import ./ownership { Ledger, Lot }
 import ./prices { PriceList }
 import ./scenes { Catalog }
@@ -39,7 +40,7 @@ internal fn supply(
       and wanted.has(cell) == (is_wanted and not has_scene)
   }
 
-  claim orders.are_apart(result.deliveries), are_ranked(result.deliveries)
+  claim are_apart(result.deliveries), are_ranked(result.deliveries)
   claim result.already_owned >= 0
   claim result.already_owned + delivered_count(result.deliveries) + cell_count(wanted.runs)
     == cell_count((old wanted).runs)
@@ -66,13 +67,6 @@ internal fn supply(
   Supply { deliveries: order.fill(edit wanted, catalog, today), already_owned, upgradable }
 }
 
-// There's one delivery for each scene, and the preferred scene is first.
-spec fn are_ranked(deliveries: [Delivery]) -> Bool {
-  every j in 0..deliveries.size {
-    every i in 0..j { deliveries[i].scene.may_precede(deliveries[j].scene) }
-  }
-}
-
 // The delivery has the cell, and its scene replaces every lot there.
 spec fn is_left(cell: Cell, delivery: Delivery, lots: [read Lot]) -> Bool {
   delivery.ground.has(cell) and every lot in lots {
@@ -89,7 +83,7 @@ spec fn is_rest_of(part: Delivery, whole: Delivery, lots: [read Lot]) -> Bool {
 // Takes the cells of the lots that its scene doesn't replace out of each delivery. Returns the
 // deliveries that have cells left, and how many cells were taken out.
 fn remove_up_to_date(take deliveries: List<Delivery>, lots: [read Lot]) -> (List<Delivery>, Int) {
-  proved require orders.are_apart(deliveries), are_ranked(deliveries)
+  proved require are_apart(deliveries), are_ranked(deliveries)
   claim every part in result.0 {
     part.upgraded_from is none and any whole in old deliveries { is_rest_of(part, whole, lots) }
   }
@@ -98,7 +92,7 @@ fn remove_up_to_date(take deliveries: List<Delivery>, lots: [read Lot]) -> (List
     is_delivered(result.0, cell) == any whole in old deliveries { is_left(cell, whole, lots) }
   }
 
-  claim orders.are_apart(result.0), are_ranked(result.0)
+  claim are_apart(result.0), are_ranked(result.0)
   claim result.1 >= 0 and result.1 + delivered_count(result.0) == delivered_count(old deliveries)
 
   var kept = List<Delivery>(), removed = 0

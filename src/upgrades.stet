@@ -1,8 +1,11 @@
 // Finds the delivered cells that the customer already holds in the same scene, under a narrower
 // license.
+import ./deliveries {
+  Delivery, are_apart, are_in_order, are_ranked, delivered_count, is_delivered, is_listed_before,
+  is_part_of,
+}
 import ./grid { Cell, Region, cell_count }
 import ./images { Image }
-import ./orders { Delivery, delivered_count, is_delivered }
 import ./ownership { Lot }
 import ./prices { PriceList }
 
@@ -46,24 +49,6 @@ pub spec fn is_upgraded_rightly(
   }
 }
 
-// The part has some of the whole's cells, from the same scene.
-pub spec fn is_part_of(part: Delivery, whole: Delivery) -> Bool {
-  identical(part.scene, whole.scene) and not part.ground.is_empty() and every cell: Cell {
-    if part.ground.has(cell) { whole.ground.has(cell) }
-  }
-}
-
-// The preferred scene is first, and a scene's deliveries are in the order of `is_listed_before`.
-pub spec fn are_in_order(deliveries: [Delivery]) -> Bool {
-  every j in 0..deliveries.size {
-    every i in 0..j {
-      deliveries[i].scene.may_precede(deliveries[j].scene)
-        or (deliveries[i].scene.id == deliveries[j].scene.id
-          and is_listed_before(deliveries[i].upgraded_from, deliveries[j].upgraded_from))
-    }
-  }
-}
-
 // Divides each delivery by the license that its cells are upgraded from. The lots' licenses have to
 // be on the price list.
 internal fn divide(
@@ -71,13 +56,9 @@ internal fn divide(
   lots: [read Lot],
   price_list: PriceList,
 ) -> List<Delivery> {
-  proved require orders.are_apart(deliveries)
+  proved require are_apart(deliveries), are_ranked(deliveries)
   proved require every delivery in deliveries {
     delivery.upgraded_from is none and not delivery.ground.is_empty()
-  }
-
-  proved require every j in 0..deliveries.size {
-    every i in 0..j { deliveries[i].scene.may_precede(deliveries[j].scene) }
   }
 
   claim every part in result {
@@ -90,7 +71,7 @@ internal fn divide(
   }
 
   claim delivered_count(result) == delivered_count(old deliveries)
-  claim orders.are_apart(result), are_in_order(result)
+  claim are_apart(result), are_in_order(result)
 
   by_scene = lots.group_by(lot => lot.image?.scene)
   var divided = List<Delivery>()
@@ -133,7 +114,7 @@ fn parts_of(take delivery: Delivery, lots: [read Lot], price_list: PriceList) ->
   }
 
   claim delivered_count(result) == cell_count((old delivery).ground.runs)
-  claim orders.are_apart(result), are_in_order(result)
+  claim are_apart(result), are_in_order(result)
 
   var parts = List<Delivery>()
   licenses = ranked_licenses(lots, price_list)
@@ -159,7 +140,7 @@ fn parts_of(take delivery: Delivery, lots: [read Lot], price_list: PriceList) ->
 
     invariant delivered_count(parts) + cell_count(delivery.ground.runs)
       == cell_count((old delivery).ground.runs)
-    invariant orders.are_apart(parts), parts.all_distinct(part => part.upgraded_from)
+    invariant are_apart(parts), parts.all_distinct(part => part.upgraded_from)
 
     ground = extract_held(lots, license, edit delivery.ground)
     if ground.is_empty() { continue }
@@ -171,20 +152,9 @@ fn parts_of(take delivery: Delivery, lots: [read Lot], price_list: PriceList) ->
 
   prove is_upgraded_rightly(delivery, lots, price_list)
   if not delivery.ground.is_empty() { parts.push(delivery) }
-  prove orders.are_apart(parts) and parts.all_distinct(part => part.upgraded_from)
+  prove are_apart(parts) and parts.all_distinct(part => part.upgraded_from)
   parts.sort_with((a, b) => is_listed_before(a.upgraded_from, b.upgraded_from))
   parts
-}
-
-// The full price comes first, and then the upgrades by license name.
-pub fn is_listed_before(upgraded_from: Text?, other: Text?) -> Bool {
-  // The claims about a bill's order call this too, so without this one, any order would pass them.
-  claim result
-    == (other is some(b) and (upgraded_from is none or (upgraded_from is some(a) and a < b)))
-
-  second = other else return false
-  first = upgraded_from else return true
-  first < second
 }
 
 // Returns the lots' licenses, with the highest ranking first.

@@ -12,8 +12,7 @@ proof fn costs_by_ground(
 ) {
   require bill.charges.size == deliveries.size, rates.size == deliveries.size
   require every at in 0..rates.size { identical(bill.charges[at].ground, deliveries[at].ground) }
-  require bill.patches == found.size,
-    patches.are_patches(found, patches.runs_of(deliveries), outlines)
+  require bill.patches == found.size, patches.are_patches(found, runs_of(deliveries), outlines)
   require every patch in found { patch.counts(deliveries) }
   require bill.total.units == found.sum(patch => charges.patch_cents(patch, rates, minimum))
   require every at in 0..rates.size {
@@ -46,7 +45,7 @@ proof fn charges_follow_scenes(
   scenes: [Scene],
   today: time.Date,
 ) {
-  require match_up(bill.charges, deliveries), upgrades.are_in_order(deliveries)
+  require match_up(bill.charges, deliveries), are_in_order(deliveries)
   require every delivery in deliveries {
     scenes.has(delivery.scene) and not delivery.ground.is_empty() and every cell: Cell {
       if delivery.ground.has(cell) { order.is_best(cell, delivery.scene, scenes, today) }
@@ -79,7 +78,7 @@ proof fn charges_follow_holdings(
 proof fn same_runs(lines: [Charge], deliveries: [Delivery]) {
   require lines.size == deliveries.size
   require every at in 0..lines.size { identical(lines[at].ground, deliveries[at].ground) }
-  claim identical(lines.flat_map(charge => charge.ground.runs), patches.runs_of(deliveries))
+  claim identical(lines.flat_map(charge => charge.ground.runs), runs_of(deliveries))
 
   if lines.size > 0 {
     same_runs(lines[..lines.size - 1], deliveries[..lines.size - 1])
