@@ -378,12 +378,20 @@ pub fn price_order(
 // Returns a charge for each delivery, and their total.
 fn itemize(deliveries: [Delivery], costs: [Cost]) -> (List<Charge>, Price) {
   proved require costs.size == deliveries.size
-  claim if succeeds { are_for(result.0, deliveries, costs, result.1) }
+  claim if succeeds {
+    match_up(result.0, deliveries) and add_up(result.0, costs, result.1)
+  }
+
+  claim if succeeds {
+    result.0.sum(line => cell_count(line.ground.runs)) == delivered_count(deliveries)
+  }
+
   claim if fails { costs.sum(cost => cost.cents()) > Int.max_value() }
 
   var lines = List<Charge>(), total: Price = 0
   for at, delivery in deliveries {
-    invariant are_for(lines, deliveries[..at], costs[..at], total)
+    invariant match_up(lines, deliveries[..at]), add_up(lines, costs[..at], total)
+    invariant lines.sum(line => cell_count(line.ground.runs)) == delivered_count(deliveries[..at])
 
     amount = charges.add(costs[at].imagery, costs[at].top_up)
     total = charges.add(total, amount)
@@ -401,16 +409,22 @@ fn itemize(deliveries: [Delivery], costs: [Cost]) -> (List<Charge>, Price) {
   (lines, total)
 }
 
-spec fn are_for(lines: [Charge], deliveries: [Delivery], costs: [Cost], total: Price) -> Bool {
-  lines.size == deliveries.size
+// There's a charge for each delivery, with its scene, its cells and the license that it's upgraded
+// from.
+spec fn match_up(lines: [Charge], deliveries: [Delivery]) -> Bool {
+  lines.size == deliveries.size and every at in 0..lines.size {
+    lines[at].is_for(deliveries[at].scene)
+      and lines[at].upgraded_from == deliveries[at].upgraded_from
+      and identical(lines[at].ground, deliveries[at].ground)
+  }
+}
+
+// Each charge has its cost, and the total is the sum of them all.
+spec fn add_up(lines: [Charge], costs: [Cost], total: Price) -> Bool {
+  lines.size == costs.size
     and total.units == lines.sum(line => line.amount.units)
     and total.units == costs.sum(cost => cost.cents())
-    and lines.sum(line => cell_count(line.ground.runs)) == delivered_count(deliveries)
     and every i in 0..lines.size {
-      lines[i].is_for(deliveries[i].scene)
-        and lines[i].upgraded_from == deliveries[i].upgraded_from
-        and identical(lines[i].ground, deliveries[i].ground)
-        and lines[i].cost == costs[i]
-        and lines[i].amount.units == lines[i].cost.cents()
+      lines[i].cost == costs[i] and lines[i].amount.units == lines[i].cost.cents()
     }
 }

@@ -10,8 +10,7 @@ proof fn costs_by_ground(
   rates: [Rate],
   minimum: Price,
 ) {
-  require bill.charges.size == deliveries.size, rates.size == deliveries.size
-  require every at in 0..rates.size { identical(bill.charges[at].ground, deliveries[at].ground) }
+  require match_up(bill.charges, deliveries), rates.size == deliveries.size
   require bill.patches == found.size, patches.are_patches(found, runs_of(deliveries), outlines)
   require every patch in found { patch.counts(deliveries) }
   require bill.total.units == found.sum(patch => charges.patch_cents(patch, rates, minimum))
@@ -27,14 +26,6 @@ proof fn costs_by_ground(
     every at in 0..rates.size {
       bill.part_cents(patch, rates, at) == charges.imagery_cents(patch, rates, at)
     }
-  }
-}
-
-spec fn match_up(lines: [Charge], deliveries: [Delivery]) -> Bool {
-  lines.size == deliveries.size and every at in 0..lines.size {
-    lines[at].is_for(deliveries[at].scene)
-      and lines[at].upgraded_from == deliveries[at].upgraded_from
-      and identical(lines[at].ground, deliveries[at].ground)
   }
 }
 
@@ -76,8 +67,7 @@ proof fn charges_follow_holdings(
 }
 
 proof fn same_runs(lines: [Charge], deliveries: [Delivery]) {
-  require lines.size == deliveries.size
-  require every at in 0..lines.size { identical(lines[at].ground, deliveries[at].ground) }
+  require match_up(lines, deliveries)
   claim identical(lines.flat_map(charge => charge.ground.runs), runs_of(deliveries))
 
   if lines.size > 0 {
