@@ -11,7 +11,7 @@ import ./orders { Order }
 import ./ownership { Holding, Ledger }
 import ./patches { Patch }
 import ./polygons { Polygon, any_covers }
-import ./prices { CellSize, Multiplier, Price, PriceList, Rate }
+import ./prices { CellSize, Multiplier, Price, PriceList, Rate, half_a_cent, one_cent }
 import ./scenes { Catalog, Resolution, Scene }
 import ./supplies { Supply }
 import ./upgrades
@@ -202,9 +202,8 @@ pub spec fn Bill.money_adds_up(self, minimum: Price) -> Bool {
 // due.
 pub spec fn Bill.is_capped(self, price_list: PriceList, license: Multiplier) -> Bool {
   @patches <= @cells.billed
-    and (@total.units - @patches * price_list.patch_minimum.units) * 1_000_000_000_000_000_000
-      <= @cells.billed * price_list.dearest_cell(license)
-        + 500_000_000_000_000_000 * @patches * @charges.size
+    and (@total.units - @patches * price_list.patch_minimum.units) * one_cent
+      <= @cells.billed * price_list.dearest_cell(license) + half_a_cent * @patches * @charges.size
 }
 
 // The bill comes to what the price list says, for the patches that these outlines form.

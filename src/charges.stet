@@ -2,7 +2,7 @@
 part proofs/charges
 
 import ./patches { Patch }
-import ./prices { Money, Price, Rate, TooLarge }
+import ./prices { Money, Price, Rate, TooLarge, half_a_cent, one_cent }
 
 // `imagery` is what the cells cost at their rate, and `top_up` is the charge's share of what it
 // took to bring small patches up to the minimum.

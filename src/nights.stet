@@ -146,14 +146,17 @@ spec fn Night.has_no_mistake(self) -> Bool {
     and @orders.all_distinct(order => order.id)
     and every order in @orders { @prices.licenses.has(order.license) }
     and every order in @orders { polygons.rows_climbed(order.polygons) <= @max_order_rows }
-    and every holding in @holdings { @allows(holding.image) and @has_cells_of(holding) }
+    and every holding in @holdings {
+      @matches_image(holding.image) and @matches_cell_size(holding)
+    }
 }
 
-spec fn Night.has_cells_of(self, holding: Holding) -> Bool {
+spec fn Night.matches_cell_size(self, holding: Holding) -> Bool {
   holding.cell_size_m is none or holding.cell_size_m == @prices.cell_size_m
 }
 
-spec fn Night.allows(self, held: Image?) -> Bool {
+// The image's license has a price, and none of tonight's scenes has its id with other details.
+spec fn Night.matches_image(self, held: Image?) -> Bool {
   image = held else return true
   @prices.licenses.has(image.license) and every scene in @scenes { not image.contradicts(scene) }
 }
@@ -355,7 +358,9 @@ pub fn Night.price(self) -> List<Bill> fails Problem {
 fn Night.check_holdings(self) fails Problem {
   proved require @scenes.all_distinct(scene => scene.id)
   claim if succeeds {
-    every holding in @holdings { @allows(holding.image) and @has_cells_of(holding) }
+    every holding in @holdings {
+      @matches_image(holding.image) and @matches_cell_size(holding)
+    }
   }
 
   claim if fails problem { @has_problem(problem) }

@@ -108,6 +108,11 @@ pub data Rate { numerator: i128, denominator: i128 } where numerator >= 0 and de
 // A million for the base price, and ten thousand for each of the three multipliers.
 const scale = 1_000_000 * 10_000 * 10_000 * 10_000
 
+// Claims count exact amounts in units of 10^-18 of a cent. They don't use `scale`, so that they'd
+// catch a slip in it.
+internal const one_cent = 1_000_000_000_000_000_000
+internal const half_a_cent = one_cent / 2
+
 spec fn is_in_resolution_band(bands: ResolutionBands, at: Int, resolution: Meters) -> Bool {
   0 <= at < bands.size
     and bands[at].from_m <= resolution
@@ -131,7 +136,7 @@ internal spec fn PriceList.gives(
   order_cells: Int,
 ) -> Bool {
   base = tiered_price(@area_tiers, @area_tiers.size, order_cells * @cell_size_m * @cell_size_m)
-  rate.denominator == order_cells * 1_000_000_000_000_000_000 and any i in 0..@resolution.size {
+  rate.denominator == order_cells * one_cent and any i in 0..@resolution.size {
     any j in 0..@freshness.size {
       is_in_resolution_band(@resolution, i, scene.resolution_m)
         and is_in_freshness_band(@freshness, j, time.days_between(scene.date, today))
@@ -141,8 +146,8 @@ internal spec fn PriceList.gives(
   }
 }
 
-// The most that a cell could cost, in 10^-18 of a cent: its area at the dearest tier's rate, times
-// the largest multipliers. A multiplier counts as at least 0.0001.
+// The most that a cell could cost, in the units of `one_cent`: its area at the dearest tier's rate,
+// times the largest multipliers. A multiplier counts as at least 0.0001.
 pub spec fn PriceList.dearest_cell(self, license: Multiplier) -> Int {
   claim result >= 0
 
@@ -154,9 +159,9 @@ pub spec fn PriceList.dearest_cell(self, license: Multiplier) -> Int {
 // So many cells could have an area, or a price, that doesn't fit in 63 bits. At worst, each is at
 // the dearest price, is rounded up and is a patch of its own.
 pub spec fn PriceList.may_overflow(self, cells: Int, license: Multiplier) -> Bool {
-  worst_cell = @dearest_cell(license) + (@patch_minimum.units + 1) * 1_000_000_000_000_000_000
+  worst_cell = @dearest_cell(license) + (@patch_minimum.units + 1) * one_cent
   cells * @cell_size_m * @cell_size_m > Int.max_value()
-    or cells * worst_cell > Int.max_value() * 1_000_000_000_000_000_000
+    or cells * worst_cell > Int.max_value() * one_cent
 }
 
 spec fn largest(units: [Int]) -> Int {

@@ -62,11 +62,11 @@ proof fn pieces_add_up(patch: Patch, rates: [Rate]) {
 }
 
 // Besides its cells at the dearest rate, a patch adds at most a minimum, and half a cent of
-// rounding for each delivery. Amounts are in 10^-18 of a cent.
+// rounding for each delivery. Amounts are in the units of `one_cent`.
 proof fn patch_is_capped(patch: Patch, rates: [Rate], minimum: Price, dearest: Int) {
   require has_rates(patch, rates), dearest >= 0, every rate in rates { rate.is_at_most(dearest) }
-  claim (patch_cents(patch, rates, minimum) - minimum.units) * 1_000_000_000_000_000_000
-    <= dearest * patch.size() + 500_000_000_000_000_000 * min(patch.size(), rates.size)
+  claim (patch_cents(patch, rates, minimum) - minimum.units) * one_cent
+    <= dearest * patch.size() + half_a_cent * min(patch.size(), rates.size)
 
   pieces_add_up(patch, rates)
   pieces_are_capped(patch.pieces, rates, dearest, rates.size)
@@ -80,8 +80,8 @@ proof fn pieces_are_capped(pieces: [patches.Piece], rates: [Rate], dearest: Int,
   }
 
   claim pieces.size <= min(end, pieces.sum(piece => piece.cells))
-  claim pieces.sum(piece => piece_cents(piece, rates)) * 1_000_000_000_000_000_000
-    <= dearest * pieces.sum(piece => piece.cells) + 500_000_000_000_000_000 * pieces.size
+  claim pieces.sum(piece => piece_cents(piece, rates)) * one_cent
+    <= dearest * pieces.sum(piece => piece.cells) + half_a_cent * pieces.size
 
   if pieces.last() is some(last) {
     pieces_are_capped(pieces[..pieces.size - 1], rates, dearest, last.delivery)
@@ -95,9 +95,8 @@ pub proof fn patches_are_capped(all: [Patch], rates: [Rate], minimum: Price, dea
 
   spec cells = all.sum(patch => patch.size())
   claim all.size <= cells
-  claim (all.sum(patch => patch_cents(patch, rates, minimum)) - all.size * minimum.units)
-      * 1_000_000_000_000_000_000
-    <= dearest * cells + 500_000_000_000_000_000 * min(cells, all.size * rates.size)
+  claim (all.sum(patch => patch_cents(patch, rates, minimum)) - all.size * minimum.units) * one_cent
+    <= dearest * cells + half_a_cent * min(cells, all.size * rates.size)
 
   if all.last() is some(last) {
     patches_are_capped(all[..all.size - 1], rates, minimum, dearest)

@@ -51,17 +51,15 @@ proof fn products_are_capped(
   product_grows(rate * area * r, rate * area * r, 1, f)
 }
 
-// A cell costs at most `dearest`, in 10^-18 of a cent.
+// A cell costs at most `dearest`, in the units of `one_cent`.
 pub spec fn Rate.is_at_most(self, dearest: Int) -> Bool {
-  @numerator * 1_000_000_000_000_000_000 <= dearest * @denominator
+  @numerator * one_cent <= dearest * @denominator
 }
 
 // Rounding adds at most half a cent.
 pub proof fn cents_are_capped(rate: Rate, dearest: Int, cells: Int) {
   require rate.is_at_most(dearest), cells >= 0
-  claim 0
-    <= rate.cents(cells) * 1_000_000_000_000_000_000
-    <= dearest * cells + 500_000_000_000_000_000 * min(cells, 1)
+  claim 0 <= rate.cents(cells) * one_cent <= dearest * cells + half_a_cent * min(cells, 1)
 
   if cells > 0 {
     prove rate.cents(cells) * 2 * rate.denominator <= 2 * rate.numerator * cells + rate.denominator
@@ -72,8 +70,7 @@ pub proof fn more_cells_may_overflow(list: PriceList, license: Multiplier, fewer
   require 0 <= fewer <= more
   claim if list.may_overflow(fewer, license) { list.may_overflow(more, license) }
 
-  worst_cell =
-    list.dearest_cell(license) + (list.patch_minimum.units + 1) * 1_000_000_000_000_000_000
+  worst_cell = list.dearest_cell(license) + (list.patch_minimum.units + 1) * one_cent
   product_grows(fewer, more, worst_cell, worst_cell)
 }
 
