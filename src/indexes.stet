@@ -96,8 +96,8 @@ fn sort_along_longer_side(edit entries: [Entry]) {
   }
 }
 
-// A polygon is a strip if it's over this many times as long as it's thick. That's rough, but high
-// enough that fields and clouds stay together however they're turned.
+// A polygon is a strip if it's over this many times as long as it's thick. Fields and clouds are
+// seldom so thin, so they stay in one group. The number is rough, and only affects speed.
 const strip_ratio = 8
 
 // Wide strips come first and tall ones last, since a group with both would have mostly empty
