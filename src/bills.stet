@@ -78,88 +78,47 @@ pub fn price_order(
   today: time.Date,
 ) -> Bill {
   claim if succeeds {
-    result.order == order.id
-      and result.customer == order.customer
-      and result.license == order.license
-      and result.cell_size_m == price_list.cell_size_m
-  }
-
-  claim if succeeds { result.has_no_cell_twice() }
-  claim if succeeds { result.ranks_charges(catalog.scenes()) }
-  claim if succeeds { result.uses_best_scenes(order, catalog.scenes(), today) }
-  claim if succeeds {
-    every cell: Cell {
-      is_owned = ledger.owns(order, cell, catalog.scenes(), price_list, today)
-      result.settles(cell, order, is_owned, catalog.scenes(), today)
-    }
+    result.is_consistent_with(order, price_list, catalog.scenes(), today)
   }
 
   claim if succeeds {
-    result.credits(price_list, (image, cell) => ledger.holds(order.customer, image, cell))
-  }
-
-  claim if succeeds {
-    result.cells.ordered == cell_count(layouts.lay_out(order.polygons).0.runs)
-  }
-
-  claim if succeeds {
-    result.cells_add_up() and result.money_adds_up(price_list.patch_minimum)
+    result.respects(ledger, order, price_list, catalog.scenes(), today)
   }
 
   claim if succeeds {
     result.follows(order.polygons, price_list, license, catalog.scenes(), today)
   }
 
-  claim if succeeds { result.is_capped(price_list, license) }
-  claim if succeeds { result.patches <= order.polygons.size }
-  claim if fails {
-    price_list.may_overflow(cell_count(layouts.lay_out(order.polygons).0.runs), license)
+  claim if succeeds {
+    result.is_capped(price_list, license) and result.patches <= order.polygons.size
   }
 
-  (ground, layout) = layouts.lay_out(order.polygons)
-  var wanted = ground
-  ordered = wanted.count()
-  Supply { deliveries: by_scene, already_owned, upgradable } =
-    supplies.supply(order, edit wanted, ledger, catalog, price_list, today)
-  deliveries = upgrades.divide(by_scene, upgradable, price_list)
+  claim if fails { price_list.may_overflow(ordered_count(order), license) }
 
-  wanted.trim()  // What's left is kept in the bill.
+  // Find the ordered cells that aren't owned, and the scene that supplies each.
+  (ground, layout) = layouts.lay_out(order.polygons)
+  ordered = ground.count()
+  Supply { deliveries: by_scene, already_owned, unfilled, upgradable } =
+    supplies.supply(order, ground, ledger, catalog, price_list, today)
+  deliveries = upgrades.divide(by_scene, upgradable, price_list)
   billed = deliveries.sum(delivery => delivery.ground.count())
 
-  prove billed == delivered_count(deliveries)
+  // Find what a cell of each delivery costs.
   proof prices.more_cells_may_overflow(price_list, license, billed, ordered)
+  rates = rates_for(deliveries, billed, license, price_list, today)
+
+  // Price each patch, and add up the charges.
   found = patches.find(deliveries, layout)
-  var rates = List<Rate>()
-  for at, delivery in deliveries {
-    invariant rates.size == at,
-      every i in 0..at {
-        due = license.units - price_list.credit(deliveries[i].upgraded_from)
-        price_list.gives(rates[i], deliveries[i].scene, today, due, billed)
-          and rates[i].is_at_most(price_list.dearest_cell(license))
-      }
-
-    multiplier = price_list.less_credit(license, delivery.upgraded_from)
-    proof prices.narrower_is_no_dearer(price_list, multiplier, license, billed)
-    rates.push(price_list.rate(delivery.scene, today, multiplier, billed))
-  }
-
-  proof charges.patches_are_capped(
-    found,
-    rates,
-    price_list.patch_minimum,
-    price_list.dearest_cell(license),
-  )
-  proof prices.product_grows(
-    found.size, billed, price_list.patch_minimum.units, price_list.patch_minimum.units,
-  )
+  proof total_is_capped(found, rates, price_list, license)
   (lines, total) = itemize(deliveries, charges.by_delivery(found, rates, price_list.patch_minimum))
+
   bill = Bill {
     order: order.id,
     customer: order.customer,
     license: order.license,
     cell_size_m: price_list.cell_size_m,
-    cells: CellCounts { ordered, billed, already_owned, unfilled: wanted.count() },
-    unfilled: wanted,
+    cells: CellCounts { ordered, billed, already_owned, unfilled: unfilled.count() },
+    unfilled,
     patches: found.size,
     charges: lines,
     total,
@@ -170,6 +129,33 @@ pub fn price_order(
   proof charges_follow_holdings(bill, deliveries, upgradable, ledger, price_list)
   prove bill.has_rates(rates, price_list, license, catalog.scenes(), today)
   bill
+}
+
+// Returns the price of a cell of each delivery, in an order that bills `billed` cells in all.
+fn rates_for(
+  deliveries: [Delivery],
+  billed: Int,
+  license: Multiplier,
+  price_list: PriceList,
+  today: time.Date,
+) -> List<Rate> {
+  proved require billed >= 0
+  claim if succeeds {
+    are_rates_for(result, deliveries, billed, license, price_list, today)
+  }
+
+  claim if fails { price_list.may_overflow(billed, license) }
+
+  var rates = List<Rate>()
+  for at, delivery in deliveries {
+    invariant are_rates_for(rates, deliveries[..at], billed, license, price_list, today)
+
+    multiplier = price_list.less_credit(license, delivery.upgraded_from)
+    proof prices.narrower_is_no_dearer(price_list, multiplier, license, billed)
+    rates.push(price_list.rate(delivery.scene, today, multiplier, billed))
+  }
+
+  rates
 }
 
 // Returns a charge for each delivery, and their total.
@@ -204,24 +190,4 @@ fn itemize(deliveries: [Delivery], costs: [Cost]) -> (List<Charge>, Price) {
   }
 
   (lines, total)
-}
-
-// There's a charge for each delivery, with its scene, its cells and the license that it's upgraded
-// from.
-spec fn match_up(lines: [Charge], deliveries: [Delivery]) -> Bool {
-  lines.size == deliveries.size and every at in 0..lines.size {
-    lines[at].is_for(deliveries[at].scene)
-      and lines[at].upgraded_from == deliveries[at].upgraded_from
-      and identical(lines[at].ground, deliveries[at].ground)
-  }
-}
-
-// Each charge has its cost, and the total is the sum of them all.
-spec fn add_up(lines: [Charge], costs: [Cost], total: Price) -> Bool {
-  lines.size == costs.size
-    and total.units == lines.sum(line => line.amount.units)
-    and total.units == costs.sum(cost => cost.cents())
-    and every i in 0..lines.size {
-      lines[i].cost == costs[i] and lines[i].amount.units == lines[i].cost.cents()
-    }
 }

@@ -6,7 +6,6 @@ import time
 import ./bills { Bill }
 import ./grid { Cell }
 import ./images { Image }
-import ./layouts
 import ./orders { Order }
 import ./ownership { Holding, Ledger, is_held }
 import ./polygons { any_covers }
@@ -111,16 +110,7 @@ spec fn Night.holds_as_new(self, scene: Scene, cell: Cell, order: Order, priced:
 
 // The bill is right for the order, given the bills that came before it.
 spec fn Night.agrees_with(self, bill: Bill, order: Order, earlier: [Bill]) -> Bool {
-  bill.order == order.id
-    and bill.customer == order.customer
-    and bill.license == order.license
-    and bill.cell_size_m == @prices.cell_size_m
-    and bill.has_no_cell_twice()
-    and bill.ranks_charges(@scenes)
-    and bill.uses_best_scenes(order, @scenes, @date)
-    and bill.cells.ordered == grid.cell_count(layouts.lay_out(order.polygons).0.runs)
-    and bill.cells_add_up()
-    and bill.money_adds_up(@prices.patch_minimum)
+  bill.is_consistent_with(order, @prices, @scenes, @date)
     and every cell: Cell {
       bill.settles(cell, order, @is_owned(cell, order, earlier), @scenes, @date)
     }
@@ -185,7 +175,7 @@ spec fn Night.has_problem(self, problem: Problem) -> Bool {
     :too_large(id) => any order in @orders {
       order.id == id
         and @prices.licenses.get(order.license) is some(license)
-        and @prices.may_overflow(grid.cell_count(layouts.lay_out(order.polygons).0.runs), license)
+        and @prices.may_overflow(bills.ordered_count(order), license)
     }
   }
 }

@@ -9,12 +9,17 @@ import ./prices { PriceList }
 import ./scenes { Catalog }
 
 // `upgradable` has the customer's lots over the order that don't serve it.
-pub data Supply { deliveries: List<Delivery>, already_owned: Int, upgradable: List<read Lot> }
+pub data Supply {
+  deliveries: List<Delivery>,
+  already_owned: Int,
+  unfilled: Region,
+  upgradable: List<read Lot>,
+}
 
-// Takes the owned and the delivered cells out of `wanted`, which leaves the unfilled ones.
+// Divides the wanted cells into those that are owned, delivered and unfilled.
 internal fn supply(
   order: Order,
-  edit wanted: Region,
+  take wanted: Region,
   ledger: Ledger,
   catalog: Catalog,
   price_list: PriceList,
@@ -37,12 +42,12 @@ internal fn supply(
       (old wanted).has(cell) and not ledger.owns(order, cell, catalog.scenes(), price_list, today)
     has_scene = any scene in catalog.scenes() { order.can_fill(cell, scene, today) }
     is_delivered(result.deliveries, cell) == (is_wanted and has_scene)
-      and wanted.has(cell) == (is_wanted and not has_scene)
+      and result.unfilled.has(cell) == (is_wanted and not has_scene)
   }
 
   claim are_apart(result.deliveries), are_ranked(result.deliveries)
   claim result.already_owned >= 0
-  claim result.already_owned + delivered_count(result.deliveries) + cell_count(wanted.runs)
+  claim result.already_owned + delivered_count(result.deliveries) + cell_count(result.unfilled.runs)
     == cell_count((old wanted).runs)
   claim every delivery in result.deliveries {
     every image: Image, cell: Cell {
@@ -56,15 +61,17 @@ internal fn supply(
   lots = ledger.lots_near(order.customer, wanted)
   serving = lots.filter(lot => images.serves(lot.image, order, price_list, today))
   upgradable = lots.filter(lot => not images.serves(lot.image, order, price_list, today))
-  if order.refresh {
+  (deliveries, already_owned) = if order.refresh {
     // What's owned depends on each cell's scene, so the scenes are chosen first.
-    (deliveries, up_to_date) = remove_up_to_date(order.fill(edit wanted, catalog, today), serving)
-    already_owned = up_to_date + ownership.remove_held(serving, edit wanted)
-    return Supply { deliveries, already_owned, upgradable }
+    (newer, up_to_date) = remove_up_to_date(order.fill(edit wanted, catalog, today), serving)
+    (newer, up_to_date + ownership.remove_held(serving, edit wanted))
+  } else {
+    owned = ownership.remove_held(serving, edit wanted)
+    (order.fill(edit wanted, catalog, today), owned)
   }
 
-  already_owned = ownership.remove_held(serving, edit wanted)
-  Supply { deliveries: order.fill(edit wanted, catalog, today), already_owned, upgradable }
+  wanted.trim()  // What's left is kept in the bill.
+  Supply { deliveries, already_owned, unfilled: wanted, upgradable }
 }
 
 // The delivery has the cell, and its scene replaces every lot there.

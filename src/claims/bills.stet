@@ -53,6 +53,45 @@ pub spec fn Bill.only_refreshes(self, held: Image?, cell: Cell, order: Order) ->
   }
 }
 
+// All that has to be so of an order's bill, whatever the customer holds and the cells cost.
+internal spec fn Bill.is_consistent_with(
+  self,
+  order: Order,
+  price_list: PriceList,
+  scenes: [Scene],
+  today: time.Date,
+) -> Bool {
+  @order == order.id
+    and @customer == order.customer
+    and @license == order.license
+    and @cell_size_m == price_list.cell_size_m
+    and @has_no_cell_twice()
+    and @ranks_charges(scenes)
+    and @uses_best_scenes(order, scenes, today)
+    and @cells.ordered == ordered_count(order)
+    and @cells_add_up()
+    and @money_adds_up(price_list.patch_minimum)
+}
+
+internal spec fn ordered_count(order: Order) -> Int {
+  cell_count(layouts.lay_out(order.polygons).0.runs)
+}
+
+// Just the cells that the ledger makes already owned are left out, and just those that it has in
+// the same scene are upgrades.
+internal spec fn Bill.respects(
+  self,
+  ledger: Ledger,
+  order: Order,
+  price_list: PriceList,
+  scenes: [Scene],
+  today: time.Date,
+) -> Bool {
+  every cell: Cell {
+    @settles(cell, order, ledger.owns(order, cell, scenes, price_list, today), scenes, today)
+  } and @credits(price_list, (image, cell) => ledger.holds(order.customer, image, cell))
+}
+
 pub spec fn Bill.has_no_cell_twice(self) -> Bool {
   every j in 0..@charges.size {
     every i in 0..j { grid.are_apart(@charges[i].ground, @charges[j].ground) }

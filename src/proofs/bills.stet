@@ -1,6 +1,67 @@
 // The terms and lemmas that only the proofs in bills.stet use.
 part of bills
 
+// There's a charge for each delivery, with its scene, its cells and the license that it's upgraded
+// from.
+spec fn match_up(lines: [Charge], deliveries: [Delivery]) -> Bool {
+  lines.size == deliveries.size and every at in 0..lines.size {
+    lines[at].is_for(deliveries[at].scene)
+      and lines[at].upgraded_from == deliveries[at].upgraded_from
+      and identical(lines[at].ground, deliveries[at].ground)
+  }
+}
+
+// Each charge has its cost, and the total is the sum of them all.
+spec fn add_up(lines: [Charge], costs: [Cost], total: Price) -> Bool {
+  lines.size == costs.size
+    and total.units == lines.sum(line => line.amount.units)
+    and total.units == costs.sum(cost => cost.cents())
+    and every i in 0..lines.size {
+      lines[i].cost == costs[i] and lines[i].amount.units == lines[i].cost.cents()
+    }
+}
+
+// Each delivery has the price list's rate, less any credit for an upgrade.
+spec fn are_rates_for(
+  rates: [Rate],
+  deliveries: [Delivery],
+  billed: Int,
+  license: Multiplier,
+  price_list: PriceList,
+  today: time.Date,
+) -> Bool {
+  rates.size == deliveries.size and every at in 0..rates.size {
+    due = license.units - price_list.credit(deliveries[at].upgraded_from)
+    price_list.gives(rates[at], deliveries[at].scene, today, due, billed)
+      and rates[at].is_at_most(price_list.dearest_cell(license))
+  }
+}
+
+// The patches cost no more than the cap, so if that overflows, the order is one that may.
+proof fn total_is_capped(
+  found: [Patch],
+  rates: [Rate],
+  price_list: PriceList,
+  license: Multiplier,
+) {
+  require every patch in found {
+    patch.has_rising_pieces(rates.size - 1) and not patch.pieces.is_empty()
+  }
+
+  require every rate in rates { rate.is_at_most(price_list.dearest_cell(license)) }
+
+  spec minimum = price_list.patch_minimum
+  spec cells = found.sum(patch => patch.size())
+  spec total = found.sum(patch => charges.patch_cents(patch, rates, minimum))
+  claim found.size <= cells
+  claim (total - found.size * minimum.units) * one_cent
+    <= cells * price_list.dearest_cell(license) + half_a_cent * found.size * rates.size
+  claim if total > Int.max_value() { price_list.may_overflow(cells, license) }
+
+  charges.patches_are_capped(found, rates, minimum, price_list.dearest_cell(license))
+  prices.product_grows(found.size, cells, minimum.units, minimum.units)
+}
+
 // What's known of the deliveries and the pieces is true of the bill's own ground too.
 proof fn costs_by_ground(
   bill: Bill,
