@@ -10,6 +10,7 @@ import ./src/orders
 import ./src/ownership
 import ./src/polygons
 import ./src/prices
+import ./src/purchases
 import ./src/scenes
 
 // What a night is made of.
@@ -54,11 +55,11 @@ pub type Bounds = grid.Bounds
 
 // Returns a holding for each charge of these bills, to add to the holdings of later nights.
 pub fn new_holdings(priced: [Bill]) -> List<Holding> {
-  claim nights.are_granted(result, priced)
+  claim purchases.are_granted(result, priced)
   claim every customer: Text, image: Image?, cell: Cell {
     ownership.is_held(result, customer, image, cell)
-      == nights.is_billed(priced, customer, image, cell)
+      == purchases.is_billed(priced, customer, image, cell)
   }
 
-  nights.new_holdings(priced)
+  purchases.new_holdings(priced)
 }

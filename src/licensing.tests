@@ -2,6 +2,7 @@
 import ./nights { Night }
 import ./orders { Order }
 import ./prices
+import ./purchases
 import ./sample_nights {
   clear_scene, day, held, held_ground, january, june, night_of, old_scene, plain, refresh, strip,
   summaries,
@@ -40,7 +41,7 @@ test "each cell is upgraded from the widest license that it's held under, and on
     "0 billed, 6 owned, 0 unfilled, 0 patches: total 0.00",
   ]
 
-  expect nights.new_holdings(night.price())
+  expect purchases.new_holdings(night.price())
     == [strip(4, 6), strip(0, 2), strip(2, 4)].map(ground => held(january(), "publish", ground))
 }
 
@@ -99,7 +100,7 @@ test "both orders of a before-and-after pair are billed" {
     "0 billed, 4 owned, 0 unfilled, 0 patches: total 0.00",
   ]
 
-  expect nights.new_holdings(night.price())
+  expect purchases.new_holdings(night.price())
     == [held(june(), "internal", strip(0, 4)), held(january(), "internal", strip(0, 4))]
 }
 
@@ -115,7 +116,7 @@ test "a new holding is upgraded on a later night, at that night's freshness" {
 
   publish = plain("publish", strip(0, 4))
   orders = [publish, plain("partner", strip(0, 4)), Order { ..publish, customer: "zenith" }]
-  later = night_of(nights.new_holdings(first.price()), orders)
+  later = night_of(purchases.new_holdings(first.price()), orders)
   expect summaries(Night { ..later, date: day(2027, 3, 1), prices: first.prices }) == [
     "4 billed, 0 owned, 0 unfilled, 1 patch: 4 january from internal 40.00, total 40.00",
     "0 billed, 4 owned, 0 unfilled, 0 patches: total 0.00",

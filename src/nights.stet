@@ -10,6 +10,7 @@ import ./orders { Order }
 import ./ownership { Holding, Ledger, is_held }
 import ./polygons { any_covers }
 import ./prices { CellSize, PriceList, TooLarge }
+import ./purchases { is_billed, new_holdings }
 import ./scenes { Catalog, Scene }
 
 // This is about from pole to pole in 1 m cells. An order takes memory for each row, so without a
@@ -56,10 +57,6 @@ pub Problem is Shown {
       :too_large(order) => "order \"{order}\": its area or its price is too large to work out"
     }
   }
-}
-
-pub spec fn is_billed(earlier: [Bill], customer: Str, image: Image?, cell: Cell) -> Bool {
-  any bill in earlier { bill.customer == customer and bill.sells(image, cell) }
 }
 
 // The customer has the cell in that image, from before tonight or from one of the earlier bills.
@@ -310,7 +307,7 @@ pub fn Night.price(self) -> List<Bill> fails Problem {
       @date,
     )
 
-    record(edit ledger, bill)
+    purchases.record(edit ledger, bill)
     priced.push(bill)
   }
 
@@ -380,32 +377,6 @@ fn Night.check_holdings(self) fails Problem {
   }
 }
 
-// Returns a holding for each charge of these bills, to add to the holdings of later nights. Imagery
-// that cost nothing is held too.
-pub fn new_holdings(priced: [Bill]) -> List<Holding> {
-  claim are_granted(result, priced)
-  claim every holding in result {
-    any bill in priced { holding.cell_size_m == bill.cell_size_m }
-  }
-
-  claim every customer: Text, image: Image?, cell: Cell {
-    is_held(result, customer, image, cell) == is_billed(priced, customer, image, cell)
-  }
-
-  var holdings = List<Holding>()
-  for bill in priced { holdings.append(bill.new_holdings()) }
-  holdings
-}
-
-// There's a holding for each charge, in the order of the bills and their charges.
-pub spec fn are_granted(holdings: [Holding], priced: [Bill]) -> Bool {
-  bill = priced.last() else return holdings.size == 0
-  first = holdings.size - bill.charges.size
-  first >= 0
-    and are_granted(holdings[..first], priced[..priced.size - 1])
-    and every at in 0..bill.charges.size { bill.grants(bill.charges[at], holdings[first + at]) }
-}
-
 // On a later night whose holdings include the new ones, whatever else it has, nobody pays again for
 // a cell of a scene, except the difference for a wider license.
 pub proof fn no_cell_is_billed_again(earlier: [Bill], later: Night, image: Image, cell: Cell) {
@@ -430,25 +401,6 @@ pub proof fn sold_ground_never_moves(earlier: Night, later: Night) {
         if later.price() returns _ { later.prices.cell_size_m == earlier.prices.cell_size_m }
       }
     }
-  }
-}
-
-fn record(edit ledger: Ledger, bill: Bill) {
-  claim every customer: Text, image: Image?, cell: Cell {
-    is_new = customer == bill.customer and bill.sells(image, cell)
-    ledger.holds(customer, image, cell) == ((old ledger).holds(customer, image, cell) or is_new)
-  }
-
-  for at, charge in bill.charges {
-    invariant every customer: Text, image: Image?, cell: Cell {
-      is_new = customer == bill.customer and any done in bill.charges[..at] {
-        image == bill.image_of(done) and done.ground.has(cell)
-      }
-
-      ledger.holds(customer, image, cell) == ((old ledger).holds(customer, image, cell) or is_new)
-    }
-
-    ledger.add(bill.customer, bill.image_of(charge), charge.ground)
   }
 }
 

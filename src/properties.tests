@@ -4,6 +4,7 @@ import ./grid { Cell }
 import ./model { Line, Outcome, best_scene, is_served, model, multiplier_of }
 import ./nights { Night }
 import ./orders { Order }
+import ./purchases
 import ./random_nights { licensed_night, random_night, refresh_night, scattered_night, twin_night }
 import ./samples { box, is_inside_any }
 import ./scenes { Scene }
@@ -132,7 +133,7 @@ test "the multipliers paid for a cell of a scene add up to that of the last lice
 test "a night that's split in two is billed as a whole one, given the new holdings" (seed: u64) {
   night = each(random_night(seed), licensed_night(seed), refresh_night(seed))
   first = Night { ..night, orders: night.orders[..2] }
-  holdings = night.holdings + nights.new_holdings(first.price())
+  holdings = night.holdings + purchases.new_holdings(first.price())
   expect library(Night { ..night, holdings, orders: night.orders[2..] }) == model(night)[2..]
 }
 

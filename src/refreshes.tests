@@ -2,6 +2,7 @@
 import ./nights { Night }
 import ./orders { Order }
 import ./ownership { Holding }
+import ./purchases
 import ./sample_nights {
   clear_scene, day, held, held_ground, january, june, night_of, old_scene, plain, refresh, strip,
   summaries,
@@ -16,7 +17,7 @@ test "a refresh order is sold the newest scene on held ground, and then holds it
   night = night_of(holdings, [refresh("internal", strip(0, 4))])
   expect summaries(night)
     == ["4 billed, 0 owned, 0 unfilled, 1 patch: 4 january 40.00, total 40.00"]
-  expect nights.new_holdings(night.price()) == [held(january(), "internal", strip(0, 4))]
+  expect purchases.new_holdings(night.price()) == [held(january(), "internal", strip(0, 4))]
   expect summaries(night_of(holdings, [plain("internal", strip(0, 4))]))
     == ["1 billed, 3 owned, 0 unfilled, 1 patch: 1 january 10.00, total 10.00"]
 }

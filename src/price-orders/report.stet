@@ -3,9 +3,9 @@ import json { Json }
 import ../bills { Bill, CellCounts }
 import ../grid { Cell }
 import ../images { Image }
-import ../nights
 import ../ownership { Holding, is_held }
 import ../prices { Price }
+import ../purchases
 
 data Report { bills: List<BillEntry>, new_holdings: List<Holding>? }
 
@@ -73,14 +73,14 @@ fn report_for(priced: [Bill], lists_holdings: Bool) -> Report {
   claim every i in 0..priced.size { result.bills[i].shows(priced[i]) }
   claim (result.new_holdings is not none) == lists_holdings
   claim if result.new_holdings is some(holdings) {
-    nights.are_granted(holdings, priced) and every customer: Text, image: Image?, cell: Cell {
-      is_held(holdings, customer, image, cell) == nights.is_billed(priced, customer, image, cell)
+    purchases.are_granted(holdings, priced) and every customer: Text, image: Image?, cell: Cell {
+      is_held(holdings, customer, image, cell) == purchases.is_billed(priced, customer, image, cell)
     }
   }
 
   Report {
     bills: priced.map(entry_for),
-    new_holdings: if lists_holdings { nights.new_holdings(priced) } else { none },
+    new_holdings: if lists_holdings { purchases.new_holdings(priced) } else { none },
   }
 }
 
