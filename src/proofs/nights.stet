@@ -1,9 +1,81 @@
-// The lemmas that only the proofs in nights.stet use.
+// The terms and lemmas that only the proofs in nights.stet use.
 part of nights
 
-spec fn Night.agrees_with_all(self, priced: [Bill]) -> Bool {
-  priced.size == @orders.size
+spec fn Night.are_right_so_far(self, priced: [Bill]) -> Bool {
+  @sets_every_price(priced)
+    and @never_overcharges(priced)
     and every i in 0..priced.size { @agrees_with(priced[i], @orders[i], priced[..i]) }
+}
+
+// The ledger has just what was held before tonight, and what these bills sold.
+spec fn Night.is_kept_by(self, ledger: Ledger, priced: [Bill]) -> Bool {
+  every customer: Text, image: Image?, cell: Cell {
+    ledger.holds(customer, image, cell) == @holds(priced, customer, image, cell)
+  }
+}
+
+// What `price_order` claims by the ledger and the ranked scenes is true by the night's own lists.
+proof fn next_bill_is_right(
+  night: Night,
+  earlier: [Bill],
+  bill: Bill,
+  license: Multiplier,
+  ledger: Ledger,
+  ranked: [Scene],
+) {
+  require earlier.size < night.orders.size, is_permutation(ranked, night.scenes)
+  require night.is_kept_by(ledger, earlier)
+
+  spec order = night.orders[earlier.size]
+
+  require night.prices.licenses.get(order.license) == license
+  require bill.is_consistent_with(order, night.prices, ranked, night.date)
+  require bill.respects(ledger, order, night.prices, ranked, night.date)
+  require bill.follows(order.polygons, night.prices, license, ranked, night.date)
+
+  claim night.agrees_with(bill, order, earlier), night.sets_price(bill, order)
+
+  settles_in_any_order(night, bill, order, earlier, ledger, ranked)
+  bills.follows_in_any_order(
+    bill, order.polygons, night.prices, license, ranked, night.scenes, night.date,
+  )
+}
+
+proof fn right_bills_do_no_harm(night: Night, priced: [Bill]) {
+  require night.has_no_mistake(), night.agrees_with_all(priced)
+  claim never_splits_a_charge(priced)
+  claim night.only_upgrades_held_cells(priced), night.never_bills_repeats(priced)
+  claim night.spares_all_served_cells(priced), night.completes_refreshes(priced)
+
+  prove every i in 0..priced.size {
+    every image: Image, cell: Cell {
+      if night.holds(priced[..i], priced[i].customer, image, cell) {
+        priced[i].only_upgrades(image, cell, night.prices)
+      }
+    }
+  } by {
+    held_cells_are_only_upgraded(night, priced, i)
+  }
+
+  prove every j in 0..priced.size {
+    every i in 0..j {
+      if night.orders[j].repeats(night.orders[i]) { priced[j].charges.is_empty() }
+    }
+  } by {
+    repeat_bills_nothing(night, priced, i, j)
+  }
+
+  prove every i in 0..priced.size {
+    night.spares_served_cells(priced[i], night.orders[i], priced[..i])
+  } by {
+    served_cells_are_only_refreshed(night, priced[i], night.orders[i], priced[..i])
+  }
+
+  prove every i in 0..priced.size {
+    if night.orders[i].refresh { night.is_up_to_date(night.orders[i], priced[..i + 1]) }
+  } by {
+    refresh_brings_up_to_date(night, priced, i)
+  }
 }
 
 // A held image of the scene that's billed is as acceptable as that scene. So if its license were
