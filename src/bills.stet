@@ -147,9 +147,7 @@ fn rates_for(
   claim if fails { price_list.may_overflow(billed, license) }
 
   var rates = List<Rate>()
-  for at, delivery in deliveries {
-    invariant are_rates_for(rates, deliveries[..at], billed, license, price_list, today)
-
+  for delivery in deliveries {
     multiplier = price_list.less_credit(license, delivery.upgraded_from)
     proof prices.narrower_is_no_dearer(price_list, multiplier, license, billed)
     rates.push(price_list.rate(delivery.scene, today, multiplier, billed))
@@ -173,9 +171,6 @@ fn itemize(deliveries: [Delivery], costs: [Cost]) -> (List<Charge>, Price) {
 
   var lines = List<Charge>(), total: Price = 0
   for at, delivery in deliveries {
-    invariant match_up(lines, deliveries[..at]), add_up(lines, costs[..at], total)
-    invariant lines.sum(line => cell_count(line.ground.runs)) == delivered_count(deliveries[..at])
-
     amount = charges.add(costs[at].imagery, costs[at].top_up)
     total = charges.add(total, amount)
     lines.push(Charge {

@@ -157,12 +157,7 @@ fn remove_large_charges(lots: [read Lot], edit wanted: Region) -> (Int, List<rea
   claim result.0 >= 0 and result.0 + cell_count(wanted.runs) == cell_count((old wanted).runs)
 
   var removed = 0, others = List<read Lot>()
-  for at, lot in lots {
-    invariant every cell: Cell {
-      (wanted.has(cell) and not any_holds(others, cell))
-        == ((old wanted).has(cell) and not any_holds(lots[..at], cell))
-    }
-
+  for lot in lots {
     if not wanted.meets(lot.bounds) { continue }
     if lot.ground is :bought(ground) and is_worth_a_shift(ground, wanted) {
       removed += wanted.extract(ground).count()

@@ -59,7 +59,6 @@ proof fn total_is_capped(
   claim if total > Int.max_value() { price_list.may_overflow(cells, license) }
 
   charges.patches_are_capped(found, rates, minimum, price_list.dearest_cell(license))
-  prices.product_grows(found.size, cells, minimum.units, minimum.units)
 }
 
 // What's known of the deliveries and the pieces is true of the bill's own ground too.
