@@ -38,7 +38,7 @@ test "the example costs nothing once its new holdings are added" with scenarios 
 
 const upgrade_example: Str = embed "../../examples/upgrade.json"
 
-test "the upgrade example has the charges that README.md shows" with scenarios {
+test "the upgrade example has the charges that README.md gives" with scenarios {
   with_tool(() => {
     printed = json.parse(run_command("--holdings", input: upgrade_example).stdout)
     expect printed.at("bills").item(0).at("charges").json()
