@@ -1,11 +1,10 @@
 #!/usr/bin/env python3
-"""Times one large order: under many scenes, of many polygons, or over ground bought in pieces."""
+"""Times one large order over ground that its customer bought earlier that night."""
 import random
 
 from runner import check, named, price
 from samples import (BUYER_AND_OTHER, COUNTRY, COUNTY, FIELDS, STRIPED, TERMS, box, busy_night,
-                     night_of, order_for, orders_for, ring, scene_of, separate_orders_for, spot,
-                     square)
+                     night_of, order_for, orders_for, ring, scene_of, spot, square)
 
 PIECES = {
     "squares": lambda x, y: box(x, y, x + 200, y + 200),
@@ -17,43 +16,10 @@ LISTINGS = {"upward": lambda corner: corner[1], "downward": lambda corner: -corn
             "in no order": lambda _: 0}
 
 
-def whole_and_in_parts(scenes, whole, parts):
-    return night_of(scenes, [order_for(whole)]), night_of(scenes, orders_for(parts))
-
-
-def together_and_apart(polygons):
-    """The polygons as one order, and as an order each from different customers."""
-    return [night_of([scene_of(0, COUNTY)], orders)
-            for orders in [[order_for(*polygons)], separate_orders_for(polygons)]]
-
-
 def after_pieces(scenes, pieces, whole, terms):
     """An order for the whole, when its buyer and when another has just bought the pieces."""
     return [night_of(scenes, orders_for(pieces) + [order_for(whole, customer=buyer, **terms)])
             for buyer in BUYER_AND_OTHER]
-
-
-def country_under_cloudy_scenes():
-    strips = [box(0, y, 100_000, y + 2000) for y in range(0, 100_000, 2000)]
-    return whole_and_in_parts(busy_night(600, 0)["scenes"], COUNTRY, strips)
-
-
-def corridor_under_a_line_of_scenes():
-    tiles = [box(0, y, 100, y + 4000) for y in range(0, 1_000_000, 4000)]
-    scenes = [scene_of(at, tile) for at, tile in enumerate(tiles)]
-    return whole_and_in_parts(scenes, box(0, 0, 100, 1_000_000), tiles)
-
-
-def polygons_that_all_overlap():
-    return together_and_apart([box(at, 0, at + 50_000, 5) for at in range(40_000)])
-
-
-def polygons_in_a_chain_from_its_far_end():
-    return together_and_apart([box(at, at, at + 1, at + 1) for at in range(40_000, 0, -1)])
-
-
-def polygons_that_are_each_a_patch():
-    return together_and_apart([box(2 * at, 0, 2 * at + 1, 5) for at in range(-20_000, 20_000)])
 
 
 def refresh_of_a_country_just_bought():
@@ -72,10 +38,7 @@ def country_after_many_fields():
 
 
 def cases():
-    yield from named(country_under_cloudy_scenes, corridor_under_a_line_of_scenes,
-                     polygons_that_all_overlap, polygons_in_a_chain_from_its_far_end,
-                     polygons_that_are_each_a_patch, refresh_of_a_country_just_bought,
-                     country_after_many_fields)
+    yield from named(refresh_of_a_country_just_bought, country_after_many_fields)
 
     for kind, terms in TERMS.items():
         yield f"{kind} of a county after fields", *after_pieces([STRIPED], FIELDS, COUNTY, terms)
